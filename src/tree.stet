@@ -22,7 +22,7 @@ pub data Entry {
   size: Int,
   modified: FileTime,
   access: Access,
-  is_unread: Bool = false,  // True of a folder that couldn't be listed.
+  is_unread: Bool = false,  // True of a folder whose entries couldn't all be read.
 }
 
 // A folder comes before its entries, and each list of children is sorted by name.
@@ -74,4 +74,10 @@ pub fn Tree.path(self, entry: Size) -> Text {
 
 pub fn join(folder: Str, name: Str) -> Text {
   if folder.is_empty() { name } else { "{folder}/{name}" }
+}
+
+// Returns a path's folder and its last name.
+pub fn split(path: Str) -> (Str, Str) {
+  (before, after) = path.cut_last('/')
+  if after is some(name) { (before, name) } else { ("", path) }
 }
