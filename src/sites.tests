@@ -14,6 +14,17 @@ pub fn site_of(paths: [Str]) -> Site {
   site
 }
 
+pub fn building() -> Site {
+  site_of([
+    "Archive/",
+    "Level 1/plan.pdf",
+    "Level 2/plan.pdf",
+    "Level 3/plan.pdf",
+    "Level 3/Electrical/lights.dwg",
+    "Level 3/Electrical/panel.dwg",
+  ])
+}
+
 pub fn folder_of(path: Str) -> Str {
   (before, after) = path.cut_last('/')
   if after is none { "" } else { before }

@@ -1,0 +1,49 @@
+// Compares today's tree with an inventory, and finds the entries that have left their folders.
+import ./pairs { Pairs }
+import ./tree { Tree, root }
+
+// A *role* is the inventory entry that one of today's entries stands for. An entry stands for its
+// own original. A recreated folder has no original, and stands for the folder whose place it took.
+pub type Comparison {
+  pub readonly was: Tree,
+  pub readonly now: Tree,
+  pub readonly pairs: Pairs,
+  pub readonly roles: List<Size?>,
+}
+
+pub data Move { original: Size, entry: Size }
+
+pub fn Comparison.new(take was: Tree, take now: Tree) -> Comparison {
+  var found = pairs.by_identity(was, now)
+  found.add_by_place(was, now, root)
+
+  var roles = copy found.original
+  for at, entry in now.entries {
+    if roles[at] is not none or entry.kind is not :folder { continue }
+    place = roles[entry.parent] else continue
+    namesake = was.child(place, entry.name) else continue
+    if was.entries[namesake].kind is :folder { roles[at] = namesake }
+  }
+
+  Comparison { was, now, pairs: found, roles }
+}
+
+// Returns a move for each displaced entry, in the inventory's order.
+pub fn Comparison.moves(self) -> List<Move> {
+  var moves = List<Move>()
+  for original, current in @pairs.current {
+    entry = current else continue
+    move = Move { original, entry }
+    if @is_displaced(move) { moves.push(move) }
+  }
+
+  moves
+}
+
+fn Comparison.is_displaced(self, move: Move) -> Bool {
+  home = @was.entries[move.original].parent
+  if @roles[@now.entries[move.entry].parent] == home { return false }
+
+  // If its folder is gone and another has been given that name, its path is all that counts.
+  @pairs.current[home] is not none or @was.path(move.original) != @now.path(move.entry)
+}

@@ -1,0 +1,69 @@
+import ./sites { Site, building }
+
+fn moves_between(before: Site, after: Site) -> List<Text> {
+  compared = Comparison(before.tree(), after.tree())
+  compared.moves()
+    .map(move => "{compared.was.path(move.original)} > {compared.now.path(move.entry)}")
+}
+
+test "a folder that moved whole is one move, whatever was done in it since" {
+  before = Site { ..building(), has_birth_times: each(true, false) }
+  var site = copy before
+  site.move("Level 3", "Level 2/Level 3")
+  site.add("Level 2/Level 3/plan.pdf")
+  site.add("Level 2/Level 3/Photos/slab.jpg")
+  site.remove("Level 2/Level 3/Electrical/panel.dwg")
+  if each(false, true) { site.add("Level 3/plan.pdf") }
+  expect moves_between(before, site) == ["Level 3 > Level 2/Level 3"]
+}
+
+test "a drag out of a dragged folder is a move of its own" {
+  var site = building()
+  site.move("Level 3", "Level 2/Level 3")
+  site.move("Level 2/Level 3/Electrical", "Level 1/Electrical")
+  expect moves_between(building(), site)
+    == ["Level 3 > Level 2/Level 3", "Level 3/Electrical > Level 1/Electrical"]
+}
+
+test "saving, adding, deleting and renaming aren't moves" {
+  before = Site { ..building(), has_birth_times: each(true, false) }
+  var site = copy before
+  site.add("Level 1/plan.pdf")
+  site.add("Level 4/plan.pdf")
+  site.remove("Level 2")
+  site.move("Level 3", "Third floor")
+  site.item("Third floor").modified += 100
+  expect moves_between(before, site) == []
+}
+
+test "what someone carried back to a recreated folder is at home" {
+  var site = building()
+  site.move("Level 3", "Level 2/Level 3")
+  site.add("Level 3/")
+  site.move("Level 2/Level 3/plan.pdf", "Level 3/plan.pdf")
+  expect moves_between(building(), site) == ["Level 3 > Level 2/Level 3"]
+}
+
+test "a new file that reuses an inode number isn't the deleted one" {
+  (has_birth_times, path) = each((true, "Archive/plan.pdf"), (false, "Archive/other.pdf"))
+  before = Site { ..building(), has_birth_times }
+  var site = copy before
+  site.remove("Level 1/plan.pdf")
+  site.add(path)
+  site.item(path).inode = before.item("Level 1/plan.pdf").inode
+  expect moves_between(before, site) == []
+}
+
+test "a new hard link isn't a move" {
+  var site = building()
+  site.items["Archive/plan.pdf"] = site.item("Level 1/plan.pdf")
+  expect moves_between(building(), site) == []
+}
+
+test "a file that has its old path in the folder that replaced its own hasn't moved" {
+  var site = building()
+  site.move("Level 1/plan.pdf", "Archive/plan.pdf")
+  site.remove("Level 1")
+  site.move("Archive", "Level 1")
+  expect moves_between(building(), site) == []
+}

@@ -1,0 +1,83 @@
+// Which entry of today's tree is which entry of the inventory. Here and elsewhere, `was` is the
+// inventory and an `original` is one of its entries, while `now` is today's tree.
+import ./tree { Entry, Identity, Kind, Tree, root }
+
+// `current` is indexed by the inventory's entries, and `original` by today's.
+pub type Pairs { pub readonly current: List<Size?>, pub readonly original: List<Size?> }
+
+pub fn Pairs.are_free(self, original: Size, entry: Size) -> Bool {
+  @current[original] is none and @original[entry] is none
+}
+
+pub fn Pairs.add(edit self, original: Size, entry: Size) {
+  require @are_free(original, entry)
+
+  @current[original] = entry
+  @original[entry] = original
+}
+
+// Pairs the two roots, and the entries that are still the same object on the disk.
+pub fn by_identity(was: Tree, now: Tree) -> Pairs {
+  var pairs = Pairs {
+    current: List.filled(was.entries.size, none),
+    original: List.filled(now.entries.size, none),
+  }
+
+  pairs.add(root, root)
+
+  today = sole_holders(now)
+  for key, holder in sole_holders(was) {
+    original = holder else continue
+    some(some(entry)) = today.get(key) else continue
+    if key.0.born is not none or is_corroborated(was, original, now, entry) {
+      pairs.add(original, entry)
+    }
+  }
+
+  pairs
+}
+
+// Hard links share an identity, so theirs maps to none.
+fn sole_holders(tree: Tree) -> Map<(Identity, Kind), Size?> {
+  var holders = Map<(Identity, Kind), Size?>()
+  for at in 1..tree.entries.size {
+    key = (tree.entries[at].identity, tree.entries[at].kind)
+    holders[key] = if holders.has(key) { none } else { at }
+  }
+
+  holders
+}
+
+// With no birth time, an inode number may have been reused, so something else has to agree too.
+fn is_corroborated(was: Tree, original: Size, now: Tree, entry: Size) -> Bool {
+  was.entries[original].name == now.entries[entry].name
+    or is_untouched(was.entries[original], now.entries[entry])
+    or was.children[original].any(child => {
+      now.child(entry, was.entries[child].name) is some(namesake)
+        and is_untouched(was.entries[child], now.entries[namesake])
+    })
+}
+
+fn is_untouched(before: Entry, after: Entry) -> Bool {
+  before.identity == after.identity
+    and before.size == after.size
+    and before.modified == after.modified
+}
+
+// Pairs what has the same name and kind in the same folder, at every level below `top`. That finds
+// a file that an editor replaced when it saved, and a tree that was restored from a backup.
+pub fn Pairs.add_by_place(edit self, was: Tree, now: Tree, top: Size) {
+  var folders: List<Size> = [top]
+  while folders.pop() is some(folder) {
+    for original in was.children[folder] {
+      before = was.entries[original]
+      if before.kind is :folder { folders.push(original) }
+      if @current[original] is not none { continue }
+      place = @current[folder] else continue
+      entry = now.child(place, before.name) else continue
+      if @are_free(original, entry) and now.entries[entry].kind == before.kind {
+        @add(original, entry)
+      }
+    }
+  }
+}
