@@ -2,14 +2,31 @@
 import cli
 import io
 import system
+import ./comparison { Comparison }
 import ./inventory
+import ./report
 import ./scan { Scan }
+import ./tree { Tree }
 
 // Finds what was dragged astray in a shared tree since an inventory, and puts it back.
 type Command =
   | inventory(tree: cli.File, inventory: cli.File)  // record where everything is, in a new file
+  | report(tree: cli.File, inventory: cli.File, Report)  // list the drags since that inventory
+
+data Report {
+  all: Bool,  // list every file of a drag, and not just the first few
+}
 
 Command is cli.Cli
+
+table Problem   | message: LogLine {
+  bad_inventory | "the inventory is damaged, or isn't an inventory"
+  wrong_level   | "the inventory is of a folder above or below this one"
+}
+
+Problem is Shown {
+  fn text(self) -> LogLine { @message }
+}
 
 fn main() -> u8 {
   command = cli.read<Command>("undrag") catch e { return cli.report(e) }
@@ -22,6 +39,7 @@ fn main() -> u8 {
 fn run(command: Command) -> u8 {
   match command {
     :inventory(tree, file) => take_inventory(tree.path(), file.path())
+    :report(tree, file, options) => report_drags(tree.path(), file.path(), options.all)
   }
 }
 
@@ -32,6 +50,25 @@ fn take_inventory(tree: Path, file: Path) -> u8 {
   io.save_new_private(file, inventory.encode(now.tree))
   Console.print("Recorded {(now.tree.entries.size - 1).with_noun("entry", "entries")}.")
   exit_code(now)
+}
+
+fn report_drags(tree: Path, file: Path, shows_all: Bool) -> u8 {
+  was = load_inventory(file)
+  now = look_at(tree)
+  code = exit_code(now)
+  text = report.of_drags(compare(was, now.tree), shows_all)
+  io.with_stdout(add => add(text))
+  code
+}
+
+fn load_inventory(file: Path) -> Tree {
+  inventory.decode(io.read(file)) else fail Problem.bad_inventory
+}
+
+fn compare(take was: Tree, take now: Tree) -> Comparison {
+  // Everything would seem to have been dragged up or down a level.
+  if was.surrounds(now) or now.surrounds(was) { fail Problem.wrong_level }
+  Comparison(was, now)
 }
 
 // Waits for any undo to finish, so that it doesn't see half of one.

@@ -1,5 +1,6 @@
 // These tests run the real main on a simulated machine, whose disk has no birth times.
 import file_details
+import io
 import server/scenarios {
   CommandResult, check_all_or_nothing, main_host, read_file, run_command, write_file,
 }
@@ -44,4 +45,30 @@ test "a folder that can't be read is named, and the rest is recorded" with scena
 
 test "whatever fails, an inventory is saved whole or not at all" with scenarios {
   with_site(() => check_all_or_nothing("inventory site monday"))
+}
+
+// The scene begins after Monday's inventory, with Level 3 dropped in Level 2.
+fn after_a_drag(scene: fn()) {
+  with_site(() => {
+    expect run_command("inventory site monday").exit_code == 0
+    io.rename("site/Level 3", "site/Level 2/Level 3")
+    scene()
+  })
+}
+
+test "a report lists a dragged folder once" with scenarios {
+  after_a_drag(() => {
+    lines = run_command("report site monday").stdout.lines().map(line => Text(line))
+    expect lines[0] == "1 drag since the inventory."
+    expect lines[3] == `  folder "Level 3" -> "Level 2/Level 3" (2 files)`
+  })
+}
+
+test "a file that isn't an inventory is refused" with scenarios {
+  with_site(() => {
+    expect run_command("report site 'site/Level 1/plan.pdf'") == CommandResult {
+      exit_code: 1,
+      stderr: "undrag: the inventory is damaged, or isn't an inventory\n",
+    }
+  })
 }

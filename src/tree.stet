@@ -72,6 +72,23 @@ pub fn Tree.path(self, entry: Size) -> Text {
   names.reversed().join("/")
 }
 
+// Returns the entries at every level below a folder.
+pub fn Tree.below(self, folder: Size) -> List<Size> {
+  var found = copy @children[folder], next = 0
+  while next < found.size {
+    found.extend(@children[found[next]])
+    next += 1
+  }
+
+  found
+}
+
+// Whether `other` is one of this tree's subfolders. Only a birth time makes that certain.
+pub fn Tree.surrounds(self, other: Tree) -> Bool {
+  top = other.entries[root].identity
+  top.born is not none and @entries[1..].any(entry => entry.identity == top)
+}
+
 pub fn join(folder: Str, name: Str) -> Text {
   if folder.is_empty() { name } else { "{folder}/{name}" }
 }

@@ -25,6 +25,29 @@ ln -s .. 'site/Level 3/loop'
 expect_exit 0 "$PROGRAM" inventory site monday
 expect_text out 'Recorded 5 entries.'
 
+mv 'site/Level 3' 'site/Level 2'
+expect_exit 0 "$PROGRAM" report site monday
+expect_text out '1 drag since'
+expect_text out 'folder "Level 3" -> "Level 2/Level 3" (3 files)'
+
+# These need a disk that keeps birth times.
+if [ "$(stat -c %W site)" != 0 ]; then
+  expect_exit 1 "$PROGRAM" report 'site/Level 2' monday
+  expect_text err 'above or below'
+  expect_exit 1 "$PROGRAM" report . monday
+  expect_text err 'above or below'
+
+  # On ext4, the new file gets the deleted one's inode number.
+  mkdir -p reuse/a reuse/b
+  echo old > reuse/a/notes
+  expect_exit 0 "$PROGRAM" inventory reuse reuse.inventory
+  sleep 0.1
+  rm reuse/a/notes
+  echo new > reuse/b/notes
+  expect_exit 0 "$PROGRAM" report reuse reuse.inventory
+  expect_text out 'No drags'
+fi
+
 expect_exit 1 "$PROGRAM" inventory missing tuesday
 expect_text err 'no such file or folder'
 

@@ -1,0 +1,45 @@
+// Explains the moves as drags, and gives each the code by which it's approved.
+import codec
+import sha256
+import ./comparison { Comparison, Move }
+
+// One gesture: a folder, or all the files that went from one folder to one other.
+pub type Drag = List<Move> where it.size > 0
+
+pub fn find(compared: Comparison) -> List<Drag> {
+  var drags = List<Drag>(), files = Map<(Size, Size), List<Move>>()
+  for move in compared.moves() {
+    entry = compared.now.entries[move.entry]
+    if entry.kind is :folder {
+      drags.push([move])
+    } else {
+      files.get_or_insert((compared.was.entries[move.original].parent, entry.parent), []).push(move)
+    }
+  }
+
+  for _, moves in files { drags.push(moves) }
+  drags
+}
+
+// A code's first half says what moved, and its second where that is now. So an approval lapses if
+// someone moves the entry again, and can't slip to another drag as a number in a list would.
+pub fn code(compared: Comparison, moves: [Move]) -> Text {
+  sources = moves.map(move => compared.was.path(move.original))
+  places = moves.map(move => whereabouts(compared, move.entry))
+  "{source_code(sources.join("\0"))}-{place_code(places.join("\0"))}"
+}
+
+fn source_code(path: Str) -> Text { codec.hex(sha256.sha256(path)[..4]) }
+fn place_code(place: Str) -> Text { codec.hex(sha256.sha256(place)[..3]) }
+
+// This starts from the nearest folder that the inventory knows, and not from the root, so that
+// undoing one drag doesn't change the codes of the others.
+fn whereabouts(compared: Comparison, entry: Size) -> Text {
+  entries = compared.now.entries
+  var place = "{entries[entry].identity.inode}", at = entry
+  loop {
+    place.add("/{entries[at].name}")
+    at = entries[at].parent
+    if compared.roles[at] is some(role) { return "{place}//{compared.was.path(role)}" }
+  }
+}

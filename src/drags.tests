@@ -1,0 +1,29 @@
+import ./sites { Site, building }
+
+fn codes(site: Site) -> List<Text> {
+  compared = Comparison(building().tree(), site.tree())
+  find(compared).map(drag => code(compared, drag))
+}
+
+test "files that went the same way are one drag, and each folder is its own" {
+  var site = building()
+  site.move("Level 1", "Archive/Level 1")
+  site.move("Level 2", "Archive/Level 2")
+  site.move("Level 3/Electrical/lights.dwg", "Archive/lights.dwg")
+  site.move("Level 3/Electrical/panel.dwg", "Archive/panel.dwg")
+  site.move("Level 3/plan.pdf", "Archive/plan.pdf")
+  expect find(Comparison(building().tree(), site.tree())).map(drag => drag.size) == [1, 1, 2, 1]
+}
+
+test "a code lasts through new work and other drags, until its entry moves again" {
+  var site = building()
+  site.move("Level 3", "Level 2/Level 3")
+  first = codes(site)[0]
+  site.add("Level 2/Level 3/new.pdf")
+  site.add("Level 3/")
+  site.move("Level 2", "Level 1/Level 2")
+  expect codes(site).has(first)
+
+  site.move("Level 1/Level 2/Level 3", each("Archive/Level 3", "Level 1/Level 2/Third"))
+  expect not codes(site).has(first)
+}

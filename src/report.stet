@@ -1,0 +1,58 @@
+// The words that the commands print.
+import printf
+import ./comparison { Comparison }
+import ./drags { Drag }
+import ./tree { Tree }
+
+const files_shown = 5
+
+pub fn of_drags(compared: Comparison, shows_all: Bool) -> Text {
+  found = drags.find(compared)
+  if found.is_empty() { return "No drags since the inventory.\n" }
+
+  var report = "{found.size.with_noun("drag", "drags")} since the inventory.\n"
+  for drag in found {
+    report.add("\n{drags.code(compared, drag)}\n")
+    report.add(
+      if drag.size == 1 { one_entry(compared, drag) } else { many_files(compared, drag, shows_all) }
+    )
+  }
+
+  report
+}
+
+fn one_entry(compared: Comparison, drag: Drag) -> Text {
+  move = drag[0]
+  route = "{quoted(compared.was.path(move.original))} -> {quoted(compared.now.path(move.entry))}"
+  if compared.now.entries[move.entry].kind is not :folder { return "  file {route}\n" }
+
+  files = compared.now.below(move.entry).count(at => compared.now.entries[at].kind is not :folder)
+  "  folder {route} ({files.with_noun("file", "files")})\n"
+}
+
+fn many_files(compared: Comparison, drag: Drag, shows_all: Bool) -> Text {
+  from = quoted_parent(compared.was, drag[0].original)
+  to = quoted_parent(compared.now, drag[0].entry)
+  var text = "  {drag.size} files from {from} into {to}\n"
+
+  shown = drag.first_items(if shows_all { drag.size } else { files_shown })
+  for move in shown {
+    old_name = compared.was.entries[move.original].name
+    name = compared.now.entries[move.entry].name
+    text.add("    {drags.code(compared, [move])}  {quoted(old_name)}")
+    text.add(if name == old_name { "\n" } else { ", now {quoted(name)}\n" })
+  }
+
+  if shown.size < drag.size {
+    text.add("    and {drag.size - shown.size} more, which --all lists\n")
+  }
+
+  text
+}
+
+fn quoted_parent(tree: Tree, entry: Size) -> Text { quoted(tree.path(tree.entries[entry].parent)) }
+
+// Anyone can name a file, so a name mustn't be able to start a line or move the cursor.
+fn quoted(path: Str) -> Text {
+  if path.is_empty() { "the top folder" } else { "\"{printf.replace_control_chars(path)}\"" }
+}

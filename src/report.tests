@@ -1,0 +1,21 @@
+import ./sites { building, site_of }
+
+test "a long drag lists its first files, or all of them on request" {
+  before = site_of(["in/1", "in/2", "in/3", "in/4", "in/5", "in/6", "in/7"])
+  var site = copy before
+  for number in 1..=6 { site.move("in/{number}", "{number}") }
+  site.move("in/7", "seven")
+  compared = Comparison(before.tree(), site.tree())
+
+  short = of_drags(compared, shows_all: false)
+  expect short.contains("  7 files from \"in\" into the top folder\n")
+  expect short.contains("  \"5\"\n    and 2 more, which --all lists\n")
+  expect of_drags(compared, shows_all: true).contains("  \"7\", now \"seven\"\n")
+}
+
+test "a name can't forge a line of the report" {
+  var site = building()
+  site.move("Level 1/plan.pdf", "x\nforged")
+  expect of_drags(Comparison(building().tree(), site.tree()), shows_all: false)
+    .contains("  file \"Level 1/plan.pdf\" -> \"x\u{fffd}forged\"\n")
+}
