@@ -9,6 +9,7 @@ pub type Comparison {
   pub readonly now: Tree,
   pub readonly pairs: Pairs,
   pub readonly roles: List<Size?>,
+  pub readonly recreated: Set<Size>,  // the originals that a recreated folder stands for
 }
 
 pub data Move { original: Size, entry: Size }
@@ -17,15 +18,17 @@ pub fn Comparison.new(take was: Tree, take now: Tree) -> Comparison {
   var found = pairs.by_identity(was, now)
   found.add_by_place(was, now, root)
 
-  var roles = copy found.original
+  var roles = copy found.original, recreated = Set<Size>()
   for at, entry in now.entries {
     if roles[at] is not none or entry.kind is not :folder { continue }
     place = roles[entry.parent] else continue
     namesake = was.child(place, entry.name) else continue
-    if was.entries[namesake].kind is :folder { roles[at] = namesake }
+    if was.entries[namesake].kind is not :folder { continue }
+    roles[at] = namesake
+    recreated.add(namesake)
   }
 
-  Comparison { was, now, pairs: found, roles }
+  Comparison { was, now, pairs: found, roles, recreated }
 }
 
 // Returns a move for each displaced entry, in the inventory's order.

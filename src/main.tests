@@ -61,6 +61,8 @@ test "a report lists a dragged folder once" with scenarios {
     lines = run_command("report site monday").stdout.lines().map(line => Text(line))
     expect lines[0] == "1 drag since the inventory."
     expect lines[3] == `  folder "Level 3" -> "Level 2/Level 3" (2 files)`
+    expect lines[2].ends_with("  likely accidental")
+    expect lines[4] == "  + dropped into the folder listed next to it"
   })
 }
 

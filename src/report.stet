@@ -2,6 +2,7 @@
 import printf
 import ./comparison { Comparison }
 import ./drags { Drag }
+import ./ranking
 import ./tree { Tree }
 
 const files_shown = 5
@@ -11,11 +12,15 @@ pub fn of_drags(compared: Comparison, shows_all: Bool) -> Text {
   if found.is_empty() { return "No drags since the inventory.\n" }
 
   var report = "{found.size.with_noun("drag", "drags")} since the inventory.\n"
-  for drag in found {
-    report.add("\n{drags.code(compared, drag)}\n")
+  for ranked in ranking.rank(compared, found) {
+    drag = ranked.drag
+    report.add("\n{drags.code(compared, drag)}  {ranked.verdict()}\n")
     report.add(
       if drag.size == 1 { one_entry(compared, drag) } else { many_files(compared, drag, shows_all) }
     )
+    for clue in ranked.clues {
+      report.add("  {if clue.points > 0 { "+" } else { "-" }} {clue.text}\n")
+    }
   }
 
   report

@@ -1,0 +1,54 @@
+// File names as people read them.
+import unicode
+
+// Some text, and the number after it. Numbers compare by their length first, so they can be of any
+// size.
+pub data Piece { text: Text, digit_count: Size, digits: Text }
+pub Piece is Ordered
+
+// Orders names as a file browser does: without regard to case, and "Level 9" before "Level 10".
+pub fn sort_key(name: Str) -> List<Piece> {
+  var pieces = List<Piece>(), text = "", digits = ""
+  for letter in unicode.lower(name).chars {
+    if letter.is_digit() {
+      if digits == "0" { digits.clear() }
+      digits.push_char(letter)
+      continue
+    }
+
+    if not digits.is_empty() {
+      pieces.push(Piece { text, digit_count: digits.size, digits })
+      (text, digits) = ("", "")
+    }
+
+    text.push_char(letter)
+  }
+
+  pieces + [Piece { text, digit_count: digits.size, digits }]
+}
+
+// Whether two names differ only in their numbers, as "Level 2" and "Level 3" do. Bare numbers
+// don't count, since "03" may well belong in "2027".
+pub fn are_in_series(first: Str, second: Str) -> Bool {
+  pattern = without_numbers(first)
+  pattern.has('/') and pattern != "/" and pattern == without_numbers(second)
+}
+
+// Puts a slash, which no name has, in place of each number.
+fn without_numbers(name: Str) -> Text {
+  sort_key(name)
+    .map(piece => if piece.digits.is_empty() { piece.text } else { "{piece.text}/" })
+    .join("")
+}
+
+const filing_words: List<Text> = [
+  "archive", "archived", "archives", "backup", "backups", "completed", "done", "obsolete", "old",
+  "recycle", "superseded", "trash", "void",
+]
+
+const separators = ascii_set_where(c => not c.is_letter())
+
+// Whether a folder's name says that things are put away in it.
+pub fn is_for_filing(name: Str) -> Bool {
+  name.lower_ascii().split_in(separators).any(word => filing_words.any(known => known == word))
+}

@@ -1,0 +1,20 @@
+test "names sort as in a file browser" {
+  sorted = ["annex", "Level", "level 0", "Level 2", "Level 2b", "LEVEL 009", "Level 10", "Roof"]
+  for i in 1..sorted.size { expect sort_key(sorted[i - 1]) < sort_key(sorted[i]) }
+  expect sort_key("9".repeat(40)) < sort_key("1".repeat(41))
+}
+
+test are_in_series {
+  "Level 2", "level 10" => true
+  "L2 east", "L3 east"  => true
+  "L2 east", "L3 west"  => false
+  "Photos", "Photos"    => false
+  "03", "2027"          => false
+}
+
+test is_for_filing {
+  "_Superseded"  => true
+  "2026 archive" => true
+  ".Trash-1000"  => true
+  "Scaffold"     => false
+}
