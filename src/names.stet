@@ -52,3 +52,25 @@ const separators = ascii_set_where(c => not c.is_letter())
 pub fn is_for_filing(name: Str) -> Bool {
   name.lower_ascii().split_in(separators).any(word => filing_words.any(known => known == word))
 }
+
+const max_name_bytes = 255  // This is Linux's limit.
+const max_extension_bytes = 16
+
+// Returns a name such as "plan (put back).pdf", for an entry whose own name is taken. A file keeps
+// its extension, so that it still opens.
+pub fn spare(name: Str, attempt: Int, is_folder: Bool) -> Text {
+  mark = if attempt == 1 { " (put back)" } else { " (put back {attempt})" }
+  (stem, ending) = name.cut_last('.')
+  if not is_folder
+      and not stem.is_empty()
+      and ending is some(extension)
+      and extension.size <= max_extension_bytes {
+    shortened_to_fit(stem, "{mark}.{extension}")
+  } else {
+    shortened_to_fit(name, mark)
+  }
+}
+
+fn shortened_to_fit(stem: Str, ending: Str) -> Text {
+  "{stem.first_bytes(max_name_bytes - ending.size)}{ending}"
+}

@@ -18,3 +18,15 @@ test is_for_filing {
   ".Trash-1000"  => true
   "Scaffold"     => false
 }
+
+test spare {
+  "plan.pdf", 1, false    => "plan (put back).pdf"
+  "plan.v2.pdf", 2, false => "plan.v2 (put back 2).pdf"
+  ".hidden", 1, false     => ".hidden (put back)"
+  "Level 3.5", 1, true    => "Level 3.5 (put back)"
+}
+
+test "a spare name fits on the disk" {
+  expect spare("{"é".repeat(125)}.pdf", 1, is_folder: false) == "{"é".repeat(120)} (put back).pdf"
+  expect spare("a.{"b".repeat(253)}", 10, is_folder: false).size == 255
+}

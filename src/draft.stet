@@ -1,0 +1,83 @@
+// A copy of the tree on which an undo is rehearsed. It records each change as a step for the disk,
+// and panics at one that breaks the rules, so a mistake in the planner can't reach anyone's files.
+import ./comparison { Comparison, Move }
+import ./tree { Access, root }
+
+// A name in a folder. `folder_path` is where that folder is when the step is taken.
+pub data Spot { folder: Size, folder_path: Text, name: Text }
+
+pub fn Spot.path(self) -> Text { tree.join(@folder_path, @name) }
+
+// Entries are numbered as in today's tree, and each folder that's made gets the next number.
+pub type Step = move(entry: Size, from: Spot, to: Spot) | make_folder(at: Spot, access: Access)
+
+pub data Node {
+  parent: Size,
+  name: Text,
+  is_folder: Bool,
+  role: Size?,
+  children: Map<Text, Size> = Map(),
+}
+
+pub type Draft {
+  pub readonly nodes: List<Node>,
+  pub readonly steps: List<Step> = [],
+  approved: Set<Size>,
+}
+
+pub fn Draft.new(compared: Comparison, approved: [Move]) -> Draft {
+  var nodes = List<Node>()
+  for at, entry in compared.now.entries {
+    role = compared.roles[at]
+    nodes.push(Node {
+      parent: entry.parent,
+      name: entry.name,
+      is_folder: entry.kind is :folder,
+      role,
+    })
+
+    if at != root { nodes[entry.parent].children[entry.name] = at }
+  }
+
+  Draft { nodes, approved: Set.of(approved.map(move => move.entry)) }
+}
+
+pub fn Draft.child(self, folder: Size, name: Str) -> Size? { @nodes[folder].children.get(name) }
+
+pub fn Draft.is_within(self, entry: Size, top: Size) -> Bool {
+  var at = entry
+  while at != top and at != root { at = @nodes[at].parent }
+  at == top
+}
+
+pub fn Draft.move(edit self, entry: Size, folder: Size, name: Str) {
+  require @approved.has(entry)
+  require @child(folder, name) is none and not @is_within(folder, entry)
+
+  from = @spot(@nodes[entry].parent, @nodes[entry].name)
+  _ = @nodes[from.folder].children.swap_remove(from.name)
+  @steps.push(:move(entry, from, @spot(folder, name)))
+  @nodes[folder].children[name] = entry
+  @nodes[entry].parent = folder
+  @nodes[entry].name = name
+}
+
+pub fn Draft.make_folder(edit self, parent: Size, name: Str, role: Size, access: Access) -> Size {
+  require @child(parent, name) is none
+
+  made = @nodes.size
+  @steps.push(:make_folder(@spot(parent, name), access))
+  @nodes.push(Node { parent, name, is_folder: true, role })
+  @nodes[parent].children[name] = made
+  made
+}
+
+fn Draft.spot(self, folder: Size, name: Str) -> Spot {
+  var names = List<Str>(), at = folder
+  while at != root {
+    names.push(@nodes[at].name)
+    at = @nodes[at].parent
+  }
+
+  Spot { folder, folder_path: names.reversed().join("/"), name }
+}

@@ -1,0 +1,123 @@
+// Works out the steps that reverse the approved moves. An entry goes back to the folder that it
+// left, wherever that folder is now, so no other move is disturbed.
+import ./comparison { Comparison, Move }
+import ./draft { Draft, Step }
+import ./names
+
+pub table Obstacle | text: Str {
+  inside_itself    | "the folder that it left is now inside it, so that drag has to be approved too"
+  home_taken       | "the folder that it left is gone, and something else has that folder's name"
+}
+
+pub data Blocked { move: Move, obstacle: Obstacle }
+
+type Planner {
+  compared: read Comparison,
+  draft: Draft,
+  current: List<Size?>,  // each original's entry in the draft
+}
+
+// What to do about a name that's taken. The planner only goes on to a later tactic when the earlier
+// ones are stuck, since the entry that has the name may be about to leave.
+type Tactic = wait | stand_beside
+
+pub fn undo(compared: Comparison, approved: [Move]) -> List<Step> {
+  var planner = Planner {
+    compared,
+    draft: Draft(compared, approved),
+    current: compared.pairs.current,
+  }
+
+  var waiting = approved.sorted_by(move => move.original)
+  while planner.advance(waiting) { waiting.retain(move => not planner.is_back(move)) }
+
+  // Those that aren't blocked are in their folders, under spare names.
+  for move in waiting {
+    if planner.obstacle(move) is some(obstacle) { fail Blocked { move, obstacle } }
+  }
+
+  planner.draft.steps
+}
+
+// Returns false if nothing more can be done.
+fn Planner.advance(edit self, waiting: [Move]) -> Bool {
+  step_count = @draft.steps.size
+  for tactic in Tactic.all {
+    for move in waiting {
+      if not @is_back(move) and @obstacle(move) is none { @send_back(move, tactic) }
+    }
+
+    if @draft.steps.size > step_count { return true }
+  }
+
+  false
+}
+
+fn Planner.send_back(edit self, move: Move, tactic: Tactic) {
+  name = @compared.was.entries[move.original].name
+  home = @make_home(move)
+  if @draft.child(home, name) is none { return @draft.move(move.entry, home, name) }
+
+  match tactic {
+    :wait => {}
+    :stand_beside => if @draft.nodes[move.entry].parent != home {
+      @put_beside(move.entry, home, name)
+    }
+  }
+}
+
+fn Planner.put_beside(edit self, entry: Size, folder: Size, name: Str) {
+  is_folder = @draft.nodes[entry].is_folder
+  var attempt = 1
+  while @draft.child(folder, names.spare(name, attempt, is_folder)) is not none { attempt += 1 }
+  @draft.move(entry, folder, names.spare(name, attempt, is_folder))
+}
+
+fn Planner.is_back(self, move: Move) -> Bool {
+  before = @compared.was.entries[move.original]
+  node = @draft.nodes[move.entry]
+  node.name == before.name and @draft.nodes[node.parent].role == before.parent
+}
+
+// The way to the folder that an entry left. `reached` is the last folder on it that exists, and
+// `missing` has the originals of the rest, from the innermost outward.
+data Route { reached: Size, missing: List<Size> }
+
+fn Planner.route_home(self, move: Move) -> Route {
+  originals = @compared.was.entries
+  var missing = List<Size>(), folder = originals[move.original].parent
+  while @current[folder] is none {
+    missing.push(folder)
+    folder = originals[folder].parent
+  }
+
+  var reached = @current[folder] else panic("the loop ends at a folder that exists")
+  while missing.last() is some(next)
+      and @draft.child(reached, originals[next].name) is some(namesake)
+      and @draft.nodes[namesake].role == next {
+    reached = namesake
+    _ = missing.pop()
+  }
+
+  Route { reached, missing }
+}
+
+fn Planner.obstacle(self, move: Move) -> Obstacle? {
+  route = @route_home(move)
+  if @draft.is_within(route.reached, move.entry) { return :inside_itself }
+  first_missing = try route.missing.last()
+  _ = try @draft.child(route.reached, @compared.was.entries[first_missing].name)
+  :home_taken
+}
+
+// Returns the folder that the entry left, after making it again if it has been deleted.
+fn Planner.make_home(edit self, move: Move) -> Size {
+  route = @route_home(move)
+  var home = route.reached
+  for original in reverse route.missing {
+    folder = @compared.was.entries[original]
+    home = @draft.make_folder(home, folder.name, original, folder.access)
+  }
+
+  home
+}

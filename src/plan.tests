@@ -1,0 +1,103 @@
+import ./sites { Site, building, site_of }
+
+// Takes the steps as a disk would that refuses to overwrite anything.
+fn Site.take_steps(edit self, steps: [Step]) {
+  for step in steps {
+    match step {
+      :move(_, from, to) => @move(from.path(), to.path())
+      :make_folder(at, _) => {
+        expect @can_create(at.path())
+        @create(at.path(), is_folder: true)
+      }
+    }
+  }
+}
+
+// Undoes the moves of the entries that had these paths.
+fn Site.undone(self, before: Site, paths: [Str]) -> Site {
+  compared = Comparison(before.tree(), @tree())
+  approved =
+    compared.moves().filter(move => paths.any(path => path == compared.was.path(move.original)))
+  expect approved.size == paths.size
+  var site = copy self
+  site.take_steps(undo(compared, approved))
+  site
+}
+
+test "a folder goes back with the work that was done in it since" {
+  var site = building()
+  site.move("Level 3", "Level 2/Level 3")
+  site.add("Level 2/Level 3/plan.pdf")
+  site.add("Level 2/Level 3/Photos/slab.jpg")
+
+  var expected = building()
+  expected.add("Level 3/plan.pdf")
+  expected.add("Level 3/Photos/slab.jpg")
+  expect site.undone(building(), ["Level 3"]) == expected
+}
+
+test "an entry returns to its folder, wherever an unapproved move has taken that" {
+  var site = building()
+  site.move("Level 3", "Archive/Level 3")
+  expected = copy site
+  site.move("Archive/Level 3/Electrical", "Level 1/Electrical")
+  expect site.undone(building(), ["Level 3/Electrical"]) == expected
+}
+
+test "unapproved moves into and out of a returning folder stand" {
+  var expected = building()
+  expected.move("Level 3/Electrical", "Archive/Electrical")
+  expected.move("Level 1", "Level 3/Level 1")
+  var site = copy expected
+  site.move("Level 3", "Level 2/Level 3")
+  expect site.undone(building(), ["Level 3"]) == expected
+}
+
+test "a deleted folder is made again, once" {
+  var site = building()
+  for name in ["lights.dwg", "panel.dwg"] { site.move("Level 3/Electrical/{name}", name) }
+  site.remove("Level 3")
+  after = site.undone(building(), ["Level 3/Electrical/lights.dwg", "Level 3/Electrical/panel.dwg"])
+  expect after.paths() == building().paths().filter(path => path != "Level 3/plan.pdf")
+
+  site.add("Level 3")
+  expect site.undone(building(), ["Level 3/Electrical/panel.dwg"]) fails Blocked {
+    obstacle: :home_taken,
+    ..,
+  }
+}
+
+test "a folder can't go back inside itself, unless the other drag is undone too" {
+  var site = building()
+  site.move("Level 3/Electrical", "Electrical")
+  site.move("Level 3", "Electrical/Level 3")
+  expect site.undone(building(), ["Level 3/Electrical"]) fails Blocked {
+    obstacle: :inside_itself,
+    ..,
+  }
+
+  expect site.undone(building(), ["Level 3/Electrical", "Level 3"]) == building()
+}
+
+test "a file whose name has been taken goes beside the new one" {
+  var site = building()
+  site.move("Level 1/plan.pdf", "Archive/plan.pdf")
+  site.add("Level 1/plan.pdf")
+  site.add("Level 1/plan (put back).pdf")
+  var expected = copy site
+  expected.move("Archive/plan.pdf", "Level 1/plan (put back 2).pdf")
+  expect site.undone(building(), ["Level 1/plan.pdf"]) == expected
+}
+
+test "two folders that changed places both go back, or one stands beside the other" {
+  before = site_of(["East/Photos/a.jpg", "West/Photos/b.jpg"])
+  var site = copy before
+  site.move("East/Photos", "Photos")
+  site.move("West/Photos", "East/Photos")
+  site.move("Photos", "West/Photos")
+  expect site.undone(before, ["East/Photos", "West/Photos"]) == before
+
+  var expected = copy site
+  expected.move("West/Photos", "East/Photos (put back)")
+  expect site.undone(before, ["East/Photos"]) == expected
+}
