@@ -50,3 +50,7 @@ fn Comparison.is_displaced(self, move: Move) -> Bool {
   // If its folder is gone and another has been given that name, its path is all that counts.
   @pairs.current[home] is not none or @was.path(move.original) != @now.path(move.entry)
 }
+
+pub fn Comparison.is_in_place(self, original: Size) -> Bool {
+  @pairs.current[original] is some(entry) and not @is_displaced(Move { original, entry })
+}

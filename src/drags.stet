@@ -2,6 +2,7 @@
 import codec
 import sha256
 import ./comparison { Comparison, Move }
+import ./tree { Tree }
 
 // One gesture: a folder, or all the files that went from one folder to one other.
 pub type Drag = List<Move> where it.size > 0
@@ -42,4 +43,41 @@ fn whereabouts(compared: Comparison, entry: Size) -> Text {
     at = entries[at].parent
     if compared.roles[at] is some(role) { return "{place}//{compared.was.path(role)}" }
   }
+}
+
+pub data UnknownCode { code: Text }
+
+pub UnknownCode is Shown {
+  fn text(self) -> LogLine { "no drag has the code {@code} now, so see a new report" }
+}
+
+// `in_place` has the originals that were approved, but are already back.
+pub data Approval { moves: List<Move>, in_place: List<Size> }
+
+pub fn approve(compared: Comparison, codes: [Text]) -> Approval {
+  var unused = Set.of(codes), moves = Set<Move>()
+  for drag in find(compared) {
+    if unused.swap_remove(code(compared, drag)) { moves.extend(drag) }
+    for move in drag {
+      if unused.swap_remove(code(compared, [move])) { moves.add(move) }
+    }
+  }
+
+  // Accepting these lets the same command be run again after it was cut short.
+  var in_place = List<Size>()
+  for (given, named) in originals_named(compared.was, unused.keys()) {
+    original = named else fail UnknownCode { code: given }
+    if not compared.is_in_place(original) { fail UnknownCode { code: given } }
+    in_place.push(original)
+  }
+
+  Approval { moves: moves.keys(), in_place }
+}
+
+// Returns each code with the original that its first half names.
+fn originals_named(was: Tree, codes: [Text]) -> List<(Text, Size?)> {
+  if codes.is_empty() { return [] }
+  var by_code = Map<Text, Size>()
+  for original in 1..was.entries.size { by_code[source_code(was.path(original))] = original }
+  codes.map(given => (given, by_code.get(given.cut('-').0)))
 }

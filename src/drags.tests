@@ -27,3 +27,17 @@ test "a code lasts through new work and other drags, until its entry moves again
   site.move("Level 1/Level 2/Level 3", each("Archive/Level 3", "Level 1/Level 2/Third"))
   expect not codes(site).has(first)
 }
+
+test "a code approves its whole drag, or one of its files, and nothing else" {
+  var site = building()
+  site.move("Level 1", "Archive/Level 1")
+  for name in ["lights.dwg", "panel.dwg"] { site.move("Level 3/Electrical/{name}", name) }
+  compared = Comparison(building().tree(), site.tree())
+  files = find(compared)[1]
+  (both, second) = (code(compared, files), code(compared, files[1..]))
+
+  expect approve(compared, [second, second]) == Approval { moves: [files[1]], in_place: [] }
+  expect approve(compared, [both]) == Approval { moves: files, in_place: [] }
+  expect approve(compared, [both, second]) == Approval { moves: files, in_place: [] }
+  expect approve(compared, [both, each("", "1", second[..8])]) fails UnknownCode { .. }
+}

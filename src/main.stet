@@ -2,8 +2,11 @@
 import cli
 import io
 import system
+import ./apply { Worksite }
 import ./comparison { Comparison }
+import ./drags
 import ./inventory
+import ./plan
 import ./report
 import ./scan { Scan }
 import ./tree { Tree }
@@ -12,9 +15,17 @@ import ./tree { Tree }
 type Command =
   | inventory(tree: cli.File, inventory: cli.File)  // record where everything is, in a new file
   | report(tree: cli.File, inventory: cli.File, Report)  // list the drags since that inventory
+  // reverse the drags with these codes
+  | undo(tree: cli.File, inventory: cli.File, codes: Codes, Undo)
+
+type Codes = List<Text> where it.size > 0
 
 data Report {
   all: Bool,  // list every file of a drag, and not just the first few
+}
+
+data Undo {
+  dry_run: Bool,  // print the steps, and change nothing
 }
 
 Command is cli.Cli
@@ -40,6 +51,7 @@ fn run(command: Command) -> u8 {
   match command {
     :inventory(tree, file) => take_inventory(tree.path(), file.path())
     :report(tree, file, options) => report_drags(tree.path(), file.path(), options.all)
+    :undo(tree, file, codes, options) => undo(tree.path(), file.path(), codes, options.dry_run)
   }
 }
 
@@ -59,6 +71,36 @@ fn report_drags(tree: Path, file: Path, shows_all: Bool) -> u8 {
   text = report.of_drags(compare(was, now.tree), shows_all)
   io.with_stdout(add => add(text))
   code
+}
+
+fn undo(tree: Path, file: Path, codes: [Text], is_dry_run: Bool) -> u8 {
+  was = load_inventory(file)
+  top = io.Folder.open_to_edit(tree)
+  _lock = top.lock()
+  compared = compare(was, scan_and_warn(top).tree)
+  approval = drags.approve(compared, codes)
+  steps = plan.undo(compared, approval.moves) catch blocked {
+    warn(report.of_blocked(compared.was, blocked))
+    return 1
+  }
+
+  // An earlier run may have been stopped between a rename and its sync.
+  if not is_dry_run and not approval.in_place.is_empty() { top.sync_tree() }
+  for original in approval.in_place { Console.print(report.of_in_place(compared, original)) }
+
+  var worksite = Worksite(top, compared.now)
+  for step in steps {
+    if not is_dry_run {
+      worksite.apply(step) catch e {
+        warn("stopped before finishing: {e}")
+        return 1
+      }
+    }
+
+    Console.print(report.of_step(step, is_done: not is_dry_run))
+  }
+
+  0
 }
 
 fn load_inventory(file: Path) -> Tree {

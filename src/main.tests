@@ -2,7 +2,8 @@
 import file_details
 import io
 import server/scenarios {
-  CommandResult, check_all_or_nothing, main_host, read_file, run_command, write_file,
+  CommandResult, check_all_or_nothing, check_concurrent, main_host, read_file, run_command,
+  write_file,
 }
 
 const drawings: [(Str, [u8])] = [
@@ -72,5 +73,90 @@ test "a file that isn't an inventory is refused" with scenarios {
       exit_code: 1,
       stderr: "undrag: the inventory is damaged, or isn't an inventory\n",
     }
+  })
+}
+
+fn first_code() -> Text {
+  run_command("report site monday").stdout.lines()[2].cut(' ').0
+}
+
+// Returns each of the site's files as "path=contents".
+fn site_files() -> List<Text> {
+  io
+    .walk("site", _ => true)
+    .filter(entry => entry.stat.kind is :file)
+    .map(entry => "{entry.name}={io.read_text(entry.path)}")
+}
+
+test "an approved drag is undone once, with the work since" with scenarios {
+  after_a_drag(() => {
+    command = "undo site monday {first_code()}"
+    io.save("site/Level 2/Level 3/plan.pdf", "revised")
+    io.save("site/Level 2/Level 3/snags.txt", "added")
+    dragged = site_files()
+    expect run_command("{command} --dry-run")
+      == CommandResult { stdout: "would move \"Level 2/Level 3\" -> \"Level 3\"\n" }
+    expect site_files() == dragged
+
+    expect run_command(command)
+      == CommandResult { stdout: "moved \"Level 2/Level 3\" -> \"Level 3\"\n" }
+    expect run_command(command)
+      == CommandResult { stdout: "\"Level 3\" is already back in its folder\n" }
+    expect run_command("report site monday").stdout == "No drags since the inventory.\n"
+    expect site_files() == [
+      "Level 1/plan.pdf=one",
+      "Level 2/plan.pdf=two",
+      "Level 3/Electrical/panel.dwg=panel",
+      "Level 3/plan.pdf=revised",
+      "Level 3/snags.txt=added",
+    ]
+  })
+}
+
+test "an approval lapses if the folder is moved again" with scenarios {
+  after_a_drag(() => {
+    code = first_code()
+    io.rename("site/Level 2/Level 3", "site/Level 1/Level 3")
+    moved = site_files()
+    expect run_command("undo site monday {code}") == CommandResult {
+      exit_code: 1,
+      stderr: "undrag: no drag has the code {code} now, so see a new report\n",
+    }
+
+    expect site_files() == moved
+  })
+}
+
+test "a deleted folder comes back with its owner and mode, unless its name is taken"
+    with scenarios {
+  with_site(() => {
+    file_details.chown("site/Level 3", 7, 8)
+    file_details.chmod("site/Level 3", 0o2770)
+    expect run_command("inventory site monday").exit_code == 0
+    io.rename("site/Level 3/Electrical", "site/Electrical")
+    io.remove_tree("site/Level 3")
+    io.save("site/Level 3", "in the way")
+    refused = run_command("undo site monday {first_code()}")
+    expect refused.exit_code == 1
+      and refused.stderr.contains("\"Level 3/Electrical\" can't go back")
+
+    io.remove("site/Level 3")
+    expect run_command("undo site monday {first_code()}").stdout
+      == "made the folder \"Level 3\"\nmoved \"Electrical\" -> \"Level 3/Electrical\"\n"
+    made = file_details.metadata("site/Level 3", follow: false) else panic("it's missing")
+    expect (made.mode, made.user, made.group) == (0o2770, 7, 8)
+  })
+}
+
+test "whatever fails, a folder is either back or where it was dropped" with scenarios {
+  after_a_drag(() => check_all_or_nothing("undo site monday {first_code()}"))
+}
+
+test "two commands at once act as if one ran after the other" with scenarios {
+  after_a_drag(() => {
+    undoing = "undo site monday {first_code()}"
+    (first, second) =
+      each((undoing, undoing), (undoing, "report site monday"), ("report site monday", undoing))
+    check_concurrent(first, second)
   })
 }

@@ -1,7 +1,9 @@
 // The words that the commands print.
 import printf
 import ./comparison { Comparison }
+import ./draft { Step }
 import ./drags { Drag }
+import ./plan { Blocked }
 import ./ranking
 import ./tree { Tree }
 
@@ -53,6 +55,23 @@ fn many_files(compared: Comparison, drag: Drag, shows_all: Bool) -> Text {
   }
 
   text
+}
+
+pub fn of_step(step: Step, is_done: Bool) -> Text {
+  (done, planned, object) = match step {
+    :move(_, from, to) => ("moved", "move", "{quoted(from.path())} -> {quoted(to.path())}")
+    :make_folder(at, _) => ("made", "make", "the folder {quoted(at.path())}")
+  }
+
+  if is_done { "{done} {object}" } else { "would {planned} {object}" }
+}
+
+pub fn of_blocked(was: Tree, blocked: Blocked) -> Text {
+  "{quoted(was.path(blocked.move.original))} can't go back: {blocked.obstacle.text}"
+}
+
+pub fn of_in_place(compared: Comparison, original: Size) -> Text {
+  "{quoted(compared.was.path(original))} is already back in its folder"
 }
 
 fn quoted_parent(tree: Tree, entry: Size) -> Text { quoted(tree.path(tree.entries[entry].parent)) }

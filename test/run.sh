@@ -30,6 +30,14 @@ expect_exit 0 "$PROGRAM" report site monday
 expect_text out '1 drag since'
 expect_text out 'folder "Level 3" -> "Level 2/Level 3" (3 files)'
 
+drag=$(awk '/likely accidental/ { print $1 }' out)
+echo new > 'site/Level 2/Level 3/added.txt'
+expect_exit 0 "$PROGRAM" undo site monday "$drag" --dry-run
+expect_text out 'would move "Level 2/Level 3" -> "Level 3"'
+test ! -e 'site/Level 3'
+expect_exit 0 "$PROGRAM" undo site monday "$drag"
+expect_text 'site/Level 3/added.txt' new
+
 # These need a disk that keeps birth times.
 if [ "$(stat -c %W site)" != 0 ]; then
   expect_exit 1 "$PROGRAM" report 'site/Level 2' monday
