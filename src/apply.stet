@@ -23,6 +23,10 @@ pub fn Worksite.apply(edit self, step: Step) {
 
       @inodes.push(file_details.metadata_of(made).inode)
     }
+    :remove_folder(entry, at, _) => @top.with_parent(at.path(), (parent, name) => {
+      @check_entry(parent, name, entry)
+      if not parent.remove_folder_if_empty(name) { fail parent.error(name, :not_empty) }
+    })
   }
 }
 

@@ -9,7 +9,10 @@ pub data Spot { folder: Size, folder_path: Text, name: Text }
 pub fn Spot.path(self) -> Text { tree.join(@folder_path, @name) }
 
 // Entries are numbered as in today's tree, and each folder that's made gets the next number.
-pub type Step = move(entry: Size, from: Spot, to: Spot) | make_folder(at: Spot, access: Access)
+pub type Step =
+  | move(entry: Size, from: Spot, to: Spot)
+  | make_folder(at: Spot, access: Access)
+  | remove_folder(entry: Size, at: Spot, successor: Size)
 
 pub data Node {
   parent: Size,
@@ -17,6 +20,8 @@ pub data Node {
   is_folder: Bool,
   role: Size?,
   children: Map<Text, Size> = Map(),
+  is_unread: Bool = false,
+  is_removed: Bool = false,
 }
 
 pub type Draft {
@@ -34,6 +39,7 @@ pub fn Draft.new(compared: Comparison, approved: [Move]) -> Draft {
       name: entry.name,
       is_folder: entry.kind is :folder,
       role,
+      is_unread: entry.is_unread,
     })
 
     if at != root { nodes[entry.parent].children[entry.name] = at }
@@ -51,7 +57,8 @@ pub fn Draft.is_within(self, entry: Size, top: Size) -> Bool {
 }
 
 pub fn Draft.move(edit self, entry: Size, folder: Size, name: Str) {
-  require @approved.has(entry)
+  // Without approval, an entry may only pass between two folders that stand for the same one.
+  require @approved.has(entry) or @nodes[folder].role == @nodes[@nodes[entry].parent].role
   require @child(folder, name) is none and not @is_within(folder, entry)
 
   from = @spot(@nodes[entry].parent, @nodes[entry].name)
@@ -70,6 +77,16 @@ pub fn Draft.make_folder(edit self, parent: Size, name: Str, role: Size, access:
   @nodes.push(Node { parent, name, is_folder: true, role })
   @nodes[parent].children[name] = made
   made
+}
+
+// `successor` is the folder that has taken its entries.
+pub fn Draft.remove_folder(edit self, folder: Size, successor: Size) {
+  require @nodes[folder].is_folder and @nodes[folder].children.is_empty()
+
+  at = @spot(@nodes[folder].parent, @nodes[folder].name)
+  _ = @nodes[at.folder].children.swap_remove(at.name)
+  @nodes[folder].is_removed = true
+  @steps.push(:remove_folder(folder, at, successor))
 }
 
 fn Draft.spot(self, folder: Size, name: Str) -> Spot {

@@ -98,6 +98,7 @@ fn undo(tree: Path, file: Path, codes: [Text], is_dry_run: Bool) -> u8 {
     }
 
     Console.print(report.of_step(step, is_done: not is_dry_run))
+    if report.of_changed_rights(compared.now, step) is some(warning) { warn(warning) }
   }
 
   0

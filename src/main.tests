@@ -1,6 +1,7 @@
 // These tests run the real main on a simulated machine, whose disk has no birth times.
 import file_details
 import io
+import sim
 import server/scenarios {
   CommandResult, check_all_or_nothing, check_concurrent, main_host, read_file, run_command,
   write_file,
@@ -88,6 +89,10 @@ fn site_files() -> List<Text> {
     .map(entry => "{entry.name}={io.read_text(entry.path)}")
 }
 
+fn site_contents() -> List<Text> {
+  Set.of(site_files().map(file => Text(file.cut('=').1 else ""))).keys().sorted()
+}
+
 test "an approved drag is undone once, with the work since" with scenarios {
   after_a_drag(() => {
     command = "undo site monday {first_code()}"
@@ -158,5 +163,93 @@ test "two commands at once act as if one ran after the other" with scenarios {
     (first, second) =
       each((undoing, undoing), (undoing, "report site monday"), ("report site monday", undoing))
     check_concurrent(first, second)
+  })
+}
+
+fn recreate_level_3() {
+  io.make_folders("site/Level 3/Electrical")
+  io.save("site/Level 3/plan.pdf", "redrawn")
+}
+
+const merged: List<Text> = [
+  "Level 1/plan.pdf=one",
+  "Level 2/plan.pdf=two",
+  "Level 3/Electrical/panel.dwg=panel",
+  "Level 3/plan (put back).pdf=three",
+  "Level 3/plan.pdf=redrawn",
+]
+
+test "a merge prints its steps, and warns if the recreated folder has other rights" with scenarios {
+  after_a_drag(() => {
+    recreate_level_3()
+    file_details.chmod("site/Level 2/Level 3", 0o700)
+    result = run_command("undo site monday {first_code()}")
+    expect result.exit_code == 0 and site_files() == merged
+    expect result.stdout == """
+      moved "Level 2/Level 3/Electrical/panel.dwg" -> "Level 3/Electrical/panel.dwg"
+      removed the emptied folder "Level 2/Level 3/Electrical"
+      moved "Level 2/Level 3/plan.pdf" -> "Level 3/plan (put back).pdf"
+      removed the emptied folder "Level 2/Level 3"
+
+      """
+    expect result.stderr
+      == `undrag: "Level 3" has mode 755 and group 0, `
+        + "but \"Level 2/Level 3\" had mode 700 and group 0\n"
+  })
+}
+
+test "a merge that's cut short loses nothing, and the same command finishes it" with scenarios {
+  after_a_drag(() => {
+    recreate_level_3()
+    command = "undo site monday {first_code()}"
+    result = simulate(() => run_command(command))
+    if result.exit_code == 0 { expect site_files() == merged }
+    expect site_contents() == ["one", "panel", "redrawn", "three", "two"]
+    expect read_file("site/Level 3/plan.pdf") == "redrawn"
+
+    // On a disk with no journal, a power cut can leave a file under both names of its rename. No
+    // file is ever deleted, so both names then come back.
+    var expected = copy merged
+    for second_name in [
+      "Level 3/Electrical/panel (put back).dwg=panel",
+      "Level 3/plan (put back 2).pdf=three",
+    ] {
+      if site_files().count(file => file.cut('=').1 == second_name.cut('=').1) == 2 {
+        expected.push(second_name)
+      }
+    }
+
+    expect run_command(command).exit_code == 0
+    expect site_files() == expected.sorted() and not io.exists("site/Level 2/Level 3")
+  })
+}
+
+const last_operation = 130
+
+// Runs the undo, and lets someone else act just before one of its file operations.
+fn undo_meanwhile(operation: Int, meanwhile: concurrent fn() -> Bool) -> Bool {
+  command = "undo site monday {first_code()}"
+  (_, acted) =
+    sim.pause_at_file_operation(operation, 1m, () => run_command(command), _ => meanwhile())
+  if operation == last_operation { expect acted is none }  // So no operation was left out.
+  acted == true
+}
+
+test "a file that's saved during an undo is never lost" with scenarios {
+  after_a_drag(() => {
+    recreate_level_3()
+    path: Path = if each(true, false) {
+      "site/Level 3/Electrical/panel.dwg"
+    } else {
+      "site/Level 2/Level 3/late.txt"
+    }
+
+    was_saved = undo_meanwhile(each(1..=last_operation), () => {
+      io.save_new(path, "late") catch _ { return false }
+      true
+    })
+
+    expect site_contents().join(" ")
+      == "{if was_saved { "late " } else { "" }}one panel redrawn three two"
   })
 }

@@ -19,7 +19,7 @@ type Planner {
 
 // What to do about a name that's taken. The planner only goes on to a later tactic when the earlier
 // ones are stuck, since the entry that has the name may be about to leave.
-type Tactic = wait | stand_beside
+type Tactic = wait | merge | stand_beside
 
 pub fn undo(compared: Comparison, approved: [Move]) -> List<Step> {
   var planner = Planner {
@@ -56,13 +56,42 @@ fn Planner.advance(edit self, waiting: [Move]) -> Bool {
 fn Planner.send_back(edit self, move: Move, tactic: Tactic) {
   name = @compared.was.entries[move.original].name
   home = @make_home(move)
-  if @draft.child(home, name) is none { return @draft.move(move.entry, home, name) }
+  occupant = @draft.child(home, name) else return @draft.move(move.entry, home, name)
 
   match tactic {
     :wait => {}
+    :merge => if @can_merge(move.entry, occupant) { @merge(move.entry, occupant) }
     :stand_beside => if @draft.nodes[move.entry].parent != home {
       @put_beside(move.entry, home, name)
     }
+  }
+}
+
+// A folder that only shares a name, because someone moved or renamed it there, has another role.
+// Mixing the two couldn't be undone.
+fn Planner.can_merge(self, source: Size, target: Size) -> Bool {
+  [source, target].all(at => @draft.nodes[at].is_folder and not @draft.nodes[at].is_unread)
+    and @draft.nodes[source].role == @draft.nodes[target].role
+}
+
+// Empties `source` into `target`, and removes it. What's already in `target` isn't touched.
+fn Planner.merge(edit self, source: Size, target: Size) {
+  var clashes = List<(Text, Size)>()
+  for (name, child) in @draft.nodes[source].children
+      .map((name, child) => (Text(name), child))
+      .sorted() {
+    match @draft.child(target, name) {
+      none => @draft.move(child, target, name)
+      some(occupant) if @can_merge(child, occupant) => @merge(child, occupant)
+      some(_) => clashes.push((name, child))
+    }
+  }
+
+  // These come last, so that a spare name can't take one that another entry has of its own.
+  for (name, child) in clashes { @put_beside(child, target, name) }
+  @draft.remove_folder(source, target)
+  if @draft.nodes[source].role is some(role) and @current[role] == source {
+    @current[role] = target
   }
 }
 
@@ -76,7 +105,7 @@ fn Planner.put_beside(edit self, entry: Size, folder: Size, name: Str) {
 fn Planner.is_back(self, move: Move) -> Bool {
   before = @compared.was.entries[move.original]
   node = @draft.nodes[move.entry]
-  node.name == before.name and @draft.nodes[node.parent].role == before.parent
+  node.is_removed or (node.name == before.name and @draft.nodes[node.parent].role == before.parent)
 }
 
 // The way to the folder that an entry left. `reached` is the last folder on it that exists, and

@@ -9,6 +9,11 @@ fn Site.take_steps(edit self, steps: [Step]) {
         expect @can_create(at.path())
         @create(at.path(), is_folder: true)
       }
+      :remove_folder(_, at, _) => {
+        expect @item(at.path()).is_folder
+        expect @paths().count(path => sites.is_within(path, at.path())) == 1
+        @remove(at.path())
+      }
     }
   }
 }
@@ -100,4 +105,42 @@ test "two folders that changed places both go back, or one stands beside the oth
   var expected = copy site
   expected.move("West/Photos", "East/Photos (put back)")
   expect site.undone(before, ["East/Photos"]) == expected
+}
+
+test "a folder is merged into its recreation, at every level" {
+  var site = building()
+  site.move("Level 3", "Level 2/Level 3")
+  for path in ["Photos/old.jpg", "plan (put back).pdf"] { site.add("Level 2/Level 3/{path}") }
+  for path in ["Photos/new.jpg", "plan.pdf", "Electrical/panel.dwg/"] { site.add("Level 3/{path}") }
+
+  var expected = copy site
+  for (from, to) in [
+    ("Electrical/lights.dwg", "Electrical/lights.dwg"),
+    ("Electrical/panel.dwg", "Electrical/panel (put back).dwg"),
+    ("Photos/old.jpg", "Photos/old.jpg"),
+    ("plan (put back).pdf", "plan (put back).pdf"),
+    ("plan.pdf", "plan (put back 2).pdf"),
+  ] {
+    expected.move("Level 2/Level 3/{from}", "Level 3/{to}")
+  }
+
+  expected.remove("Level 2/Level 3")
+  expect site.undone(building(), ["Level 3"]) == expected
+}
+
+test "a folder can be merged into a recreation that it was dropped in" {
+  var site = building()
+  site.add("New folder/")
+  site.move("Level 3", "New folder/Level 3")
+  site.move("New folder", "Level 3")
+  expect site.undone(building(), ["Level 3"]).paths() == building().paths()
+}
+
+test "a folder isn't merged with another that was renamed to its name" {
+  var site = building()
+  site.move("Level 3", "Archive/Level 3")
+  site.move("Level 2", "Level 3")
+  var expected = copy site
+  expected.move("Archive/Level 3", "Level 3 (put back)")
+  expect site.undone(building(), ["Level 3"]) == expected
 }

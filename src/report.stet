@@ -5,7 +5,7 @@ import ./draft { Step }
 import ./drags { Drag }
 import ./plan { Blocked }
 import ./ranking
-import ./tree { Tree }
+import ./tree { Access, Tree }
 
 const files_shown = 5
 
@@ -61,10 +61,24 @@ pub fn of_step(step: Step, is_done: Bool) -> Text {
   (done, planned, object) = match step {
     :move(_, from, to) => ("moved", "move", "{quoted(from.path())} -> {quoted(to.path())}")
     :make_folder(at, _) => ("made", "make", "the folder {quoted(at.path())}")
+    :remove_folder(_, at, _) => ("removed", "remove", "the emptied folder {quoted(at.path())}")
   }
 
   if is_done { "{done} {object}" } else { "would {planned} {object}" }
 }
+
+// A merge leaves the recreated folder's rights as they are, which may let other people in.
+pub fn of_changed_rights(now: Tree, step: Step) -> Text? {
+  :remove_folder(entry, _, successor) = step else return none
+
+  // A folder that this undo made isn't in today's tree, and has the inventory's rights.
+  before = (try now.entries.get(entry)).access
+  after = (try now.entries.get(successor)).access
+  if before.mode == after.mode and before.group == after.group { return none }
+  "{quoted(now.path(successor))} has {rights(after)}, but {quoted(now.path(entry))} had {rights(before)}"
+}
+
+fn rights(access: Access) -> Text { "mode {access.mode.to_radix(8, 3)} and group {access.group}" }
 
 pub fn of_blocked(was: Tree, blocked: Blocked) -> Text {
   "{quoted(was.path(blocked.move.original))} can't go back: {blocked.obstacle.text}"

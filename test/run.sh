@@ -38,6 +38,23 @@ test ! -e 'site/Level 3'
 expect_exit 0 "$PROGRAM" undo site monday "$drag"
 expect_text 'site/Level 3/added.txt' new
 
+# A merge moves pipes, links and names that aren't UTF-8, and follows no link that's in its way.
+odd=$(printf 'caf\351.txt')
+mv 'site/Level 3' 'site/Level 2'
+mkdir outside 'site/Level 3' 'site/Level 2/Level 3/Photos'
+ln -s ../../outside 'site/Level 3/Photos'
+echo slab > 'site/Level 2/Level 3/Photos/slab.jpg'
+echo dragged > "site/Level 2/Level 3/$odd"
+echo recreated > "site/Level 3/$odd"
+expect_exit 0 "$PROGRAM" undo site monday "$drag"
+test -p 'site/Level 3/pipe'
+test -L 'site/Level 3/loop'
+test ! -e 'site/Level 2/Level 3'
+test ! -e outside/slab.jpg
+expect_text 'site/Level 3/Photos (put back)/slab.jpg' slab
+expect_text "site/Level 3/$odd" recreated
+expect_text "site/Level 3/${odd%.txt} (put back).txt" dragged
+
 # These need a disk that keeps birth times.
 if [ "$(stat -c %W site)" != 0 ]; then
   expect_exit 1 "$PROGRAM" report 'site/Level 2' monday
