@@ -1,4 +1,5 @@
-import ./sites { Site, building, site_of }
+import random
+import ./sites { Item, Site, building, site_of }
 
 // Takes the steps as a disk would that refuses to overwrite anything.
 fn Site.take_steps(edit self, steps: [Step]) {
@@ -143,4 +144,146 @@ test "a folder isn't merged with another that was renamed to its name" {
   var expected = copy site
   expected.move("Archive/Level 3", "Level 3 (put back)")
   expect site.undone(building(), ["Level 3"]) == expected
+}
+
+// Generated histories use few names, so that entries often want the same one. A u8 picks a path.
+type Name = a | b | c
+
+type Change =
+  | drag(u8, u8)
+  | drag_and_recreate(u8, u8)
+  | rename(u8, Name)
+  | save(u8, Name)
+  | make_folder(u8, Name)
+  | delete(u8)
+
+type History = List<Change> where it.size <= 24
+
+fn crowded() -> Site {
+  site_of(["a/a/a", "a/b/a", "a/b/b/c", "b/a/b", "b/b/", "b/c", "c/a/c/a"])
+}
+
+fn Site.pick(self, choice: u8, only_folders: Bool = false) -> Text {
+  paths = @paths().filter(path => @item(path).is_folder or not only_folders)
+  paths[Int(choice) % paths.size]
+}
+
+fn Site.pick_place(self, choice: u8, name: Str) -> Text {
+  "{@pick(choice, only_folders: true)}/{name}".trim_prefix("/")
+}
+
+fn Site.change(edit self, change: Change) {
+  match change {
+    :drag(entry, folder) | :drag_and_recreate(entry, folder) => {
+      from = @pick(entry)
+      to = @pick_place(folder, sites.name_of(from))
+      if not @can_move(from, to) { return }
+      @move(from, to)
+      if change is :drag_and_recreate(_, _) { @create(from, @item(to).is_folder) }
+    }
+    :rename(entry, name) => {
+      from = @pick(entry)
+      to = "{from.trim_suffix(sites.name_of(from))}{name}"
+      if @can_move(from, to) { @move(from, to) }
+    }
+    :save(folder, name) => {
+      path = @pick_place(folder, name.name)
+      if @items.get(path)?.is_folder != true { @create(path, is_folder: false) }
+    }
+    :make_folder(folder, name) => {
+      path = @pick_place(folder, name.name)
+      if @can_create(path) { @create(path, is_folder: true) }
+    }
+    :delete(entry) => if @pick(entry) != "" { @remove(@pick(entry)) }
+  }
+}
+
+fn Site.path_of(self, item: Item) -> Text? { @paths().first_where(path => @item(path) == item) }
+fn Site.holder(self, path: Str) -> Item { @item(sites.folder_of(path)) }
+
+test "undoing every drag restores the inventory's tree" (drags: List<(u8, u8)>) {
+  var site = crowded()
+  for (entry, folder) in drags { site.change(:drag(entry, folder)) }
+  compared = Comparison(crowded().tree(), site.tree())
+  expect compared.moves().size <= drags.size
+  site.take_steps(undo(compared, compared.moves()))
+  expect site == crowded()
+}
+
+// Approves the moves that the bits of `approvals` choose, and checks the rules on the outcome.
+fn check_rules(history: [Change], approvals: u8) {
+  yesterday = crowded()
+  var before = copy yesterday
+  for change in history { before.change(change) }
+  compared = Comparison(yesterday.tree(), before.tree())
+  approved = compared.moves().filter(move => ((approvals >> (move.original % 8)) & 1) == 0)
+  var after = copy before
+  after.take_steps(undo(compared, approved) catch _ { return })
+
+  approved_paths = approved.map(move => compared.now.path(move.entry))
+  for path, item in before.items {
+    if path == "" { continue }
+    is_carried = approved_paths.any(top => sites.is_within(path, top))
+    if not is_carried { expect after.path_of(item) == path }
+
+    // No file is lost. A folder may have been merged.
+    new_path = after.path_of(item) else {
+      expect item.is_folder
+      continue
+    }
+
+    // What wasn't approved stays in its folder, or goes to the one that took that folder in.
+    if approved_paths.has(path) { continue }
+    if after.path_of(before.holder(path)) is not none {
+      expect after.holder(new_path) == before.holder(path)
+      expect sites.name_of(new_path) == sites.name_of(path)
+    }
+
+    for other, sibling in before.items {
+      if other == "" or approved_paths.has(other) or before.holder(other) != before.holder(path) {
+        continue
+      }
+
+      if after.path_of(sibling) is some(beside) {
+        expect after.holder(beside) == after.holder(new_path)
+      }
+    }
+  }
+
+  // What was approved is in the folder that it left, if that still exists.
+  for move in approved {
+    new_path = after.path_of(before.item(compared.now.path(move.entry))) else continue
+    old_path = compared.was.path(move.original)
+    expect sites.name_of(new_path).starts_with(sites.name_of(old_path))
+    if after.path_of(yesterday.holder(old_path)) is some(home) {
+      expect sites.folder_of(new_path) == home
+    }
+  }
+}
+
+test "the rules hold whatever happened, and whatever is approved" (
+  history: History,
+  approvals: u8,
+) {
+  check_rules(history, approvals)
+}
+
+// Generated lists are mostly short, and the hard cases take several drags that cross.
+test "the rules hold after long histories" (seed: u64) {
+  var rng = random.new(seed)
+  for _ in 0..10 {
+    history = List.filled_by(20, _ => {
+      (first, second, name) = (u8(rng.below(256)), u8(rng.below(256)), Name.all[rng.below(3)])
+      match rng.below(12) {
+        0..=2 => Change.drag(first, second)
+        3..=6 => :drag_and_recreate(first, second)
+        7 => :rename(first, name)
+        8 => :save(first, name)
+        9..=10 => :make_folder(first, name)
+        else => :delete(first)
+      }
+    })
+
+    for approvals in [0, u8(rng.below(256))] { check_rules(history, approvals) }
+  }
 }
