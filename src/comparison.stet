@@ -1,4 +1,5 @@
 // Compares today's tree with an inventory, and finds the entries that have left their folders.
+import ./copies
 import ./pairs { Pairs }
 import ./tree { Tree, root }
 
@@ -16,7 +17,9 @@ pub data Move { original: Size, entry: Size }
 
 pub fn Comparison.new(take was: Tree, take now: Tree) -> Comparison {
   var found = pairs.by_identity(was, now)
+  copies.add_folders(edit found, was, now)
   found.add_by_place(was, now, root)
+  copies.add_files(edit found, was, now)
 
   var roles = copy found.original, recreated = Set<Size>()
   for at, entry in now.entries {

@@ -1,10 +1,4 @@
-import ./sites { Site, building }
-
-fn moves_between(before: Site, after: Site) -> List<Text> {
-  compared = Comparison(before.tree(), after.tree())
-  compared.moves()
-    .map(move => "{compared.was.path(move.original)} > {compared.now.path(move.entry)}")
-}
+import ./sites { Site, building, moves_between }
 
 test "a folder that moved whole is one move, whatever was done in it since" {
   before = Site { ..building(), has_birth_times: each(true, false) }

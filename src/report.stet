@@ -20,6 +20,13 @@ pub fn of_drags(compared: Comparison, shows_all: Bool) -> Text {
     report.add(
       if drag.size == 1 { one_entry(compared, drag) } else { many_files(compared, drag, shows_all) }
     )
+    if drag.any(
+      move => compared.was.entries[move.original].identity
+        != compared.now.entries[move.entry].identity
+    ) {
+      report.add("  ? a copy, recognized by names and sizes\n")
+    }
+
     for clue in ranked.clues {
       report.add("  {if clue.points > 0 { "+" } else { "-" }} {clue.text}\n")
     }

@@ -19,3 +19,12 @@ test "a name can't forge a line of the report" {
   expect of_drags(Comparison(building().tree(), site.tree()), shows_all: false)
     .contains("  file \"Level 1/plan.pdf\" -> \"x\u{fffd}forged\"\n")
 }
+
+test "a report says when a drag was only recognized as a copy" {
+  var site = building()
+  site.move("Level 3", "Level 2/Level 3")
+  is_copy = each(false, true)
+  if is_copy { site.replace_with_copy("Level 2/Level 3", keeps_times: true) }
+  expect of_drags(Comparison(building().tree(), site.tree()), shows_all: false).contains("? a copy")
+    == is_copy
+}

@@ -1,6 +1,7 @@
 // A plain model of a shared tree, for tests. It's a table of paths, which people change as they
 // would a disk.
 import system { FileTime }
+import ./comparison { Comparison }
 import ./tree { Access, Entry, Identity, Tree }
 
 pub data Item { inode: Int, born: Int, is_folder: Bool, size: Int, modified: Int }
@@ -66,6 +67,15 @@ pub fn Site.move(edit self, from: Str, to: Str) {
   @remove(from)
 }
 
+pub fn Site.replace_with_copy(edit self, top: Str, keeps_times: Bool) {
+  for path in @paths().filter(path => is_within(path, top)) {
+    @clock += 1
+    item = @item(path)
+    modified = if keeps_times { item.modified } else { @clock }
+    @items[path] = Item { ..item, inode: @clock, born: @clock, modified }
+  }
+}
+
 pub fn Site.remove(edit self, top: Str) { @items.retain((path, _) => not is_within(path, top)) }
 
 pub fn Site.paths(self) -> List<Text> { @items.keys().sorted() }
@@ -89,4 +99,10 @@ pub fn Site.tree(self) -> Tree {
   })
 
   Tree.of(entries) else panic("a site is a tree")
+}
+
+pub fn moves_between(before: Site, after: Site) -> List<Text> {
+  compared = Comparison(before.tree(), after.tree())
+  compared.moves()
+    .map(move => "{compared.was.path(move.original)} > {compared.now.path(move.entry)}")
 }

@@ -1,0 +1,145 @@
+// Recognizes what was moved by copying it and deleting the original, as some tablet apps and sync
+// clients do. Such an entry has a new inode, so only its names and sizes can tell.
+import system { FileTime }
+import ./pairs { Pairs }
+import ./tree { Tree, root }
+
+// A file with more lookalikes than this, such as Thumbs.db, says nothing about where its folder
+// went.
+const max_lookalikes = 64
+
+// Pairs a folder with a new one of the same name that holds what has gone missing from it. Each
+// missing entry gives two votes to a folder that has it, or one if it has been edited there, and a
+// folder needs more votes than there are missing entries.
+pub fn add_folders(edit pairs: Pairs, was: Tree, now: Tree) {
+  tally = count_votes(pairs, was, now)
+  var candidates = List<Candidate>()
+  for (original, entry), votes in tally.votes {
+    if votes > tally.missing[original] {
+      candidates.push(Candidate { original, entry, votes, depth: was.path(original).count("/") })
+    }
+  }
+
+  // An outer folder goes first, and settles the folders inside it.
+  candidates.sort_by(each => (-each.votes, each.depth))
+  var contested_originals = Set<Size>(), contested_entries = Set<Size>()
+  for equals in candidates.chunks_by(each => (each.votes, each.depth)) {
+    open = equals.filter(each => pairs.are_free(each.original, each.entry))
+    contested_originals.extend(repeated(open.map(each => each.original)))
+    contested_entries.extend(repeated(open.map(each => each.entry)))
+    for each in open {
+      if contested_originals.has(each.original) or contested_entries.has(each.entry) { continue }
+      if not pairs.are_free(each.original, each.entry) { continue }
+      pairs.add(each.original, each.entry)
+      pairs.add_by_place(was, now, each.original)
+    }
+  }
+}
+
+data Candidate { original: Size, entry: Size, votes: Int, depth: Int }
+
+fn repeated(items: [Size]) -> List<Size> {
+  var seen = Set<Size>()
+  items.filter(item => not seen.add(item))
+}
+
+// `missing` counts the entries missing below each original, and `votes` is by original and entry.
+data Tally { missing: List<Int>, votes: Map<(Size, Size), Int> = Map() }
+
+fn count_votes(pairs: Pairs, was: Tree, now: Tree) -> Tally {
+  var by_place = copy pairs
+  by_place.add_by_place(was, now, root)
+  strays = Strays(by_place, now)
+
+  var tally = Tally { missing: List.filled(was.entries.size, 0) }
+  for original, before in was.entries {
+    if pairs.current[before.parent] is not none or not is_missing(by_place, was, now, original) {
+      continue
+    }
+
+    same = pairs.current[original]
+    lookalikes: List<Size> = if same is some(entry) {
+      [entry]
+    } else {
+      strays.like(was, original) else continue
+    }
+
+    var folder = before.parent
+    while pairs.current[folder] is none {
+      tally.missing[folder] += 1
+      folder = was.entries[folder].parent
+    }
+
+    for lookalike in lookalikes {
+      weight = if same is not none or now.entries[lookalike].size == before.size { 2 } else { 1 }
+      var home = before.parent, place = now.entries[lookalike].parent
+      while pairs.current[home] is none
+          and by_place.original[place] is none
+          and was.entries[home].name == now.entries[place].name {
+        tally.votes.get_or_insert((home, place), 0) += weight
+        (home, place) = (was.entries[home].parent, now.entries[place].parent)
+      }
+    }
+  }
+
+  tally
+}
+
+// A folder that's gone doesn't count, since its files do.
+fn is_missing(by_place: Pairs, was: Tree, now: Tree, original: Size) -> Bool {
+  before = was.entries[original]
+  entry = by_place.current[original] else return before.kind is not :folder
+  after = now.entries[entry]
+  by_place.current[before.parent] != after.parent
+    or (before.kind is not :folder and before.size != after.size)
+}
+
+// The files that the inventory doesn't account for, by their folder's name and their own. Each is
+// listed both with its size and without.
+type Strays { files: Map<(Text, Text, Int?), List<Size>> }
+
+fn Strays.new(by_place: Pairs, now: Tree) -> Strays {
+  var files = Map<(Text, Text, Int?), List<Size>>()
+  for at, entry in now.entries {
+    if entry.kind is :folder or by_place.original[at] is not none { continue }
+    if by_place.original[entry.parent] is not none { continue }
+    for key in stray_keys(now, at) { files.get_or_insert(key, []).push(at) }
+  }
+
+  Strays { files }
+}
+
+// Returns none if there are too many to mean anything.
+fn Strays.like(self, was: Tree, original: Size) -> List<Size>? {
+  for key in stray_keys(was, original) {
+    found = @files.get(key) else return []
+    if found.size <= max_lookalikes { return found }
+  }
+
+  none
+}
+
+fn stray_keys(tree: Tree, file: Size) -> List<(Text, Text, Int?)> {
+  entry = tree.entries[file]
+  folder_name = tree.entries[entry.parent].name
+  [(folder_name, entry.name, none), (folder_name, entry.name, entry.size)]
+}
+
+// Pairs a missing file with a new one, if they alone have that name, size and modification time.
+pub fn add_files(edit pairs: Pairs, was: Tree, now: Tree) {
+  arrivals = unpaired_files(now, pairs.original)
+  for key, originals in unpaired_files(was, pairs.current) {
+    if originals is [original] and arrivals.get(key) is some([entry]) { pairs.add(original, entry) }
+  }
+}
+
+fn unpaired_files(tree: Tree, partners: [Size?]) -> Map<(Text, Int, FileTime), List<Size>> {
+  var files = Map<(Text, Int, FileTime), List<Size>>()
+  for at, entry in tree.entries {
+    if partners[at] is none and entry.kind is not :folder {
+      files.get_or_insert((entry.name, entry.size, entry.modified), []).push(at)
+    }
+  }
+
+  files
+}

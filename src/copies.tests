@@ -1,0 +1,63 @@
+import ./sites { building, moves_between, site_of }
+
+test "a folder that was copied and deleted is one move, even if it's edited and recreated" {
+  var site = building()
+  site.move("Level 3", "Level 2/Level 3")
+  site.replace_with_copy("Level 2/Level 3", keeps_times: each(true, false))
+  for name in ["plan.pdf", "Electrical/panel.dwg", "new.txt"] { site.add("Level 2/Level 3/{name}") }
+  if each(false, true) { site.add("Level 3/Electrical/lights.dwg") }
+  expect moves_between(building(), site) == ["Level 3 > Level 2/Level 3"]
+}
+
+test "a folder that a sync client moved a file at a time is one move" {
+  var site = building()
+  site.add("Level 2/Level 3/Electrical/")
+  for name in ["plan.pdf", "Electrical/lights.dwg", "Electrical/panel.dwg"] {
+    site.move("Level 3/{name}", "Level 2/Level 3/{name}")
+  }
+
+  site.remove("Level 3")
+  expect moves_between(building(), site) == ["Level 3 > Level 2/Level 3"]
+}
+
+test "a tree that was restored from a backup has only its real moves" {
+  var site = building()
+  for top in ["Archive", "Level 1", "Level 2", "Level 3"] {
+    site.replace_with_copy(top, keeps_times: true)
+  }
+
+  expect moves_between(building(), site) == []
+
+  site.move("Level 3", "Level 2/Level 3")
+  site.move("Level 1/plan.pdf", "Archive/plan.pdf")
+  expect moves_between(building(), site)
+    == ["Level 1/plan.pdf > Archive/plan.pdf", "Level 3 > Level 2/Level 3"]
+}
+
+test "a new folder that only has a deleted one's names isn't that folder" {
+  var site = building()
+  site.remove("Level 3/Electrical")
+  for name in ["lights.dwg", "panel.dwg"] { site.add("Level 1/Electrical/{name}") }
+  expect moves_between(building(), site) == []
+}
+
+test "a copy that could be of either of two folders isn't guessed at" {
+  var before = site_of(["East/Forms/permit.pdf", "West/Forms/permit.pdf", "Yard/"])
+  before.item("West/Forms/permit.pdf").size = before.item("East/Forms/permit.pdf").size
+  var site = copy before
+  site.move("East/Forms", "Yard/Forms")
+  site.replace_with_copy("Yard/Forms", keeps_times: false)
+  expect moves_between(before, site) == ["East/Forms > Yard/Forms"]
+
+  site.remove("West/Forms")
+  expect moves_between(before, site) == []
+}
+
+test "a copied tower is one move, though all its floors use the same names" {
+  var before = site_of(["Yard/"])
+  for floor in 0..=max_lookalikes { before.add("Tower/Level {floor}/Electrical/panel.dwg") }
+  var site = copy before
+  site.move("Tower", "Yard/Tower")
+  site.replace_with_copy("Yard/Tower", keeps_times: false)
+  expect moves_between(before, site) == ["Tower > Yard/Tower"]
+}
