@@ -15,8 +15,13 @@ pub type Comparison {
 
 pub data Move { original: Size, entry: Size }
 
-pub fn Comparison.new(take was: Tree, take now: Tree) -> Comparison {
+// `known` has any copied folders that an earlier comparison recognized.
+pub fn Comparison.new(take was: Tree, take now: Tree, known: [Move] = []) -> Comparison {
   var found = pairs.by_identity(was, now)
+  for move in known {
+    if found.are_free(move.original, move.entry) { found.add(move.original, move.entry) }
+  }
+
   copies.add_folders(edit found, was, now)
   found.add_by_place(was, now, root)
   copies.add_files(edit found, was, now)

@@ -61,3 +61,14 @@ test "a copied tower is one move, though all its floors use the same names" {
   site.replace_with_copy("Yard/Tower", keeps_times: false)
   expect moves_between(before, site) == ["Tower > Yard/Tower"]
 }
+
+test "a copy is found though the recreated folder reuses the deleted one's inode number" {
+  var before = building()
+  before.has_birth_times = each(true, false)
+  var site = copy before
+  site.move("Level 3", "Level 2/Level 3")
+  site.replace_with_copy("Level 2/Level 3", keeps_times: false)
+  site.add("Level 3/")
+  site.item("Level 3").inode = before.item("Level 3").inode
+  expect moves_between(before, site) == ["Level 3 > Level 2/Level 3"]
+}

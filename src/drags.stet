@@ -45,6 +45,32 @@ fn whereabouts(compared: Comparison, entry: Size) -> Text {
   }
 }
 
+// A merge that was cut short may leave too little in a copied folder to recognize it by. Its code
+// still says which folder it is, so this compares again if a code names such a one.
+pub fn recall(take compared: Comparison, codes: [Text]) -> Comparison {
+  given = Set.of(codes)
+  sources = Set.of(codes.map(each => Text(each.cut('-').0)))
+  var originals_by_name = Map<Text, List<Size>>()
+  for original, before in compared.was.entries {
+    if before.kind is :folder and sources.has(source_code(compared.was.path(original))) {
+      originals_by_name.get_or_insert(before.name, []).push(original)
+    }
+  }
+
+  var known = List<Move>()
+  for entry, after in compared.now.entries {
+    if after.kind is not :folder { continue }
+    originals = originals_by_name.get(after.name) else continue
+    for original in originals {
+      move = Move { original, entry }
+      if given.has(code(compared, [move])) { known.push(move) }
+    }
+  }
+
+  if known.all(move => compared.pairs.current[move.original] == move.entry) { return compared }
+  Comparison(compared.was, compared.now, known)
+}
+
 pub data UnknownCode { code: Text }
 
 pub UnknownCode is Shown {

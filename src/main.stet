@@ -77,7 +77,7 @@ fn undo(tree: Path, file: Path, codes: [Text], is_dry_run: Bool) -> u8 {
   was = load_inventory(file)
   top = io.Folder.open_to_edit(tree)
   _lock = top.lock()
-  compared = compare(was, scan_and_warn(top).tree)
+  compared = drags.recall(compare(was, scan_and_warn(top).tree), codes)
   approval = drags.approve(compared, codes)
   steps = plan.undo(compared, approval.moves) catch blocked {
     warn(report.of_blocked(compared.was, blocked))

@@ -253,3 +253,26 @@ test "a file that's saved during an undo is never lost" with scenarios {
       == "{if was_saved { "late " } else { "" }}one panel redrawn three two"
   })
 }
+
+test "a merge of a copied folder that's cut short is finished by the same command" with scenarios {
+  with_site(() => {
+    expect run_command("inventory site monday").exit_code == 0
+    io.make_folders("site/Level 2/Level 3/Electrical")
+    io.save("site/Level 2/Level 3/Electrical/panel.dwg", "panel")
+    io.save("site/Level 2/Level 3/plan.pdf", "three")
+    io.save("site/Level 2/Level 3/snags.txt", "added")
+    io.remove_tree("site/Level 3")
+    recreate_level_3()
+
+    command = "undo site monday {first_code()}"
+    changes_made = each(0..=30)
+    main_host().edit_disk(disk => { disk.failing_changes = [changes_made] })
+    first = run_command(command)
+    if changes_made == 30 { expect first.exit_code == 0 }  // So no change was left out.
+
+    main_host().edit_disk(disk => { disk.failing_changes = [] })
+    expect run_command(command).exit_code == 0
+    expect site_files() == merged + ["Level 3/snags.txt=added"]
+    expect not io.exists("site/Level 2/Level 3")
+  })
+}

@@ -50,12 +50,14 @@ fn sole_holders(tree: Tree) -> Map<(Identity, Kind), Size?> {
 
 // With no birth time, an inode number may have been reused, so something else has to agree too.
 fn is_corroborated(was: Tree, original: Size, now: Tree, entry: Size) -> Bool {
-  was.entries[original].name == now.entries[entry].name
-    or is_untouched(was.entries[original], now.entries[entry])
-    or was.children[original].any(child => {
-      now.child(entry, was.entries[child].name) is some(namesake)
-        and is_untouched(was.entries[child], now.entries[namesake])
-    })
+  if is_untouched(was.entries[original], now.entries[entry]) { return true }
+  for child in was.children[original] {
+    namesake = now.child(entry, was.entries[child].name) else continue
+    if is_untouched(was.entries[child], now.entries[namesake]) { return true }
+  }
+
+  // At its old path a name shows nothing, since a recreation would have it too.
+  was.entries[original].name == now.entries[entry].name and was.path(original) != now.path(entry)
 }
 
 fn is_untouched(before: Entry, after: Entry) -> Bool {
