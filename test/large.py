@@ -1,0 +1,74 @@
+#!/usr/bin/env python3
+"""Runs the built program on a large tree, and on a deep one. It starts in an empty folder.
+
+An argument sets the number of floors, each of which has 1,000 drawings.
+"""
+import os
+import re
+import subprocess
+import sys
+import time
+
+FLOORS = int(sys.argv[1]) if len(sys.argv) > 1 else 20
+
+
+def undrag(*arguments):
+    start = time.monotonic()
+    output = subprocess.check_output([os.environ["PROGRAM"], *arguments], text=True)
+    print(f"{arguments[0]} {arguments[1]}: {time.monotonic() - start:.1f} s")
+    return output
+
+
+def undo_all(tree, inventory, drag_count):
+    codes = re.findall(r"^\w{8}-\w{6}", undrag("report", tree, inventory), re.MULTILINE)
+    assert len(codes) == drag_count, codes
+    undrag("undo", tree, inventory, *codes)
+    assert undrag("report", tree, inventory) == "No drags since the inventory.\n"
+
+
+def listing(tree):
+    return sorted((folder, sorted(files)) for folder, _, files in os.walk(tree))
+
+
+def make_floor(path):
+    for trade in range(10):
+        os.makedirs(f"{path}/Trade {trade}")
+        for sheet in range(100):
+            open(f"{path}/Trade {trade}/sheet {sheet}.pdf", "w").close()
+
+
+def large_tree():
+    for floor in range(FLOORS):
+        make_floor(f"site/Level {floor}")
+    before = listing("site")
+    undrag("inventory", "site", "monday")
+
+    # One floor is dragged, one folder is dragged and recreated, and some loose files go together.
+    os.rename("site/Level 3", "site/Level 2/Level 3")
+    os.rename("site/Level 5/Trade 1", "site/Level 5/Trade 2/Trade 1")
+    os.mkdir("site/Level 5/Trade 1")
+    for name in os.listdir("site/Level 7/Trade 0"):
+        os.rename(f"site/Level 7/Trade 0/{name}", f"site/Level 7/{name}")
+
+    undo_all("site", "monday", 3)
+    assert listing("site") == before
+
+
+def deep_tree():
+    """Its paths are longer than Linux takes in one call."""
+    os.mkdir("deep")
+    folder = os.open("deep", os.O_RDONLY)
+    for _ in range(100):
+        os.mkdir("x" * 100, dir_fd=folder)
+        folder = os.open("x" * 100, os.O_RDONLY, dir_fd=folder)
+    os.mkdir("Level 3", dir_fd=folder)
+    undrag("inventory", "deep", "tuesday")
+
+    os.rename("Level 3", "deep/Level 3", src_dir_fd=folder)
+    undo_all("deep", "tuesday", 1)
+    assert os.listdir(folder) == ["Level 3"]
+    subprocess.check_call(["rm", "-r", "deep"])
+
+
+large_tree()
+deep_tree()
