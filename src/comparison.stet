@@ -12,6 +12,10 @@ pub type Comparison {
   pub readonly roles: List<Size?>,
   pub readonly recreated: Set<Size>,  // the originals that a recreated folder stands for
 }
+  claim @roles.size == @pairs.original.size
+  claim every at, original in @pairs.original {
+    original is none or @roles.get(at) == some(original)
+  }
 
 pub data Move { original: Size, entry: Size }
 
@@ -41,6 +45,19 @@ pub fn Comparison.new(take was: Tree, take now: Tree, known: [Move] = []) -> Com
 
 // Returns a move for each displaced entry, in the inventory's order.
 pub fn Comparison.moves(self) -> List<Move> {
+  // What's still in its own folder is never listed, wherever that folder has gone.
+  claim every move in result {
+    @pairs.original[@now.entries[move.entry].parent] != @was.entries[move.original].parent
+  }
+
+  // What has left a folder that still exists is always listed, unless it's in that one's
+  // recreation.
+  claim every original, current in @pairs.current {
+    if current is some(entry) and @has_left(original, entry) {
+      result.has(Move { original, entry })
+    }
+  }
+
   var moves = List<Move>()
   for original, current in @pairs.current {
     entry = current else continue
@@ -49,6 +66,14 @@ pub fn Comparison.moves(self) -> List<Move> {
   }
 
   moves
+}
+
+spec fn Comparison.has_left(self, original: Int, entry: Int) -> Bool {
+  @was.entries.get(original) is some(before)
+    and @now.entries.get(entry) is some(after)
+    and @pairs.current.get(before.parent) is some(some(_))
+    and @roles.get(after.parent) is some(role)
+    and role != before.parent
 }
 
 fn Comparison.is_displaced(self, move: Move) -> Bool {

@@ -56,10 +56,21 @@ pub fn Draft.is_within(self, entry: Size, top: Size) -> Bool {
   at == top
 }
 
+fn Draft.is_carried(self, entry: Size) -> Bool {
+  var at = entry
+  while at != root and not @approved.has(at) { at = @nodes[at].parent }
+  at != root
+}
+
 pub fn Draft.move(edit self, entry: Size, folder: Size, name: Str) {
   // Without approval, an entry may only pass between two folders that stand for the same one.
   require @approved.has(entry) or @nodes[folder].role == @nodes[@nodes[entry].parent].role
-  require @child(folder, name) is none and not @is_within(folder, entry)
+  require @child(folder, name) is none
+
+  if @is_within(folder, entry) { panic("a folder can't go inside itself") }
+  if not @is_carried(entry) {
+    panic("only what's approved may move, with what's inside it")
+  }
 
   from = @spot(@nodes[entry].parent, @nodes[entry].name)
   _ = @nodes[from.folder].children.swap_remove(from.name)

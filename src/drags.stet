@@ -78,15 +78,43 @@ pub UnknownCode is Shown {
 }
 
 // `in_place` has the originals that were approved, but are already back.
-pub data Approval { moves: List<Move>, in_place: List<Size> }
+pub data Approval { drags: List<Drag>, in_place: List<Size> }
+
+pub fn Approval.moves(self) -> List<Move> {
+  claim every move in result {
+    any drag in @drags { drag.has(move) }
+  }
+
+  // A file may have been named both by itself and as part of its drag.
+  var moves = Set<Move>()
+  for drag in @drags { moves.extend(drag) }
+  moves.keys()
+}
+
+// Returns all that can be approved: each drag, and each of its files alone.
+fn choices(compared: Comparison) -> List<Drag> {
+  var all = List<Drag>()
+  for drag in find(compared) {
+    all.push(drag)
+    if drag.size > 1 {
+      for move in drag { all.push([move]) }
+    }
+  }
+
+  all
+}
 
 pub fn approve(compared: Comparison, codes: [Text]) -> Approval {
-  var unused = Set.of(codes), moves = Set<Move>()
-  for drag in find(compared) {
-    if unused.swap_remove(code(compared, drag)) { moves.extend(drag) }
-    for move in drag {
-      if unused.swap_remove(code(compared, [move])) { moves.add(move) }
-    }
+  // A drag is only approved by the code that it has now.
+  claim if succeeds {
+    every drag in result.drags { codes.has(code(compared, drag)) }
+  }
+
+  var unused = Set.of(codes), drags = List<Drag>()
+  for drag in choices(compared) {
+    invariant every each in unused { codes.has(each) }
+
+    if unused.swap_remove(code(compared, drag)) { drags.push(drag) }
   }
 
   // Accepting these lets the same command be run again after it was cut short.
@@ -97,7 +125,7 @@ pub fn approve(compared: Comparison, codes: [Text]) -> Approval {
     in_place.push(original)
   }
 
-  Approval { moves: moves.keys(), in_place }
+  Approval { drags, in_place }
 }
 
 // Returns each code with the original that its first half names.

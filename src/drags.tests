@@ -36,8 +36,8 @@ test "a code approves its whole drag, or one of its files, and nothing else" {
   files = find(compared)[1]
   (both, second) = (code(compared, files), code(compared, files[1..]))
 
-  expect approve(compared, [second, second]) == Approval { moves: [files[1]], in_place: [] }
-  expect approve(compared, [both]) == Approval { moves: files, in_place: [] }
-  expect approve(compared, [both, second]) == Approval { moves: files, in_place: [] }
+  expect approve(compared, [second, second]) == Approval { drags: [[files[1]]], in_place: [] }
+  expect approve(compared, [both]) == Approval { drags: [files], in_place: [] }
+  expect approve(compared, [both, second]).moves() == files
   expect approve(compared, [both, each("", "1", second[..8])]) fails UnknownCode { .. }
 }

@@ -1,5 +1,6 @@
 // The command line, and what each command does.
 import cli
+import file_details
 import io
 import system
 import ./apply { Worksite }
@@ -10,6 +11,19 @@ import ./plan
 import ./report
 import ./scan { Scan }
 import ./tree { Tree }
+
+// No call that can overwrite or delete a file is ever made.
+claim never uses files except [
+  files.read,
+  io.save_new_private,
+  io.Folder.open_to_edit,
+  io.Folder.lock,
+  io.Folder.sync_tree,
+  io.Folder.rename_new,
+  io.Folder.make_folders,
+  io.Folder.remove_folder_if_empty,
+  file_details.set_metadata,
+]
 
 // Finds what was dragged astray in a shared tree since an inventory, and puts it back.
 type Command =
@@ -65,6 +79,8 @@ fn take_inventory(tree: Path, file: Path) -> u8 {
 }
 
 fn report_drags(tree: Path, file: Path, shows_all: Bool) -> u8 {
+  claim never uses files except [files.read, io.Folder.lock]
+
   was = load_inventory(file)
   now = look_at(tree)
   code = exit_code(now)
@@ -74,12 +90,28 @@ fn report_drags(tree: Path, file: Path, shows_all: Bool) -> u8 {
 }
 
 fn undo(tree: Path, file: Path, codes: [Text], is_dry_run: Bool) -> u8 {
+  claim never uses files except [
+    files.read,
+    io.Folder.open_to_edit,
+    io.Folder.lock,
+    io.Folder.sync_tree,
+    Worksite.apply,
+  ]
+  claim if is_dry_run { Worksite.apply never called }
+
+  // Nothing changes until every code has been accepted, and then only by the plan for those codes.
+  claim before plan.undo(_, moves) {
+    last drags.approve(_, codes) returned accepted and moves == accepted.moves()
+  }
+
+  claim before Worksite.apply(_, taken) { last plan.undo returned planned and planned.has(taken) }
+
   was = load_inventory(file)
   top = io.Folder.open_to_edit(tree)
   _lock = top.lock()
   compared = drags.recall(compare(was, scan_and_warn(top).tree), codes)
   approval = drags.approve(compared, codes)
-  steps = plan.undo(compared, approval.moves) catch blocked {
+  steps = plan.undo(compared, approval.moves()) catch blocked {
     warn(report.of_blocked(compared.was, blocked))
     return 1
   }
