@@ -61,7 +61,7 @@ fn count_votes(pairs: Pairs, was: Tree, now: Tree) -> Tally {
     lookalikes: List<Size> = if same is some(entry) {
       [entry]
     } else {
-      strays.like(was, original) else continue
+      strays.like(was, original, now) else continue
     }
 
     var folder = before.parent
@@ -94,35 +94,47 @@ fn is_missing(by_place: Pairs, was: Tree, now: Tree, original: Size) -> Bool {
     or (before.kind is not :folder and before.size != after.size)
 }
 
-// The files that the inventory doesn't account for, by their folder's name and their own. Each is
-// listed both with its size and without.
-type Strays { files: Map<(Text, Text, Int?), List<Size>> }
+// What the inventory doesn't account for: folders by name, and their files by both names.
+type Strays { folders: Map<Text, List<Size>> = Map(), files: Map<(Text, Text), List<Size>> = Map() }
 
 fn Strays.new(by_place: Pairs, now: Tree) -> Strays {
-  var files = Map<(Text, Text, Int?), List<Size>>()
+  var strays = Strays {}
   for at, entry in now.entries {
-    if entry.kind is :folder or by_place.original[at] is not none { continue }
-    if by_place.original[entry.parent] is not none { continue }
-    for key in stray_keys(now, at) { files.get_or_insert(key, []).push(at) }
+    if by_place.original[at] is not none { continue }
+    if entry.kind is :folder {
+      strays.folders.get_or_insert(entry.name, []).push(at)
+    } else if by_place.original[entry.parent] is none {
+      strays.files.get_or_insert((now.entries[entry.parent].name, entry.name), []).push(at)
+    }
   }
 
-  Strays { files }
+  strays
 }
 
-// Returns none if there are too many to mean anything.
-fn Strays.like(self, was: Tree, original: Size) -> List<Size>? {
-  for key in stray_keys(was, original) {
-    found = @files.get(key) else return []
-    if found.size <= max_lookalikes { return found }
+// Returns the files that may be copies of this one, or none if there are too many to mean anything.
+fn Strays.like(self, was: Tree, original: Size, now: Tree) -> List<Size>? {
+  file = was.entries[original]
+  namesakes = @files.get((was.entries[file.parent].name, file.name)) else return []
+  if namesakes.size <= max_lookalikes { return namesakes }
+
+  // Every floor may use the same names, so come down from a folder with a rarer one.
+  var way_down: List<Size> = [original], folder = file.parent
+  while folder != root {
+    starts = @folders.get(was.entries[folder].name) else return []
+    if starts.size <= max_lookalikes {
+      var found = copy starts
+      for step in reverse way_down {
+        found = found.filter_map(at => now.child(at, was.entries[step].name))
+      }
+
+      return found.filter(at => namesakes.get(namesakes.partition_point(each => each < at)) == at)
+    }
+
+    way_down.push(folder)
+    folder = was.entries[folder].parent
   }
 
   none
-}
-
-fn stray_keys(tree: Tree, file: Size) -> List<(Text, Text, Int?)> {
-  entry = tree.entries[file]
-  folder_name = tree.entries[entry.parent].name
-  [(folder_name, entry.name, none), (folder_name, entry.name, entry.size)]
 }
 
 // Pairs a missing file with a new one, if they alone have that name, size and modification time.

@@ -56,6 +56,10 @@ test "a copy that could be of either of two folders isn't guessed at" {
 test "a copied tower is one move, though all its floors use the same names" {
   var before = site_of(["Yard/"])
   for floor in 0..=max_lookalikes { before.add("Tower/Level {floor}/Electrical/panel.dwg") }
+  if each(false, true) {
+    for path in before.paths() { before.item(path).size = 1 }
+  }
+
   var site = copy before
   site.move("Tower", "Yard/Tower")
   site.replace_with_copy("Yard/Tower", keeps_times: false)
