@@ -84,7 +84,8 @@ fn report_drags(tree: Path, file: Path, shows_all: Bool) -> u8 {
   was = load_inventory(file)
   now = look_at(tree)
   code = exit_code(now)
-  text = report.of_drags(compare(was, now.tree), shows_all)
+  compared = compare(was, now.tree)
+  text = report.of_drags(compared, shows_all) + report.of_other_changes(compared)
   io.with_stdout(add => add(text))
   code
 }

@@ -107,7 +107,8 @@ test "an approved drag is undone once, with the work since" with scenarios {
       == CommandResult { stdout: "moved \"Level 2/Level 3\" -> \"Level 3\"\n" }
     expect run_command(command)
       == CommandResult { stdout: "\"Level 3\" is already back in its folder\n" }
-    expect run_command("report site monday").stdout == "No drags since the inventory.\n"
+    expect run_command("report site monday").stdout
+      == "No drags since the inventory.\n\nOther changes: 1 entry new, 0 gone.\n"
     expect site_files() == [
       "Level 1/plan.pdf=one",
       "Level 2/plan.pdf=two",

@@ -35,6 +35,14 @@ pub fn of_drags(compared: Comparison, shows_all: Bool) -> Text {
   report
 }
 
+// Counts what no drag explains, so that a move that wasn't recognized doesn't go unnoticed.
+pub fn of_other_changes(compared: Comparison) -> Text {
+  gone = compared.pairs.current.count(entry => entry is none)
+  added = compared.pairs.original.count(original => original is none)
+  if gone == 0 and added == 0 { return "" }
+  "\nOther changes: {added.with_noun("entry", "entries")} new, {gone.with_commas()} gone.\n"
+}
+
 fn one_entry(compared: Comparison, drag: Drag) -> Text {
   move = drag[0]
   route = "{quoted(compared.was.path(move.original))} -> {quoted(compared.now.path(move.entry))}"

@@ -28,3 +28,15 @@ test "a report says when a drag was only recognized as a copy" {
   expect of_drags(Comparison(building().tree(), site.tree()), shows_all: false).contains("? a copy")
     == is_copy
 }
+
+test "what was added or deleted is counted, and what was dragged or saved isn't" {
+  var site = building()
+  site.move("Level 3", "Level 2/Level 3")
+  site.add("Level 2/Level 3/plan.pdf")
+  expect of_other_changes(Comparison(building().tree(), site.tree())) == ""
+
+  site.remove("Level 1")
+  site.add("Roof/Photos/leak.jpg")
+  expect of_other_changes(Comparison(building().tree(), site.tree()))
+    == "\nOther changes: 3 entries new, 2 gone.\n"
+}
