@@ -277,3 +277,24 @@ test "a merge of a copied folder that's cut short is finished by the same comman
     expect not io.exists("site/Level 2/Level 3")
   })
 }
+
+test "a merge takes along a file that this user may not read" with scenarios {
+  after_a_drag(() => {
+    recreate_level_3()
+    file_details.chmod("site/Level 2/Level 3/Electrical/panel.dwg", 0)
+    expect run_command("undo site monday {first_code()}").exit_code == 0
+    file_details.chmod("site/Level 3/Electrical/panel.dwg", 0o644)
+    expect site_files() == merged
+  })
+}
+
+test "a folder that can't be listed goes back whole, beside its recreation" with scenarios {
+  after_a_drag(() => {
+    recreate_level_3()
+    file_details.chmod("site/Level 2/Level 3", 0o300)
+    expect run_command("undo site monday {first_code()}") == CommandResult {
+      stdout: "moved \"Level 2/Level 3\" -> \"Level 3 (put back)\"\n",
+      stderr: "undrag: left out \"site/Level 2/Level 3\": access is denied\n",
+    }
+  })
+}
