@@ -13,3 +13,38 @@
 4. A folder that moved whole is reported as one move.
 5. What I approve goes back, with the files that were added or edited since.
 6. Looking changes nothing: neither a report nor a dry run touches the tree.
+
+## Other rules
+Inventories
+- An inventory never replaces a file, and only its owner can read it.
+- One that's damaged is refused. So is one of a folder above or below the tree, if the disk keeps
+  birth times.
+
+Reports
+- Each folder is a drag of its own. Files that went from one folder to one other are one drag, and
+  each also has its own code.
+- Adjacent means next to it in the inventory, sorted as a file browser does, with or without folders
+  first. The words that mark a folder for old things, such as "archive", are English.
+- What someone has carried back into a recreated folder is at home.
+- A copied folder is recognized if it keeps its name, is somewhere new, and holds most of the files
+  that went missing, with an edited file counting half. A tie isn't guessed at.
+- A lone file with a new inode is recognized only by a unique name, size and modification time, and
+  only if its old name is free. So one that was dragged alone, and then saved by an editor that
+  replaces files, counts as one gone and one new.
+
+Undoing
+- A code lapses if its entry is moved or renamed again, or if its drag gains or loses a file. One
+  lapsed code, or one drag that can't go back, refuses the whole command before anything changes.
+- The code of a single entry that's already back is accepted, and does nothing.
+- An entry returns to the folder that it left, wherever that is now. If the folder was deleted, it's
+  made again with its old mode, and its old owner and group if this user may set them.
+- A drag can't go back if its old folder is now inside it, or is gone and something else has its
+  name, unless another approved drag clears the way.
+- A returning entry whose name is taken becomes "NAME (put back)", then "NAME (put back 2)", with a
+  file's extension last.
+- A folder is merged only with its recreation. It goes beside an inventoried folder that was moved
+  or renamed to its name, and beside a recreation if either can't be listed.
+- After a merge, the recreated folder's owner, mode and ACL apply. An undo warns if the mode or the
+  group differs from the dragged folder's.
+- An undo stops at the first step that fails, and keeps the steps before it. It never copies, so it
+  fails for a drag onto another file system.
