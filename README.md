@@ -71,8 +71,8 @@ Proved, or checked by the compiler:
   folder. This trusts Linux to refuse a taken name. NFS can't do that in one step, so run undrag on
   the file server.
 - A report and a dry run change nothing.
-- An undo changes nothing until every code has been accepted, and then only takes the steps of the
-  plan for the drags that have those codes. That the plan is right isn't proved.
+- An undo only takes the steps of a plan that was made for drags whose codes you gave. Working out
+  the codes and the plan, and refusing a code that has lapsed, are only tested.
 - An entry that's still in its own folder is never counted as a move, wherever that folder went. One
   that has left a folder that still exists always is, unless it's in that folder's recreation.
   Recognizing entries and recreated folders is only tested.
