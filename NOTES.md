@@ -26,6 +26,7 @@ Reports
 - Adjacent means next to it in the inventory, sorted as a file browser does, with or without folders
   first. The words that mark a folder for old things, such as "archive", are English.
 - What someone has carried back into a recreated folder is at home.
+- An entry whose folder is gone hasn't moved if it has its old path, whichever folder now holds it.
 - A copied folder is recognized if it keeps its name, is somewhere new, and holds most of the files
   that went missing, with an edited file counting half. A tie isn't guessed at.
 - A lone file with a new inode is recognized only by a unique name, size and modification time, and
@@ -33,9 +34,11 @@ Reports
   replaces files, counts as one gone and one new.
 
 Undoing
-- A code lapses if its entry is moved or renamed again, or if its drag gains or loses a file. One
-  lapsed code, or one drag that can't go back, refuses the whole command before anything changes.
-- The code of a single entry that's already back is accepted, and does nothing.
+- A code lapses if its entry is moved or renamed again, replaced or deleted. A code for several
+  files also lapses if its drag gains or loses one. One lapsed code, or one drag that can't go back,
+  refuses the whole command before anything changes.
+- The code of a single entry that's already back is accepted, and does nothing. A deleted entry
+  counts as back if a new one of its kind has its old name and place, as after a merge.
 - An entry returns to the folder that it left, wherever that is now. If the folder was deleted, it's
   made again with its old mode, and its old owner and group if this user may set them.
 - A drag can't go back if its old folder is now inside it, or is gone and something else has its

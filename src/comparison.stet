@@ -68,7 +68,7 @@ pub fn Comparison.moves(self) -> List<Move> {
   moves
 }
 
-spec fn Comparison.has_left(self, original: Int, entry: Int) -> Bool {
+pub spec fn Comparison.has_left(self, original: Int, entry: Int) -> Bool {
   @was.entries.get(original) is some(before)
     and @now.entries.get(entry) is some(after)
     and @pairs.current.get(before.parent) is some(some(_))
@@ -85,5 +85,9 @@ fn Comparison.is_displaced(self, move: Move) -> Bool {
 }
 
 pub fn Comparison.is_in_place(self, original: Size) -> Bool {
+  claim if result {
+    @pairs.current.get(original) is some(some(entry)) and not @has_left(original, entry)
+  }
+
   @pairs.current[original] is some(entry) and not @is_displaced(Move { original, entry })
 }

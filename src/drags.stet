@@ -37,7 +37,8 @@ fn place_code(place: Str) -> Text { codec.hex(sha256.sha256(place)[..3]) }
 // undoing one drag doesn't change the codes of the others.
 fn whereabouts(compared: Comparison, entry: Size) -> Text {
   entries = compared.now.entries
-  var place = "{entries[entry].identity.inode}", at = entry
+  identity = entries[entry].identity
+  var place = "{identity.inode}:{identity.born else 0}", at = entry
   loop {
     place.add("/{entries[at].name}")
     at = entries[at].parent
@@ -108,6 +109,14 @@ pub fn approve(compared: Comparison, codes: [Text]) -> Approval {
   // A drag is only approved by the code that it has now.
   claim if succeeds {
     every drag in result.drags { codes.has(code(compared, drag)) }
+  }
+
+  // What's said to be back still exists, and hasn't left its folder.
+  claim if succeeds {
+    every original in result.in_place {
+      compared.pairs.current.get(original) is some(some(entry))
+        and not compared.has_left(original, entry)
+    }
   }
 
   var unused = Set.of(codes), drags = List<Drag>()

@@ -41,3 +41,46 @@ test "a code approves its whole drag, or one of its files, and nothing else" {
   expect approve(compared, [both, second]).moves() == files
   expect approve(compared, [both, each("", "1", second[..8])]) fails UnknownCode { .. }
 }
+
+test "a code doesn't approve another entry that has taken the same name and place" {
+  (has_birth_times, reuses_inode) = each((true, false), (false, false), (true, true))
+  (from, to) = each(("Level 3", "Archive/Level 3"), ("Level 1/plan.pdf", "Archive/plan.pdf"))
+  before = Site { ..building(), has_birth_times }
+  var site = copy before
+  site.move(from, to)
+  reported = Comparison(before.tree(), site.tree())
+  given = code(reported, reported.moves())
+
+  site.replace_with_copy(to, keeps_times: true)
+  if reuses_inode { site.item(to).inode = before.item(from).inode }
+  compared = recall(Comparison(before.tree(), site.tree()), [given])
+  expect compared.moves() == reported.moves()
+  expect approve(compared, [given]) fails UnknownCode { .. }
+}
+
+test "the code of an entry that's back is accepted, but not that of one that was deleted" {
+  (from, to) = each(("Level 3", "Archive/Level 3"), ("Level 1/plan.pdf", "Archive/plan.pdf"))
+  var site = building()
+  site.move(from, to)
+  given = codes(site)
+
+  back = Comparison(building().tree(), building().tree())
+  approval = approve(back, given)
+  expect approval.drags == [] and approval.in_place.map(at => back.was.path(at)) == [from]
+
+  site.remove(to)
+  expect approve(Comparison(building().tree(), site.tree()), given) fails UnknownCode { .. }
+}
+
+test "a code never approves other files than the ones that it was given for" {
+  var one = building()
+  one.move("Level 3/Electrical/lights.dwg", "lights.dwg")
+  var two = copy one
+  two.move("Level 3/Electrical/panel.dwg", "panel.dwg")
+  expect approve(Comparison(building().tree(), one.tree()), codes(two)) fails UnknownCode { .. }
+
+  // A lone file's code is also its own, so it goes on approving that file, and no other.
+  compared = Comparison(building().tree(), two.tree())
+  expect approve(compared, codes(one)).moves().map(move => compared.now.path(move.entry))
+    == ["lights.dwg"]
+}
