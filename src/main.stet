@@ -107,6 +107,20 @@ fn undo(tree: Path, file: Path, codes: [Text], is_dry_run: Bool) -> u8 {
 
   claim before Worksite.apply(_, taken) { last plan.undo returned planned and planned.has(taken) }
 
+  // The steps are taken in order, each once, and none follows one that failed.
+  claim before Worksite.apply(_, taken) {
+    last plan.undo returned planned and planned.get(Worksite.apply.calls.size) == taken
+  }
+
+  claim before Worksite.apply(_, _) { Worksite.apply never failed }
+
+  // An undo that reports success has taken them all.
+  claim if succeeds and result == 0 and not is_dry_run {
+    Worksite.apply never failed
+      and last plan.undo returned planned
+      and Worksite.apply.calls.size == planned.size
+  }
+
   was = load_inventory(file)
   top = io.Folder.open_to_edit(tree)
   _lock = top.lock()
