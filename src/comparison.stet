@@ -58,6 +58,9 @@ pub fn Comparison.moves(self) -> List<Move> {
     }
   }
 
+  // No move is listed twice.
+  claim every move: Move { result.count_of(move) <= 1 }
+
   var moves = List<Move>()
   for original, current in @pairs.current {
     entry = current else continue

@@ -7,9 +7,24 @@ import ./tree { Tree }
 // One gesture: a folder, or all the files that went from one folder to one other.
 pub type Drag = List<Move> where it.size > 0
 
+pub spec fn times_listed(drags: [Drag], move: Move) -> Int {
+  drags.sum(drag => drag.count_of(move))
+}
+
 pub fn find(compared: Comparison) -> List<Drag> {
+  // Each move is in exactly one drag, and the drags hold nothing else.
+  claim every move: Move {
+    times_listed(result, move) == Int(compared.moves().has(move))
+  }
+
   var drags = List<Drag>(), files = Map<(Size, Size), List<Move>>()
-  for move in compared.moves() {
+  moves = compared.moves()
+  for at, move in moves {
+    invariant every each: Move {
+      times_listed(drags, each) + files.values().sum(group => group.count_of(each))
+        == moves[..at].count_of(each)
+    }
+
     entry = compared.now.entries[move.entry]
     if entry.kind is :folder {
       drags.push([move])
@@ -18,7 +33,16 @@ pub fn find(compared: Comparison) -> List<Drag> {
     }
   }
 
-  for _, moves in files { drags.push(moves) }
+  groups = files.values()
+  for at, group in groups {
+    invariant every each: Move {
+      times_listed(drags, each) + groups[at..].sum(rest => rest.count_of(each))
+        == moves.count_of(each)
+    }
+
+    drags.push(group)
+  }
+
   drags
 }
 

@@ -35,6 +35,7 @@ pub fn Ranked.verdict(self) -> Str {
 // Returns every drag, with the most suspicious first.
 pub fn rank(compared: Comparison, found: [Drag]) -> List<Ranked> {
   claim result.size == found.size
+  claim is_permutation(result.map(ranked => ranked.drag), found)
   claim every i in 1..result.size { result[i - 1].score() >= result[i].score() }
 
   var listings = Listings {}, ranked = List<Ranked>()

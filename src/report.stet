@@ -4,35 +4,47 @@ import ./comparison { Comparison }
 import ./draft { Step }
 import ./drags { Drag }
 import ./plan { Blocked }
-import ./ranking
+import ./ranking { Ranked }
 import ./tree { Access, Tree }
 
 const files_shown = 5
 
 pub fn of_drags(compared: Comparison, shows_all: Bool) -> Text {
+  // After its heading, the report has a section for each drag, in the ranking's order.
+  claim result.bytes
+    == heading(drags.find(compared).size).bytes
+      + ranking.rank(compared, drags.find(compared))
+        .flat_map(ranked => section(compared, ranked, shows_all).bytes)
+
   found = drags.find(compared)
-  if found.is_empty() { return "No drags since the inventory.\n" }
+  var report = heading(found.size)
+  for ranked in ranking.rank(compared, found) { report.add(section(compared, ranked, shows_all)) }
+  report
+}
 
-  var report = "{found.size.with_noun("drag", "drags")} since the inventory.\n"
-  for ranked in ranking.rank(compared, found) {
-    drag = ranked.drag
-    report.add("\n{drags.code(compared, drag)}  {ranked.verdict()}\n")
-    report.add(
-      if drag.size == 1 { one_entry(compared, drag) } else { many_files(compared, drag, shows_all) }
-    )
-    if drag.any(
-      move => compared.was.entries[move.original].identity
-        != compared.now.entries[move.entry].identity
-    ) {
-      report.add("  ? a copy, recognized by names and sizes\n")
-    }
+fn heading(count: Size) -> Text {
+  if count == 0 { return "No drags since the inventory.\n" }
+  "{count.with_noun("drag", "drags")} since the inventory.\n"
+}
 
-    for clue in ranked.clues {
-      report.add("  {if clue.points > 0 { "+" } else { "-" }} {clue.text}\n")
-    }
+fn section(compared: Comparison, ranked: Ranked, shows_all: Bool) -> Text {
+  drag = ranked.drag
+  var text = "\n{drags.code(compared, drag)}  {ranked.verdict()}\n"
+  text.add(
+    if drag.size == 1 { one_entry(compared, drag) } else { many_files(compared, drag, shows_all) }
+  )
+  if drag.any(
+    move => compared.was.entries[move.original].identity
+      != compared.now.entries[move.entry].identity
+  ) {
+    text.add("  ? a copy, recognized by names and sizes\n")
   }
 
-  report
+  for clue in ranked.clues {
+    text.add("  {if clue.points > 0 { "+" } else { "-" }} {clue.text}\n")
+  }
+
+  text
 }
 
 // Counts what no drag explains, so that a move that wasn't recognized doesn't go unnoticed.
