@@ -16,6 +16,19 @@ pub type Comparison {
   claim every at, original in @pairs.original {
     original is none or @roles.get(at) == some(original)
   }
+  claim @roles.size == @now.entries.size and @pairs.current.size == @was.entries.size
+  claim recreations_are_in_place(@was, @now, @pairs, @roles)
+
+// Whatever stands for an original is either that original, or in a folder that stands for its own.
+spec fn recreations_are_in_place(was: Tree, now: Tree, paired: Pairs, roles: [Size?]) -> Bool {
+  every at, entry in now.entries {
+    if roles.get(at) is some(some(role)) {
+      was.entries.get(role) is some(before)
+        and (paired.current.get(role) == some(some(at))
+          or roles.get(entry.parent) == some(some(before.parent)))
+    }
+  }
+}
 
 pub data Move { original: Size, entry: Size }
 
@@ -32,6 +45,8 @@ pub fn Comparison.new(take was: Tree, take now: Tree, known: [Move] = []) -> Com
 
   var roles = copy found.original, recreated = Set<Size>()
   for at, entry in now.entries {
+    invariant recreations_are_in_place(was, now, found, roles)
+
     if roles[at] is not none or entry.kind is not :folder { continue }
     place = roles[entry.parent] else continue
     namesake = was.child(place, entry.name) else continue

@@ -110,6 +110,10 @@ pub fn Approval.moves(self) -> List<Move> {
     any drag in @drags { drag.has(move) }
   }
 
+  claim every drag in @drags {
+    every move in drag { result.has(move) }
+  }
+
   // A file may have been named both by itself and as part of its drag.
   var moves = Set<Move>()
   for drag in @drags { moves.extend(drag) }
@@ -135,6 +139,11 @@ pub fn approve(compared: Comparison, codes: [Text]) -> Approval {
     every drag in result.drags { codes.has(code(compared, drag)) }
   }
 
+  // No code is passed over.
+  claim if succeeds {
+    result.drags.size + result.in_place.size == Set.of(codes).size
+  }
+
   // What's said to be back still exists, and hasn't left its folder.
   claim if succeeds {
     every original in result.in_place {
@@ -146,6 +155,7 @@ pub fn approve(compared: Comparison, codes: [Text]) -> Approval {
   var unused = Set.of(codes), drags = List<Drag>()
   for drag in choices(compared) {
     invariant every each in unused { codes.has(each) }
+    invariant drags.size + unused.size == Set.of(codes).size
 
     if unused.swap_remove(code(compared, drag)) { drags.push(drag) }
   }
@@ -163,6 +173,8 @@ pub fn approve(compared: Comparison, codes: [Text]) -> Approval {
 
 // Returns each code with the original that its first half names.
 fn originals_named(was: Tree, codes: [Text]) -> List<(Text, Size?)> {
+  claim result.size == codes.size
+
   if codes.is_empty() { return [] }
   var by_code = Map<Text, Size>()
   for original in 1..was.entries.size { by_code[source_code(was.path(original))] = original }

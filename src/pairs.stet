@@ -4,6 +4,13 @@ import ./tree { Entry, Identity, Kind, Tree, root }
 
 // `current` is indexed by the inventory's entries, and `original` by today's.
 pub type Pairs { pub readonly current: List<Size?>, pub readonly original: List<Size?> }
+  // The two lists agree, so no entry is taken for two others.
+  claim every original, current in @current {
+    if current is some(entry) { entry < @original.size and @original[entry] == original }
+  }
+  claim every entry, partner in @original {
+    if partner is some(original) { original < @current.size and @current[original] == entry }
+  }
 
 pub fn Pairs.are_free(self, original: Size, entry: Size) -> Bool {
   @current[original] is none and @original[entry] is none
@@ -18,6 +25,8 @@ pub fn Pairs.add(edit self, original: Size, entry: Size) {
 
 // Pairs the two roots, and the entries that are still the same object on the disk.
 pub fn by_identity(was: Tree, now: Tree) -> Pairs {
+  claim result.current.size == was.entries.size and result.original.size == now.entries.size
+
   var pairs = Pairs {
     current: List.filled(was.entries.size, none),
     original: List.filled(now.entries.size, none),

@@ -27,6 +27,11 @@ pub data Entry {
 
 // A folder comes before its entries, and each list of children is sorted by name.
 pub type Tree { pub readonly entries: List<Entry>, pub readonly children: List<List<Size>> }
+  claim @entries.size > 0
+  claim every at, entry in @entries { entry.parent < at or entry.parent == root }
+  claim every folder, siblings in @children {
+    every at in siblings { at < @entries.size and @entries[at].parent == folder }
+  }
 
 // Returns none unless the entries make a tree that a disk could hold.
 pub fn Tree.of(take entries: List<Entry>) -> Tree? {
