@@ -1,4 +1,7 @@
+import random
+import ./histories { Change, History, Means, crowded, site_after }
 import ./sites { Site, building, moves_between }
+import ./witness { Witness }
 
 test "a folder that moved whole is one move, whatever was done in it since" {
   before = Site { ..building(), has_birth_times: each(true, false) }
@@ -60,4 +63,18 @@ test "a file that has its old path in the folder that replaced its own hasn't mo
   site.remove("Level 1")
   site.move("Archive", "Level 1")
   expect moves_between(building(), site) == []
+}
+
+fn check_moves(history: [Change]) {
+  (yesterday, today) = (crowded(), site_after(history))
+  seen = Witness(yesterday, today, Comparison(yesterday.tree(), today.tree()))
+  expect moves_between(yesterday, today) == seen.trips().map(trip => "{trip.from} > {trip.to}")
+}
+
+test "the moves are those that the history made" (history: History) { check_moves(history) }
+
+test "the moves are those that a long history has made, at each point in it" (seed: u64) {
+  var rng = random.new(seed)
+  history = histories.draw(edit rng, 20, Means.all)
+  for length in 1..=history.size { check_moves(history[..length]) }
 }

@@ -15,7 +15,7 @@ pub fn add_folders(edit pairs: Pairs, was: Tree, now: Tree) {
   tally = count_votes(pairs, was, now)
   var candidates = List<Candidate>()
   for (original, entry), votes in tally.votes {
-    if votes > tally.missing[original] {
+    if tally.is_enough(original, entry) {
       candidates.push(Candidate { original, entry, votes, depth: was.path(original).count("/") })
     }
   }
@@ -29,9 +29,22 @@ pub fn add_folders(edit pairs: Pairs, was: Tree, now: Tree) {
     contested_entries.extend(repeated(open.map(each => each.entry)))
     for each in open {
       if contested_originals.has(each.original) or contested_entries.has(each.entry) { continue }
-      if not pairs.are_free(each.original, each.entry) { continue }
-      pairs.add(each.original, each.entry)
-      pairs.add_by_place(was, now, each.original)
+      settle(edit pairs, was, now, tally, each)
+    }
+  }
+}
+
+// Pairs a folder, and those in their old places inside it that have enough votes too. One that
+// hasn't may be a recreation, whose original is still to be found elsewhere.
+fn settle(edit pairs: Pairs, was: Tree, now: Tree, tally: Tally, top: Candidate) {
+  var folders: List<(Size, Size)> = [(top.original, top.entry)]
+  while folders.pop() is some((original, entry)) {
+    if not pairs.are_free(original, entry) or not tally.is_enough(original, entry) { continue }
+    pairs.add(original, entry)
+    for child in was.children[original] {
+      if now.child(entry, was.entries[child].name) is some(namesake) {
+        folders.push((child, namesake))
+      }
     }
   }
 }
@@ -45,6 +58,10 @@ fn repeated(items: [Size]) -> List<Size> {
 
 // `missing` counts the entries missing below each original, and `votes` is by original and entry.
 data Tally { missing: List<Int>, votes: Map<(Size, Size), Int> = Map() }
+
+fn Tally.is_enough(self, original: Size, entry: Size) -> Bool {
+  @votes.get((original, entry)) is some(votes) and votes > @missing[original]
+}
 
 fn count_votes(pairs: Pairs, was: Tree, now: Tree) -> Tally {
   var by_place = copy pairs

@@ -76,3 +76,16 @@ test "a copy is found though the recreated folder reuses the deleted one's inode
   site.item("Level 3").inode = before.item("Level 3").inode
   expect moves_between(before, site) == ["Level 3 > Level 2/Level 3"]
 }
+
+test "a folder that was dragged out of a copied one is found, though it was recreated there" {
+  var site = building()
+  site.add("Level 3/notes.txt")
+  site.add("Level 3/section.pdf")
+  before = copy site
+  site.move("Level 3", "Level 2/Level 3")
+  site.replace_with_copy("Level 2/Level 3", keeps_times: each(true, false))
+  site.move("Level 2/Level 3/Electrical", "Level 1/Electrical")
+  site.add("Level 2/Level 3/Electrical/{each("", "panel.dwg")}")
+  expect moves_between(before, site)
+    == ["Level 3 > Level 2/Level 3", "Level 3/Electrical > Level 1/Electrical"]
+}

@@ -1,4 +1,5 @@
 import random
+import ./histories { Change, History, crowded, site_after }
 import ./sites { Item, Site, building, site_of }
 
 // Takes the steps as a disk would that refuses to overwrite anything.
@@ -146,64 +147,11 @@ test "a folder isn't merged with another that was renamed to its name" {
   expect site.undone(building(), ["Level 3"]) == expected
 }
 
-// Generated histories use few names, so that entries often want the same one. A u8 picks a path.
-type Name = a | b | c
-
-type Change =
-  | drag(u8, u8)
-  | drag_and_recreate(u8, u8)
-  | rename(u8, Name)
-  | save(u8, Name)
-  | make_folder(u8, Name)
-  | delete(u8)
-
-type History = List<Change> where it.size <= 24
-
-fn crowded() -> Site {
-  site_of(["a/a/a", "a/b/a", "a/b/b/c", "b/a/b", "b/b/", "b/c", "c/a/c/a"])
-}
-
-fn Site.pick(self, choice: u8, only_folders: Bool = false) -> Text {
-  paths = @paths().filter(path => @item(path).is_folder or not only_folders)
-  paths[Int(choice) % paths.size]
-}
-
-fn Site.pick_place(self, choice: u8, name: Str) -> Text {
-  "{@pick(choice, only_folders: true)}/{name}".trim_prefix("/")
-}
-
-fn Site.change(edit self, change: Change) {
-  match change {
-    :drag(entry, folder) | :drag_and_recreate(entry, folder) => {
-      from = @pick(entry)
-      to = @pick_place(folder, sites.name_of(from))
-      if not @can_move(from, to) { return }
-      @move(from, to)
-      if change is :drag_and_recreate(_, _) { @create(from, @item(to).is_folder) }
-    }
-    :rename(entry, name) => {
-      from = @pick(entry)
-      to = "{from.trim_suffix(sites.name_of(from))}{name}"
-      if @can_move(from, to) { @move(from, to) }
-    }
-    :save(folder, name) => {
-      path = @pick_place(folder, name.name)
-      if @items.get(path)?.is_folder != true { @create(path, is_folder: false) }
-    }
-    :make_folder(folder, name) => {
-      path = @pick_place(folder, name.name)
-      if @can_create(path) { @create(path, is_folder: true) }
-    }
-    :delete(entry) => if @pick(entry) != "" { @remove(@pick(entry)) }
-  }
-}
-
 fn Site.path_of(self, item: Item) -> Text? { @paths().first_where(path => @item(path) == item) }
 fn Site.holder(self, path: Str) -> Item { @item(sites.folder_of(path)) }
 
 test "undoing every drag restores the inventory's tree" (drags: List<(u8, u8)>) {
-  var site = crowded()
-  for (entry, folder) in drags { site.change(:drag(entry, folder)) }
+  var site = site_after(drags.map(((entry, folder)) => Change.drag(entry, folder, :rename)))
   compared = Comparison(crowded().tree(), site.tree())
   expect compared.moves().size <= drags.size
   site.take_steps(undo(compared, compared.moves()))
@@ -213,8 +161,7 @@ test "undoing every drag restores the inventory's tree" (drags: List<(u8, u8)>) 
 // Approves the moves that the bits of `approvals` choose, and checks the rules on the outcome.
 fn check_rules(history: [Change], approvals: u8) {
   yesterday = crowded()
-  var before = copy yesterday
-  for change in history { before.change(change) }
+  before = site_after(history)
   compared = Comparison(yesterday.tree(), before.tree())
   approved = compared.moves().filter(move => ((approvals >> (move.original % 8)) & 1) == 0)
   var after = copy before
@@ -268,22 +215,14 @@ test "the rules hold whatever happened, and whatever is approved" (
   check_rules(history, approvals)
 }
 
-// Generated lists are mostly short, and the hard cases take several drags that cross.
 test "the rules hold after long histories" (seed: u64) {
   var rng = random.new(seed)
   for _ in 0..10 {
-    history = List.filled_by(20, _ => {
-      (first, second, name) = (u8(rng.below(256)), u8(rng.below(256)), Name.all[rng.below(3)])
-      match rng.below(12) {
-        0..=2 => Change.drag(first, second)
-        3..=6 => :drag_and_recreate(first, second)
-        7 => :rename(first, name)
-        8 => :save(first, name)
-        9..=10 => :make_folder(first, name)
-        else => :delete(first)
-      }
-    })
-
-    for approvals in [0, u8(rng.below(256))] { check_rules(history, approvals) }
+    for history in [
+      histories.draw(edit rng, 20, [:rename]),
+      histories.draw(edit rng, 20, histories.Means.all),
+    ] {
+      for approvals in [0, u8(rng.below(256))] { check_rules(history, approvals) }
+    }
   }
 }

@@ -4,7 +4,8 @@ import system { FileTime }
 import ./comparison { Comparison }
 import ./tree { Access, Entry, Identity, Tree }
 
-pub data Item { inode: Int, born: Int, is_folder: Bool, size: Int, modified: Int }
+// `serial` says which entry this really is. A copy keeps it, and the program never sees it.
+pub data Item { serial: Int, inode: Int, born: Int, is_folder: Bool, size: Int, modified: Int }
 pub data Site { items: Map<Text, Item> = Map(), clock: Int = 0, has_birth_times: Bool = true }
 
 // A path that ends in a slash is a folder.
@@ -33,12 +34,21 @@ pub fn folder_of(path: Str) -> Str {
 
 pub fn name_of(path: Str) -> Str { path.cut_last('/').1 else path }
 
+pub fn path_in(folder: Str, name: Str) -> Text { "{folder}/{name}".trim_prefix("/") }
+
 pub fn is_within(path: Str, top: Str) -> Bool { path == top or path.starts_with("{top}/") }
 
 // Makes a new entry. Over a file, that's how most editors save.
 pub fn Site.create(edit self, path: Str, is_folder: Bool) {
   @clock += 1
-  @items[path] = Item { inode: @clock, born: @clock, is_folder, size: @clock, modified: @clock }
+  @items[path] = Item {
+    serial: @clock,
+    inode: @clock,
+    born: @clock,
+    is_folder,
+    size: @clock,
+    modified: @clock,
+  }
 }
 
 // Saves a file or makes a folder, with any missing folders above it.

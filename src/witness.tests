@@ -1,0 +1,138 @@
+// What someone who watched a history would say has moved, for tests. It goes by NOTES.md, on paths,
+// and shares no code with the comparison.
+import ./comparison { Comparison }
+import ./sites { Site, folder_of, is_within, name_of, path_in }
+
+// `old_paths` has yesterday's path for each of today's that isn't new.
+pub data Witness { yesterday: Site, today: Site, old_paths: Map<Text, Text> = Map() }
+
+// An entry that kept its inode is known from the history. One that didn't may have left too little
+// evidence, so there the program's guess stands, if it's a fair one and misses nothing plain.
+pub fn Witness.new(yesterday: Site, today: Site, compared: Comparison) -> Witness {
+  var witness = Witness { yesterday, today }
+  for path, item in today.items {
+    for old_path, old_item in yesterday.items {
+      if old_item.inode == item.inode { witness.old_paths[path] = old_path }
+    }
+  }
+
+  old_paths = yesterday.paths()
+  for at, path in today.paths() {
+    guess: Text? = compared.pairs.original[at].map(original => old_paths[original])
+    if witness.old_paths.get(path) is some(known) {
+      expect guess == known
+    } else if guess is some(old_path) {
+      expect witness.new_path(old_path) is none and witness.is_fair_guess(path, old_path)
+      witness.old_paths[path] = old_path
+    }
+  }
+
+  for path, _ in today.items {
+    for old_path in old_paths { witness.expect_recognized_if_plain(path, old_path) }
+  }
+
+  witness
+}
+
+fn Witness.is_fair_guess(self, path: Str, old_path: Str) -> Bool {
+  @are_namesakes(path, old_path)
+    and (@today.item(path).serial == @yesterday.item(old_path).serial
+      or @has_place_of(path, old_path)
+      or @holds_some_of(path, old_path))
+}
+
+// Whether something that was below the old folder is at the same place below this one.
+fn Witness.holds_some_of(self, path: Str, old_path: Str) -> Bool {
+  @yesterday.items.any((old_inner, old_item) => {
+    if not is_within(folder_of(old_inner), old_path) { return false }
+    place = "{path}{folder_of(old_inner)[old_path.size..]}"
+    @today.items.any((inner, item) => item.serial == old_item.serial and folder_of(inner) == place)
+  })
+}
+
+fn Witness.expect_recognized_if_plain(self, path: Str, old_path: Str) {
+  if not @are_namesakes(path, old_path) { return }
+  (item, old_item) = (@today.item(path), @yesterday.item(old_path))
+  is_same = item.serial == old_item.serial
+  if @has_place_of(path, old_path)
+      or (is_same and not item.is_folder and item.modified == old_item.modified) {
+    expect @old_paths.has(path) or @new_path(old_path) is not none
+  }
+
+  if is_same
+      and item.is_folder
+      and @is_whole(path, old_path)
+      and @is_somewhere_new(path)
+      and not @has_rival(path, old_path) {
+    expect @old_paths.get(path) == old_path
+  }
+}
+
+fn Witness.are_namesakes(self, path: Str, old_path: Str) -> Bool {
+  name_of(path) == name_of(old_path)
+    and @today.item(path).is_folder == @yesterday.item(old_path).is_folder
+}
+
+fn Witness.has_place_of(self, path: Str, old_path: Str) -> Bool {
+  @old_paths.get(folder_of(path)) == folder_of(old_path)
+}
+
+// Whether a folder had some files, and still has all its entries in their places.
+fn Witness.is_whole(self, path: Str, old_path: Str) -> Bool {
+  contents = @yesterday.paths().filter(inner => is_within(inner, old_path))
+  contents.any(inner => not @yesterday.item(inner).is_folder) and contents.all(inner => {
+    @today.items.get("{path}{inner[old_path.size..]}")?.serial == @yesterday.item(inner).serial
+  })
+}
+
+// A copy that has landed where a deleted folder of its name was may pass for that one.
+fn Witness.is_somewhere_new(self, path: Str) -> Bool {
+  @old_paths.all((above, old_above) => {
+    if above == path or not (above == "" or is_within(path, above)) { return true }
+    place = path_in(old_above, path[above.size..].trim_prefix("/"))
+    @yesterday.items.get(place)?.is_folder != true or not @has_lost_its_inode(place)
+  })
+}
+
+// So may one that has been given the entries of another lost folder of its name.
+fn Witness.has_rival(self, path: Str, old_path: Str) -> Bool {
+  @yesterday.paths().any(
+    other => other != old_path
+      and @are_namesakes(path, other)
+      and @has_lost_its_inode(other)
+      and @holds_some_of(path, other)
+  )
+}
+
+fn Witness.has_lost_its_inode(self, old_path: Str) -> Bool {
+  @today.items.all((_, item) => item.inode != @yesterday.item(old_path).inode)
+}
+
+pub fn Witness.new_path(self, old_path: Str) -> Text? {
+  for path, known in @old_paths {
+    if known == old_path { return path }
+  }
+
+  none
+}
+
+// Returns the path that an entry had, or that of the folder which it recreates.
+pub fn Witness.stands_for(self, path: Str) -> Text? {
+  if @old_paths.get(path) is some(old_path) { return old_path }
+  place = path_in(try @stands_for(folder_of(path)), name_of(path))
+  if @today.item(path).is_folder and @yesterday.items.get(place)?.is_folder == true {
+    place
+  } else {
+    none
+  }
+}
+
+pub data Trip { from: Text, to: Text }
+
+pub fn Witness.trips(self) -> List<Trip> {
+  @old_paths
+    .map((to, from) => Trip { from, to })
+    .filter(trip => @stands_for(folder_of(trip.to)) != folder_of(trip.from))
+    .filter(trip => trip.from != trip.to or @new_path(folder_of(trip.from)) is not none)
+    .sorted_by(trip => trip.from[..])
+}
