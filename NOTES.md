@@ -42,9 +42,10 @@ Undoing
 - An entry returns to the folder that it left, wherever that is now. If the folder was deleted, it's
   made again with its old mode, and its old owner and group if this user may set them.
 - A drag can't go back if its old folder is now inside it, or is gone and something else has its
-  name, unless another approved drag clears the way.
+  name, unless another approved drag clears the way. If an approved entry has that name itself, it
+  first steps aside to a spare one.
 - A returning entry whose name is taken becomes "NAME (put back)", then "NAME (put back 2)", with a
-  file's extension last.
+  file's extension last. It gets its own name after all if the same undo frees that.
 - A folder is merged only with its recreation. It goes beside an inventoried folder that was moved
   or renamed to its name, and beside a recreation if either can't be listed.
 - After a merge, the recreated folder's owner, mode and ACL apply. An undo warns if the mode or the

@@ -25,6 +25,7 @@ pub data Node {
 }
 
 pub type Draft {
+  pub readonly compared: read Comparison,
   pub readonly nodes: List<Node>,
   pub readonly steps: List<Step> = [],
   approved: Set<Size>,
@@ -45,7 +46,7 @@ pub fn Draft.new(compared: Comparison, approved: [Move]) -> Draft {
     if at != root { nodes[entry.parent].children[entry.name] = at }
   }
 
-  Draft { nodes, approved: Set.of(approved.map(move => move.entry)) }
+  Draft { compared, nodes, approved: Set.of(approved.map(move => move.entry)) }
 }
 
 pub fn Draft.child(self, folder: Size, name: Str) -> Size? { @nodes[folder].children.get(name) }
@@ -56,9 +57,11 @@ pub fn Draft.is_within(self, entry: Size, top: Size) -> Bool {
   at == top
 }
 
+// Whether an entry is approved, began inside one that is, or is a folder that was made here.
 fn Draft.is_carried(self, entry: Size) -> Bool {
+  entries = @compared.now.entries
   var at = entry
-  while at != root and not @approved.has(at) { at = @nodes[at].parent }
+  while at != root and at < entries.size and not @approved.has(at) { at = entries[at].parent }
   at != root
 }
 

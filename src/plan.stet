@@ -12,9 +12,9 @@ pub table Obstacle | text: Str {
 pub data Blocked { move: Move, obstacle: Obstacle }
 
 type Planner {
-  compared: read Comparison,
   draft: Draft,
-  current: List<Size?>,  // each original's entry in the draft
+  current: List<Size?>,                 // each original's entry in the draft
+  lost_names: Map<Size, Text> = Map(),  // the names that entries gave up in a merge
 }
 
 // What to do about a name that's taken. The planner only goes on to a later tactic when the earlier
@@ -22,21 +22,27 @@ type Planner {
 type Tactic = wait | merge | stand_beside
 
 pub fn undo(compared: Comparison, approved: [Move]) -> List<Step> {
-  var planner = Planner {
-    compared,
-    draft: Draft(compared, approved),
-    current: compared.pairs.current,
-  }
+  var planner = Planner { draft: Draft(compared, approved), current: compared.pairs.current }
 
   var waiting = approved.sorted_by(move => move.original)
   while planner.advance(waiting) { waiting.retain(move => not planner.is_back(move)) }
 
   // Those that aren't blocked are in their folders, under spare names.
+  if planner.blockage(waiting) is some(blocked) { fail blocked }
+  planner.restore_names()
+  planner.draft.steps
+}
+
+// Names an innermost entry that's blocked, since one around it may only be waiting for it to leave.
+fn Planner.blockage(self, waiting: [Move]) -> Blocked? {
+  var found: Blocked? = none
   for move in waiting {
-    if planner.obstacle(move) is some(obstacle) { fail Blocked { move, obstacle } }
+    obstacle = @obstacle(move) else continue
+    if found is some(outer) and not @draft.is_within(move.entry, outer.move.entry) { continue }
+    found = Blocked { move, obstacle }
   }
 
-  planner.draft.steps
+  found
 }
 
 // Returns false if nothing more can be done.
@@ -50,11 +56,29 @@ fn Planner.advance(edit self, waiting: [Move]) -> Bool {
     if @draft.steps.size > step_count { return true }
   }
 
+  @make_way(waiting)
+}
+
+// An entry that's waiting may have the name of a folder that has to be made before it can leave, as
+// when "Photos/Photos" has become "Photos". This moves one aside, and returns false if there's
+// none.
+fn Planner.make_way(edit self, waiting: [Move]) -> Bool {
+  leaving = Set.of(waiting.map(move => move.entry))
+  for move in waiting {
+    if @obstacle(move) != :home_taken { continue }
+    if @occupant(@route_home(move)) is some(entry) and leaving.has(entry) {
+      @put_beside(entry, @draft.nodes[entry].parent, @draft.nodes[entry].name)
+      @send_back(move, :wait)
+      return true
+    }
+  }
+
   false
 }
 
 fn Planner.send_back(edit self, move: Move, tactic: Tactic) {
-  name = @compared.was.entries[move.original].name
+  name = @draft.compared.was.entries[move.original].name
+  _ = @lost_names.swap_remove(move.entry)
   home = @make_home(move)
   occupant = @draft.child(home, name) else return @draft.move(move.entry, home, name)
 
@@ -88,10 +112,24 @@ fn Planner.merge(edit self, source: Size, target: Size) {
   }
 
   // These come last, so that a spare name can't take one that another entry has of its own.
-  for (name, child) in clashes { @put_beside(child, target, name) }
+  for (name, child) in clashes {
+    @put_beside(child, target, name)
+    if not @lost_names.has(child) { @lost_names[child] = name }
+  }
+
   @draft.remove_folder(source, target)
   if @draft.nodes[source].role is some(role) and @current[role] == source {
     @current[role] = target
+  }
+}
+
+// The entry that had a name during a merge may have gone back to its own folder since.
+fn Planner.restore_names(edit self) {
+  for entry, name in @lost_names {
+    node = @draft.nodes[entry]
+    if not node.is_removed and @draft.child(node.parent, name) is none {
+      @draft.move(entry, node.parent, name)
+    }
   }
 }
 
@@ -103,7 +141,7 @@ fn Planner.put_beside(edit self, entry: Size, folder: Size, name: Str) {
 }
 
 fn Planner.is_back(self, move: Move) -> Bool {
-  before = @compared.was.entries[move.original]
+  before = @draft.compared.was.entries[move.original]
   node = @draft.nodes[move.entry]
   node.is_removed or (node.name == before.name and @draft.nodes[node.parent].role == before.parent)
 }
@@ -113,7 +151,7 @@ fn Planner.is_back(self, move: Move) -> Bool {
 data Route { reached: Size, missing: List<Size> }
 
 fn Planner.route_home(self, move: Move) -> Route {
-  originals = @compared.was.entries
+  originals = @draft.compared.was.entries
   var missing = List<Size>(), folder = originals[move.original].parent
   while @current[folder] is none {
     missing.push(folder)
@@ -134,9 +172,12 @@ fn Planner.route_home(self, move: Move) -> Route {
 fn Planner.obstacle(self, move: Move) -> Obstacle? {
   route = @route_home(move)
   if @draft.is_within(route.reached, move.entry) { return :inside_itself }
-  first_missing = try route.missing.last()
-  _ = try @draft.child(route.reached, @compared.was.entries[first_missing].name)
-  :home_taken
+  if @occupant(route) is none { none } else { :home_taken }
+}
+
+// Returns the entry that has the name of the first folder to be made.
+fn Planner.occupant(self, route: Route) -> Size? {
+  @draft.child(route.reached, @draft.compared.was.entries[try route.missing.last()].name)
 }
 
 // Returns the folder that the entry left, after making it again if it has been deleted.
@@ -144,7 +185,7 @@ fn Planner.make_home(edit self, move: Move) -> Size {
   route = @route_home(move)
   var home = route.reached
   for original in reverse route.missing {
-    folder = @compared.was.entries[original]
+    folder = @draft.compared.was.entries[original]
     home = @draft.make_folder(home, folder.name, original, folder.access)
   }
 

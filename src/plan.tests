@@ -1,6 +1,7 @@
 import random
 import ./histories { Change, History, crowded, site_after }
-import ./sites { Item, Site, building, site_of }
+import ./sites { Item, Site, building, folder_of, name_of, path_in, site_of }
+import ./witness { Trip, Witness }
 
 // Takes the steps as a disk would that refuses to overwrite anything.
 fn Site.take_steps(edit self, steps: [Step]) {
@@ -147,8 +148,43 @@ test "a folder isn't merged with another that was renamed to its name" {
   expect site.undone(building(), ["Level 3"]) == expected
 }
 
+test "a folder that has taken the name of its deleted folder goes back inside that" {
+  before = site_of(["Photos/Photos/slab.jpg"])
+  var site = copy before
+  site.move("Photos/Photos", "Inner")
+  site.remove("Photos")
+  site.move("Inner", "Photos")
+  after = site.undone(before, ["Photos/Photos"])
+  expect after.paths() == before.paths() and after.item("Photos/Photos") == site.item("Photos")
+}
+
+test "a refusal names the entry that's stuck, and not one that's waiting for it" {
+  before = site_of(["Level 3/Electrical/", "Yard/Store/"])
+  var site = copy before
+  site.move("Level 3/Electrical", "Electrical")
+  site.move("Yard/Store", "Electrical/Store")
+  site.move("Level 3", "Electrical/Store/Level 3")
+  site.remove("Yard")
+  site.add("Yard")
+  expect site.undone(before, ["Level 3/Electrical", "Yard/Store"]) fails Blocked {
+    obstacle: :home_taken,
+    ..,
+  }
+}
+
+test "a merged file keeps its name if the entry that had it goes back too" {
+  var site = building()
+  site.move("Level 3", "Level 2/Level 3")
+  site.add("Level 3/")
+  site.move("Level 1/plan.pdf", "Level 3/plan.pdf")
+  site.add("Level 1/plan.pdf")
+  after = site.undone(building(), ["Level 1/plan.pdf", "Level 3"])
+  expect after.path_of(building().item("Level 3/plan.pdf")) == "Level 3/plan.pdf"
+  expect after.path_of(building().item("Level 1/plan.pdf")) == "Level 1/plan (put back).pdf"
+}
+
 fn Site.path_of(self, item: Item) -> Text? { @paths().first_where(path => @item(path) == item) }
-fn Site.holder(self, path: Str) -> Item { @item(sites.folder_of(path)) }
+fn Site.holder(self, path: Str) -> Item { @item(folder_of(path)) }
 
 test "undoing every drag restores the inventory's tree" (drags: List<(u8, u8)>) {
   var site = site_after(drags.map(((entry, folder)) => Change.drag(entry, folder, :rename)))
@@ -158,16 +194,74 @@ test "undoing every drag restores the inventory's tree" (drags: List<(u8, u8)>) 
   expect site == crowded()
 }
 
-// Approves the moves that the bits of `approvals` choose, and checks the rules on the outcome.
+// Approves the history's moves that the bits of `approvals` choose, and checks the outcome.
 fn check_rules(history: [Change], approvals: u8) {
-  yesterday = crowded()
-  before = site_after(history)
-  compared = Comparison(yesterday.tree(), before.tree())
-  approved = compared.moves().filter(move => ((approvals >> (move.original % 8)) & 1) == 0)
-  var after = copy before
-  after.take_steps(undo(compared, approved) catch _ { return })
+  (yesterday, today) = (crowded(), site_after(history))
+  compared = Comparison(yesterday.tree(), today.tree())
+  seen = Witness(yesterday, today, compared)
+  approved =
+    seen.trips().filter(trip => ((approvals >> (seen.move_of(trip).original % 8)) & 1) == 0)
+  steps = undo(compared, approved.map(trip => seen.move_of(trip))) catch blocked {
+    named = approved.first_where(trip => seen.move_of(trip) == blocked.move)
+      else panic("it wasn't approved")
+    expect seen.is_blocked(named, blocked.obstacle, approved)
+    return
+  }
 
-  approved_paths = approved.map(move => compared.now.path(move.entry))
+  var after = copy today
+  after.take_steps(steps)
+  check_the_rest(today, after, approved.map(trip => trip.to))
+  check_folders(seen, after, approved)
+}
+
+fn Witness.move_of(self, trip: Trip) -> Move {
+  Move {
+    original: @yesterday.paths().find(trip.from) else panic("no such path"),
+    entry: @today.paths().find(trip.to) else panic("no such path"),
+  }
+}
+
+// Whether the obstacle would still be there if every other approved entry were back.
+fn Witness.is_blocked(self, trip: Trip, obstacle: Obstacle, approved: [Trip]) -> Bool {
+  (reached, gone) = @way_home(trip)
+  match obstacle {
+    :inside_itself => {
+      var at = reached
+      for _ in 0..@today.items.size {
+        if at == trip.to { return true }
+        at = if approved.first_where(other => other.to == at) is some(other) {
+          @way_home(other).0
+        } else {
+          folder_of(at)
+        }
+      }
+
+      false
+    }
+    :home_taken => @today.paths().any(path => {
+      folder = @stands_for(folder_of(path)) else return false
+      taken = path_in(folder, name_of(path))
+      if not gone.has(taken) or @stands_for(path) == taken { return false }
+
+      // What's in a recreation of the surviving folder only counts if the two may be merged.
+      way_down = taken[folder_of(gone[gone.size - 1]).size..].trim_prefix("/")
+      may_merge = approved.any(other => sites.is_within(reached, other.to))
+      (path == path_in(reached, way_down) or may_merge) and approved.all(other => other.to != path)
+    })
+  }
+}
+
+// Returns where the nearest of an entry's old folders that survives is, and those that are gone.
+fn Witness.way_home(self, trip: Trip) -> (Text, List<Text>) {
+  var folder = folder_of(trip.from), gone = List<Text>()
+  loop {
+    if @new_path(folder) is some(reached) { return (reached, gone) }
+    gone.push(folder)
+    folder = folder_of(folder)
+  }
+}
+
+fn check_the_rest(before: Site, after: Site, approved_paths: [Text]) {
   for path, item in before.items {
     if path == "" { continue }
     is_carried = approved_paths.any(top => sites.is_within(path, top))
@@ -183,7 +277,7 @@ fn check_rules(history: [Change], approvals: u8) {
     if approved_paths.has(path) { continue }
     if after.path_of(before.holder(path)) is not none {
       expect after.holder(new_path) == before.holder(path)
-      expect sites.name_of(new_path) == sites.name_of(path)
+      expect name_of(new_path) == name_of(path)
     }
 
     for other, sibling in before.items {
@@ -196,16 +290,45 @@ fn check_rules(history: [Change], approvals: u8) {
       }
     }
   }
+}
 
-  // What was approved is in the folder that it left, if that still exists.
-  for move in approved {
-    new_path = after.path_of(before.item(compared.now.path(move.entry))) else continue
-    old_path = compared.was.path(move.original)
-    expect sites.name_of(new_path).starts_with(sites.name_of(old_path))
-    if after.path_of(yesterday.holder(old_path)) is some(home) {
-      expect sites.folder_of(new_path) == home
-    }
+fn check_folders(seen: Witness, after: Site, approved: [Trip]) {
+  for path, item in seen.today.items {
+    if path == "" or approved.any(trip => trip.to == path) { continue }
+    new_path = after.path_of(item) else continue
+
+    // So a move that wasn't approved stands, even if the folder that it led to was merged.
+    expect seen.stands_for_after(after, folder_of(new_path)) == seen.stands_for(folder_of(path))
+
+    // It only gives up its name to another entry.
+    expect after.items.has(path_in(folder_of(new_path), name_of(path)))
   }
+
+  for trip in approved {
+    new_path = after.path_of(seen.today.item(trip.to)) else {
+      expect after.paths().any(
+        path => name_of(path) == name_of(trip.from)
+          and seen.stands_for_after(after, path) == trip.from
+          and seen.stands_for_after(after, folder_of(path)) == folder_of(trip.from)
+      )
+      continue
+    }
+
+    // It's in the very folder that it left, if that still exists.
+    home = folder_of(new_path)
+    expect seen.stands_for_after(after, home) == folder_of(trip.from)
+    if after.path_of(seen.yesterday.holder(trip.from)) is some(survivor) { expect home == survivor }
+
+    // It has its old name, unless something else has.
+    expect name_of(new_path).starts_with(name_of(trip.from))
+    expect after.items.has(path_in(home, name_of(trip.from)))
+  }
+}
+
+// A folder that the undo made stands for the one that had its place.
+fn Witness.stands_for_after(self, after: Site, path: Str) -> Text? {
+  if @today.path_of(after.item(path)) is some(earlier) { return @stands_for(earlier) }
+  path_in(try @stands_for_after(after, folder_of(path)), name_of(path).cut(' ').0)
 }
 
 test "the rules hold whatever happened, and whatever is approved" (
