@@ -1,6 +1,7 @@
 // A copy of the tree on which an undo is rehearsed. It records each change as a step for the disk,
 // and panics at one that breaks the rules, so a mistake in the planner can't reach anyone's files.
 import ./comparison { Comparison, Move }
+import ./outcome { is_approved, is_bystander, spares_bystanders }
 import ./tree { Access, root }
 
 // A name in a folder. `folder_path` is where that folder is when the step is taken.
@@ -28,12 +29,35 @@ pub type Draft {
   pub readonly compared: read Comparison,
   pub readonly nodes: List<Node>,
   pub readonly steps: List<Step> = [],
-  approved: Set<Size>,
+  pub readonly approved: [Move],
+  approved_entries: Set<Size>,
+}
+  claim @nodes.size >= @compared.now.entries.size
+  claim are_linked(@nodes)
+  claim every at, entry in @compared.now.entries {
+    if is_bystander(@compared.now, @approved, at) { @nodes[at].parent == entry.parent }
+  }
+  claim every step in @steps { spares_bystanders(@compared.now, @approved, step) }
+
+spec fn are_linked(nodes: [Node]) -> Bool {
+  every folder, node in nodes {
+    every name: Text {
+      if node.children.get(name) is some(child) {
+        root < child < nodes.size and nodes[child].parent == folder and nodes[child].name == name
+      }
+    }
+  }
+}
+
+pub spec fn Draft.may_move(self, entry: Size) -> Bool {
+  not is_bystander(@compared.now, @approved, entry)
 }
 
 pub fn Draft.new(compared: Comparison, approved: [Move]) -> Draft {
   var nodes = List<Node>()
   for at, entry in compared.now.entries {
+    invariant are_linked(nodes)
+
     role = compared.roles[at]
     nodes.push(Node {
       parent: entry.parent,
@@ -46,7 +70,7 @@ pub fn Draft.new(compared: Comparison, approved: [Move]) -> Draft {
     if at != root { nodes[entry.parent].children[entry.name] = at }
   }
 
-  Draft { compared, nodes, approved: Set.of(approved.map(move => move.entry)) }
+  Draft { compared, nodes, approved, approved_entries: Set.of(approved.map(move => move.entry)) }
 }
 
 pub fn Draft.child(self, folder: Size, name: Str) -> Size? { @nodes[folder].children.get(name) }
@@ -61,14 +85,18 @@ pub fn Draft.is_within(self, entry: Size, top: Size) -> Bool {
 fn Draft.is_carried(self, entry: Size) -> Bool {
   entries = @compared.now.entries
   var at = entry
-  while at != root and at < entries.size and not @approved.has(at) { at = entries[at].parent }
+  while at != root and at < entries.size and not @approved_entries.has(at) {
+    at = entries[at].parent
+  }
+
   at != root
 }
 
 pub fn Draft.move(edit self, entry: Size, folder: Size, name: Str) {
   // Without approval, an entry may only pass between two folders that stand for the same one.
-  require @approved.has(entry) or @nodes[folder].role == @nodes[@nodes[entry].parent].role
+  require @approved_entries.has(entry) or @nodes[folder].role == @nodes[@nodes[entry].parent].role
   require @child(folder, name) is none
+  proved require @may_move(entry)
 
   if @is_within(folder, entry) { panic("a folder can't go inside itself") }
   if not @is_carried(entry) {
@@ -96,6 +124,7 @@ pub fn Draft.make_folder(edit self, parent: Size, name: Str, role: Size, access:
 // `successor` is the folder that has taken its entries.
 pub fn Draft.remove_folder(edit self, folder: Size, successor: Size) {
   require @nodes[folder].is_folder and @nodes[folder].children.is_empty()
+  proved require @may_move(folder)
 
   at = @spot(@nodes[folder].parent, @nodes[folder].name)
   _ = @nodes[at.folder].children.swap_remove(at.name)

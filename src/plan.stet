@@ -3,6 +3,8 @@
 import ./comparison { Comparison, Move }
 import ./draft { Draft, Step }
 import ./names
+import ./outcome { spares_bystanders }
+import ./tree { root }
 
 pub table Obstacle | text: Str {
   inside_itself    | "the folder that it left is now inside it, so that drag has to be approved too"
@@ -16,12 +18,24 @@ type Planner {
   current: List<Size?>,                 // each original's entry in the draft
   lost_names: Map<Size, Text> = Map(),  // the names that entries gave up in a merge
 }
+  claim every move in @draft.approved { move.entry != root }
+  claim every entry, _ in @lost_names { @draft.may_move(entry) }
+  claim every method {
+    identical(@draft.compared, old @draft.compared) and @draft.approved == old @draft.approved
+  }
 
 // What to do about a name that's taken. The planner only goes on to a later tactic when the earlier
 // ones are stuck, since the entry that has the name may be about to leave.
 type Tactic = wait | merge | stand_beside
 
 pub fn undo(compared: Comparison, approved: [Move]) -> List<Step> {
+  require every move in approved { move.entry != root }
+
+  // No step moves, renames or removes anything but an approved entry, or what's inside one.
+  claim if succeeds {
+    every step in result { spares_bystanders(compared.now, approved, step) }
+  }
+
   var planner = Planner { draft: Draft(compared, approved), current: compared.pairs.current }
 
   var waiting = approved.sorted_by(move => move.original)
@@ -47,6 +61,8 @@ fn Planner.blockage(self, waiting: [Move]) -> Blocked? {
 
 // Returns false if nothing more can be done.
 fn Planner.advance(edit self, waiting: [Move]) -> Bool {
+  proved require every move in waiting { @draft.approved.has(move) }
+
   step_count = @draft.steps.size
   for tactic in Tactic.all {
     for move in waiting {
@@ -63,6 +79,8 @@ fn Planner.advance(edit self, waiting: [Move]) -> Bool {
 // when "Photos/Photos" has become "Photos". This moves one aside, and returns false if there's
 // none.
 fn Planner.make_way(edit self, waiting: [Move]) -> Bool {
+  proved require every move in waiting { @draft.approved.has(move) }
+
   leaving = Set.of(waiting.map(move => move.entry))
   for move in waiting {
     if @obstacle(move) != :home_taken { continue }
@@ -77,6 +95,8 @@ fn Planner.make_way(edit self, waiting: [Move]) -> Bool {
 }
 
 fn Planner.send_back(edit self, move: Move, tactic: Tactic) {
+  proved require @draft.approved.has(move)
+
   name = @draft.compared.was.entries[move.original].name
   _ = @lost_names.swap_remove(move.entry)
   home = @make_home(move)
@@ -100,10 +120,14 @@ fn Planner.can_merge(self, source: Size, target: Size) -> Bool {
 
 // Empties `source` into `target`, and removes it. What's already in `target` isn't touched.
 fn Planner.merge(edit self, source: Size, target: Size) {
+  proved require @draft.may_move(source)
+
   var clashes = List<(Text, Size)>()
-  for (name, child) in @draft.nodes[source].children
-      .map((name, child) => (Text(name), child))
-      .sorted() {
+  children = @draft.nodes[source].children.map((name, child) => (Text(name), child)).sorted()
+  prove every each in children { @draft.may_move(each.1) }
+  for (name, child) in children {
+    invariant every clash in clashes { children.has(clash) }
+
     match @draft.child(target, name) {
       none => @draft.move(child, target, name)
       some(occupant) if @can_merge(child, occupant) => @merge(child, occupant)
@@ -134,6 +158,8 @@ fn Planner.restore_names(edit self) {
 }
 
 fn Planner.put_beside(edit self, entry: Size, folder: Size, name: Str) {
+  proved require @draft.may_move(entry)
+
   is_folder = @draft.nodes[entry].is_folder
   var attempt = 1
   while @draft.child(folder, names.spare(name, attempt, is_folder)) is not none { attempt += 1 }
