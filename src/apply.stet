@@ -15,7 +15,7 @@ pub fn Worksite.new(top: io.Folder, now: Tree) -> Worksite {
 pub fn Worksite.apply(edit self, step: Step) {
   match step {
     :move(entry, from, to) => @move(entry, from, to)
-    :make_folder(at, access) => {
+    :make_folder(at, _, access) => {
       made = @top.with_parent(at.path(), (parent, name) => {
         @check_folder(parent, at.folder)
         make_folder(parent, name, access)

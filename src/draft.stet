@@ -1,7 +1,7 @@
 // A copy of the tree on which an undo is rehearsed. It records each change as a step for the disk,
 // and panics at one that breaks the rules, so a mistake in the planner can't reach anyone's files.
 import ./comparison { Comparison, Move }
-import ./outcome { is_approved, is_bystander, spares_bystanders }
+import ./outcome { Place, is_approved, is_bystander, spares_bystanders }
 import ./tree { Access, root }
 
 // A name in a folder. `folder_path` is where that folder is when the step is taken.
@@ -12,7 +12,7 @@ pub fn Spot.path(self) -> Text { tree.join(@folder_path, @name) }
 // Entries are numbered as in today's tree, and each folder that's made gets the next number.
 pub type Step =
   | move(entry: Size, from: Spot, to: Spot)
-  | make_folder(at: Spot, access: Access)
+  | make_folder(at: Spot, original: Size, access: Access)
   | remove_folder(entry: Size, at: Spot, successor: Size)
 
 pub data Node {
@@ -22,7 +22,7 @@ pub data Node {
   role: Size?,
   children: Map<Text, Size> = Map(),
   is_unread: Bool = false,
-  is_removed: Bool = false,
+  successor: Size? = none,  // Once a folder is removed, this is the one that took its entries.
 }
 
 pub type Draft {
@@ -38,6 +38,39 @@ pub type Draft {
     if is_bystander(@compared.now, @approved, at) { @nodes[at].parent == entry.parent }
   }
   claim every step in @steps { spares_bystanders(@compared.now, @approved, step) }
+  claim every node in @nodes { node.parent < @nodes.size }
+  // The nodes are just what the steps make of today's tree.
+  claim agree(@nodes, outcome.places_after(@compared, @steps))
+  claim outcome.always_keeps_unapproved(@compared, @approved, @steps)
+  claim every method { @follows(old self) }
+
+spec fn agree(nodes: [Node], places: [Place]) -> Bool {
+  nodes.size == places.size and every at, node in nodes {
+    places[at] == Place { folder: node.parent, role: node.role, successor: node.successor }
+  }
+}
+
+pub spec fn Draft.role(self, entry: Int) -> Size? { (try @nodes.get(entry)).role }
+pub spec fn Draft.folder_role(self, entry: Int) -> Size? { @role((try @nodes.get(entry)).parent) }
+
+// Whether this draft could be a later state of that one.
+pub spec fn Draft.follows(self, earlier: Draft) -> Bool {
+  identical(@compared, earlier.compared)
+    and @approved == earlier.approved
+    and @nodes.size >= earlier.nodes.size
+    and every at in 0..earlier.nodes.size { @role(at) == earlier.role(at) }
+}
+
+// Whether this entry, and no other, has changed folders since that earlier state.
+pub spec fn Draft.has_moved(self, earlier: Draft, entry: Size, folder: Size) -> Bool {
+  every at: Size {
+    @folder_role(at) == if at == entry { earlier.role(folder) } else { earlier.folder_role(at) }
+  }
+}
+
+pub spec fn Draft.may_enter(self, entry: Size, folder: Size) -> Bool {
+  @role(folder) == @folder_role(entry) or is_approved(@approved, entry)
+}
 
 spec fn are_linked(nodes: [Node]) -> Bool {
   every folder, node in nodes {
@@ -96,7 +129,9 @@ pub fn Draft.move(edit self, entry: Size, folder: Size, name: Str) {
   // Without approval, an entry may only pass between two folders that stand for the same one.
   require @approved_entries.has(entry) or @nodes[folder].role == @nodes[@nodes[entry].parent].role
   require @child(folder, name) is none
-  proved require @may_move(entry)
+  proved require @may_move(entry) and @may_enter(entry, folder)
+
+  claim @has_moved(old self, entry, folder)
 
   if @is_within(folder, entry) { panic("a folder can't go inside itself") }
   if not @is_carried(entry) {
@@ -115,7 +150,7 @@ pub fn Draft.make_folder(edit self, parent: Size, name: Str, role: Size, access:
   require @child(parent, name) is none
 
   made = @nodes.size
-  @steps.push(:make_folder(@spot(parent, name), access))
+  @steps.push(:make_folder(@spot(parent, name), role, access))
   @nodes.push(Node { parent, name, is_folder: true, role })
   @nodes[parent].children[name] = made
   made
@@ -126,9 +161,11 @@ pub fn Draft.remove_folder(edit self, folder: Size, successor: Size) {
   require @nodes[folder].is_folder and @nodes[folder].children.is_empty()
   proved require @may_move(folder)
 
+  claim every at: Size { @folder_role(at) == (old self).folder_role(at) }
+
   at = @spot(@nodes[folder].parent, @nodes[folder].name)
   _ = @nodes[at.folder].children.swap_remove(at.name)
-  @nodes[folder].is_removed = true
+  @nodes[folder].successor = successor
   @steps.push(:remove_folder(folder, at, successor))
 }
 

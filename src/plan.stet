@@ -20,9 +20,7 @@ type Planner {
 }
   claim every move in @draft.approved { move.entry != root }
   claim every entry, _ in @lost_names { @draft.may_move(entry) }
-  claim every method {
-    identical(@draft.compared, old @draft.compared) and @draft.approved == old @draft.approved
-  }
+  claim every method { @draft.follows(old @draft) }
 
 // What to do about a name that's taken. The planner only goes on to a later tactic when the earlier
 // ones are stuck, since the entry that has the name may be about to leave.
@@ -35,6 +33,9 @@ pub fn undo(compared: Comparison, approved: [Move]) -> List<Step> {
   claim if succeeds {
     every step in result { spares_bystanders(compared.now, approved, step) }
   }
+
+  // A move that wasn't approved is never undone, and what's in a returning folder comes along.
+  claim if succeeds { outcome.always_keeps_unapproved(compared, approved, result) }
 
   var planner = Planner { draft: Draft(compared, approved), current: compared.pairs.current }
 
@@ -120,13 +121,21 @@ fn Planner.can_merge(self, source: Size, target: Size) -> Bool {
 
 // Empties `source` into `target`, and removes it. What's already in `target` isn't touched.
 fn Planner.merge(edit self, source: Size, target: Size) {
-  proved require @draft.may_move(source)
+  proved require @draft.may_move(source) and @draft.role(source) == @draft.role(target)
 
+  claim every at: Size { @draft.folder_role(at) == (old @draft).folder_role(at) }
+
+  spec start = @draft
   var clashes = List<(Text, Size)>()
   children = @draft.nodes[source].children.map((name, child) => (Text(name), child)).sorted()
-  prove every each in children { @draft.may_move(each.1) }
+  prove every each in children {
+    @draft.may_move(each.1) and @draft.folder_role(each.1) == @draft.role(target)
+  }
+
   for (name, child) in children {
     invariant every clash in clashes { children.has(clash) }
+    invariant @draft.follows(start)
+      and every at: Size { @draft.folder_role(at) == start.folder_role(at) }
 
     match @draft.child(target, name) {
       none => @draft.move(child, target, name)
@@ -137,6 +146,9 @@ fn Planner.merge(edit self, source: Size, target: Size) {
 
   // These come last, so that a spare name can't take one that another entry has of its own.
   for (name, child) in clashes {
+    invariant @draft.follows(start)
+      and every at: Size { @draft.folder_role(at) == start.folder_role(at) }
+
     @put_beside(child, target, name)
     if not @lost_names.has(child) { @lost_names[child] = name }
   }
@@ -151,14 +163,16 @@ fn Planner.merge(edit self, source: Size, target: Size) {
 fn Planner.restore_names(edit self) {
   for entry, name in @lost_names {
     node = @draft.nodes[entry]
-    if not node.is_removed and @draft.child(node.parent, name) is none {
+    if node.successor is none and @draft.child(node.parent, name) is none {
       @draft.move(entry, node.parent, name)
     }
   }
 }
 
 fn Planner.put_beside(edit self, entry: Size, folder: Size, name: Str) {
-  proved require @draft.may_move(entry)
+  proved require @draft.may_move(entry) and @draft.may_enter(entry, folder)
+
+  claim @draft.has_moved(old @draft, entry, folder)
 
   is_folder = @draft.nodes[entry].is_folder
   var attempt = 1
@@ -169,7 +183,8 @@ fn Planner.put_beside(edit self, entry: Size, folder: Size, name: Str) {
 fn Planner.is_back(self, move: Move) -> Bool {
   before = @draft.compared.was.entries[move.original]
   node = @draft.nodes[move.entry]
-  node.is_removed or (node.name == before.name and @draft.nodes[node.parent].role == before.parent)
+  node.successor is not none
+    or (node.name == before.name and @draft.nodes[node.parent].role == before.parent)
 }
 
 // The way to the folder that an entry left. `reached` is the last folder on it that exists, and

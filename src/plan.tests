@@ -8,7 +8,7 @@ fn Site.take_steps(edit self, steps: [Step]) {
   for step in steps {
     match step {
       :move(_, from, to) => @move(from.path(), to.path())
-      :make_folder(at, _) => {
+      :make_folder(at, _, _) => {
         expect @can_create(at.path())
         @create(at.path(), is_folder: true)
       }

@@ -87,7 +87,7 @@ fn many_files(compared: Comparison, drag: Drag, shows_all: Bool) -> Text {
 pub fn of_step(step: Step, is_done: Bool) -> Text {
   (done, planned, object) = match step {
     :move(_, from, to) => ("moved", "move", "{quoted(from.path())} -> {quoted(to.path())}")
-    :make_folder(at, _) => ("made", "make", "the folder {quoted(at.path())}")
+    :make_folder(at, _, _) => ("made", "make", "the folder {quoted(at.path())}")
     :remove_folder(_, at, _) => ("removed", "remove", "the emptied folder {quoted(at.path())}")
   }
 
