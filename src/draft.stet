@@ -2,7 +2,7 @@
 // and panics at one that breaks the rules, so a mistake in the planner can't reach anyone's files.
 import ./comparison { Comparison, Move }
 import ./outcome { Place, is_approved, is_bystander, spares_bystanders }
-import ./tree { Access, root }
+import ./tree { Access, Tree, root }
 
 // A name in a folder. `folder_path` is where that folder is when the step is taken.
 pub data Spot { folder: Size, folder_path: Text, name: Text }
@@ -42,6 +42,17 @@ pub type Draft {
   // The nodes are just what the steps make of today's tree.
   claim agree(@nodes, outcome.places_after(@compared, @steps))
   claim outcome.always_keeps_unapproved(@compared, @approved, @steps)
+  // Only an inventoried entry can be out of place, and not its recreation.
+  claim every at, node in @nodes {
+    if node.role is some(role) {
+      @compared.pairs.current.get(role) == some(some(at)) or is_home(@compared.was, @nodes, at)
+    }
+  }
+  claim every at, node in @nodes {
+    if node.successor is some(other) {
+      other != at and other < @nodes.size and @nodes[other].role == node.role
+    }
+  }
   claim every method { @follows(old self) }
 
 spec fn agree(nodes: [Node], places: [Place]) -> Bool {
@@ -53,12 +64,32 @@ spec fn agree(nodes: [Node], places: [Place]) -> Bool {
 pub spec fn Draft.role(self, entry: Int) -> Size? { (try @nodes.get(entry)).role }
 pub spec fn Draft.folder_role(self, entry: Int) -> Size? { @role((try @nodes.get(entry)).parent) }
 
+spec fn is_home(was: Tree, nodes: [Node], entry: Int) -> Bool {
+  nodes.get(entry) is some(node)
+    and node.role is some(role)
+    and was.entries.get(role) is some(before)
+    and nodes.get(node.parent) is some(folder)
+    and folder.role == before.parent
+}
+
+pub spec fn Draft.is_settled(self, entry: Int) -> Bool {
+  is_home(@compared.was, @nodes, entry)
+    or (@nodes.get(entry) is some(node) and node.successor is not none)
+}
+
+// Whether a folder stands for the one that this original was in.
+pub spec fn Draft.is_home_of(self, folder: Size, original: Size) -> Bool {
+  @compared.was.entries.get(original) is some(before) and @role(folder) == before.parent
+}
+
 // Whether this draft could be a later state of that one.
 pub spec fn Draft.follows(self, earlier: Draft) -> Bool {
   identical(@compared, earlier.compared)
     and @approved == earlier.approved
+    and @steps.size >= earlier.steps.size
     and @nodes.size >= earlier.nodes.size
     and every at in 0..earlier.nodes.size { @role(at) == earlier.role(at) }
+    and every at in 0..earlier.nodes.size { @is_settled(at) or not earlier.is_settled(at) }
 }
 
 // Whether this entry, and no other, has changed folders since that earlier state.
@@ -69,7 +100,8 @@ pub spec fn Draft.has_moved(self, earlier: Draft, entry: Size, folder: Size) -> 
 }
 
 pub spec fn Draft.may_enter(self, entry: Size, folder: Size) -> Bool {
-  @role(folder) == @folder_role(entry) or is_approved(@approved, entry)
+  @role(folder) == @folder_role(entry)
+    or (is_approved(@approved, entry) and @role(entry) is some(role) and @is_home_of(folder, role))
 }
 
 spec fn are_linked(nodes: [Node]) -> Bool {
@@ -126,10 +158,11 @@ fn Draft.is_carried(self, entry: Size) -> Bool {
 }
 
 pub fn Draft.move(edit self, entry: Size, folder: Size, name: Str) {
+  proved require @may_move(entry) and @may_enter(entry, folder)
+
   // Without approval, an entry may only pass between two folders that stand for the same one.
   require @approved_entries.has(entry) or @nodes[folder].role == @nodes[@nodes[entry].parent].role
   require @child(folder, name) is none
-  proved require @may_move(entry) and @may_enter(entry, folder)
 
   claim @has_moved(old self, entry, folder)
 
@@ -147,6 +180,7 @@ pub fn Draft.move(edit self, entry: Size, folder: Size, name: Str) {
 }
 
 pub fn Draft.make_folder(edit self, parent: Size, name: Str, role: Size, access: Access) -> Size {
+  proved require @is_home_of(parent, role)
   require @child(parent, name) is none
 
   made = @nodes.size
@@ -159,7 +193,8 @@ pub fn Draft.make_folder(edit self, parent: Size, name: Str, role: Size, access:
 // `successor` is the folder that has taken its entries.
 pub fn Draft.remove_folder(edit self, folder: Size, successor: Size) {
   require @nodes[folder].is_folder and @nodes[folder].children.is_empty()
-  proved require @may_move(folder)
+  require successor != folder
+  proved require @may_move(folder) and successor < @nodes.size and @role(successor) == @role(folder)
 
   claim every at: Size { @folder_role(at) == (old self).folder_role(at) }
 

@@ -71,3 +71,16 @@ pub spec fn always_keeps_unapproved(compared: Comparison, approved: [Move], step
     keeps_unapproved(compared, approved, places_after(compared, steps[..taken]))
   }
 }
+
+// The entry, or the folder that it was merged into, is in a folder that stands for the one it left.
+pub spec fn has_returned(was: Tree, places: [Place], move: Move) -> Bool {
+  place = places.get(move.entry) else return false
+  is_home_as(was, places, move.entry, move.original)
+    or (place.successor is some(successor) and is_home_as(was, places, successor, move.original))
+}
+
+spec fn is_home_as(was: Tree, places: [Place], entry: Size, original: Size) -> Bool {
+  was.entries.get(original) is some(before)
+    and role_of(places, entry) == original
+    and role_of_folder(places, entry) == before.parent
+}

@@ -4,7 +4,7 @@ import ./comparison { Comparison, Move }
 import ./draft { Draft, Step }
 import ./names
 import ./outcome { spares_bystanders }
-import ./tree { root }
+import ./tree { Tree, root }
 
 pub table Obstacle | text: Str {
   inside_itself    | "the folder that it left is now inside it, so that drag has to be approved too"
@@ -18,7 +18,12 @@ type Planner {
   current: List<Size?>,                 // each original's entry in the draft
   lost_names: Map<Size, Text> = Map(),  // the names that entries gave up in a merge
 }
-  claim every move in @draft.approved { move.entry != root }
+  claim every move in @draft.approved {
+    move.entry != root and @draft.role(move.entry) == move.original
+  }
+  claim every original, current in @current {
+    if current is some(entry) { @draft.role(entry) == original }
+  }
   claim every entry, _ in @lost_names { @draft.may_move(entry) }
   claim every method { @draft.follows(old @draft) }
 
@@ -27,7 +32,9 @@ type Planner {
 type Tactic = wait | merge | stand_beside
 
 pub fn undo(compared: Comparison, approved: [Move]) -> List<Step> {
-  require every move in approved { move.entry != root }
+  require every move in approved {
+    move.entry != root and compared.pairs.current.get(move.original) == some(some(move.entry))
+  }
 
   // No step moves, renames or removes anything but an approved entry, or what's inside one.
   claim if succeeds {
@@ -37,10 +44,21 @@ pub fn undo(compared: Comparison, approved: [Move]) -> List<Step> {
   // A move that wasn't approved is never undone, and what's in a returning folder comes along.
   claim if succeeds { outcome.always_keeps_unapproved(compared, approved, result) }
 
+  // Everything that was approved goes back.
+  claim if succeeds {
+    every move in approved {
+      outcome.has_returned(compared.was, outcome.places_after(compared, result), move)
+    }
+  }
+
   var planner = Planner { draft: Draft(compared, approved), current: compared.pairs.current }
 
   var waiting = approved.sorted_by(move => move.original)
-  while planner.advance(waiting) { waiting.retain(move => not planner.is_back(move)) }
+  while planner.advance(waiting) {
+    invariant every move in approved { waiting.has(move) or planner.draft.is_settled(move.entry) }
+
+    waiting.retain(move => not planner.is_back(move))
+  }
 
   // Those that aren't blocked are in their folders, under spare names.
   if planner.blockage(waiting) is some(blocked) { fail blocked }
@@ -50,6 +68,10 @@ pub fn undo(compared: Comparison, approved: [Move]) -> List<Step> {
 
 // Names an innermost entry that's blocked, since one around it may only be waiting for it to leave.
 fn Planner.blockage(self, waiting: [Move]) -> Blocked? {
+  claim if result is none {
+    every move in waiting { @obstacle(move) is none }
+  }
+
   var found: Blocked? = none
   for move in waiting {
     obstacle = @obstacle(move) else continue
@@ -64,16 +86,39 @@ fn Planner.blockage(self, waiting: [Move]) -> Blocked? {
 fn Planner.advance(edit self, waiting: [Move]) -> Bool {
   proved require every move in waiting { @draft.approved.has(move) }
 
-  step_count = @draft.steps.size
-  for tactic in Tactic.all {
-    for move in waiting {
-      if not @is_back(move) and @obstacle(move) is none { @send_back(move, tactic) }
-    }
-
-    if @draft.steps.size > step_count { return true }
+  claim if not result {
+    every move in waiting { @draft.is_settled(move.entry) or @obstacle(move) is not none }
   }
 
-  @make_way(waiting)
+  @try_each(waiting, :wait)
+    or @try_each(waiting, :merge)
+    or @try_each(waiting, :stand_beside)
+    or @make_way(waiting)
+}
+
+// Returns false if the tactic led to no step.
+fn Planner.try_each(edit self, waiting: [Move], tactic: Tactic) -> Bool {
+  proved require every move in waiting { @draft.approved.has(move) }
+
+  claim if not result and tactic is :stand_beside {
+    every move in waiting { @draft.is_settled(move.entry) or @obstacle(move) is not none }
+  }
+
+  spec start = self
+  step_count = @draft.steps.size
+  for at, move in waiting {
+    invariant @draft.follows(start.draft)
+    invariant @draft.steps.size > step_count or identical(self, start)
+    invariant if @draft.steps.size == step_count and tactic is :stand_beside {
+      every tried in waiting[..at] {
+        start.draft.is_settled(tried.entry) or start.obstacle(tried) is not none
+      }
+    }
+
+    if not @is_back(move) and @obstacle(move) is none { @send_back(move, tactic) }
+  }
+
+  @draft.steps.size > step_count
 }
 
 // An entry that's waiting may have the name of a folder that has to be made before it can leave, as
@@ -81,6 +126,8 @@ fn Planner.advance(edit self, waiting: [Move]) -> Bool {
 // none.
 fn Planner.make_way(edit self, waiting: [Move]) -> Bool {
   proved require every move in waiting { @draft.approved.has(move) }
+
+  claim result or identical(self, old self)
 
   leaving = Set.of(waiting.map(move => move.entry))
   for move in waiting {
@@ -98,18 +145,21 @@ fn Planner.make_way(edit self, waiting: [Move]) -> Bool {
 fn Planner.send_back(edit self, move: Move, tactic: Tactic) {
   proved require @draft.approved.has(move)
 
-  name = @draft.compared.was.entries[move.original].name
-  _ = @lost_names.swap_remove(move.entry)
-  home = @make_home(move)
-  occupant = @draft.child(home, name) else return @draft.move(move.entry, home, name)
+  claim @draft.steps.size > old @draft.steps.size or identical(self, old self)
+  claim if tactic is :stand_beside { @draft.is_settled(move.entry) }
 
-  match tactic {
-    :wait => {}
-    :merge => if @can_merge(move.entry, occupant) { @merge(move.entry, occupant) }
-    :stand_beside => if @draft.nodes[move.entry].parent != home {
+  name = @draft.compared.was.entries[move.original].name
+  home = @make_home(move)
+  match @draft.child(home, name) {
+    none => @draft.move(move.entry, home, name)
+    some(occupant) if tactic is :merge and @can_merge(move.entry, occupant) =>
+      @merge(move.entry, occupant)
+    some(_) if tactic is :stand_beside and @draft.nodes[move.entry].parent != home =>
       @put_beside(move.entry, home, name)
-    }
+    some(_) => return
   }
+
+  _ = @lost_names.swap_remove(move.entry)
 }
 
 // A folder that only shares a name, because someone moved or renamed it there, has another role.
@@ -122,7 +172,9 @@ fn Planner.can_merge(self, source: Size, target: Size) -> Bool {
 // Empties `source` into `target`, and removes it. What's already in `target` isn't touched.
 fn Planner.merge(edit self, source: Size, target: Size) {
   proved require @draft.may_move(source) and @draft.role(source) == @draft.role(target)
+  proved require target < @draft.nodes.size
 
+  claim @draft.steps.size > old @draft.steps.size
   claim every at: Size { @draft.folder_role(at) == (old @draft).folder_role(at) }
 
   spec start = @draft
@@ -173,6 +225,7 @@ fn Planner.put_beside(edit self, entry: Size, folder: Size, name: Str) {
   proved require @draft.may_move(entry) and @draft.may_enter(entry, folder)
 
   claim @draft.has_moved(old @draft, entry, folder)
+  claim @draft.steps.size > old @draft.steps.size
 
   is_folder = @draft.nodes[entry].is_folder
   var attempt = 1
@@ -191,10 +244,28 @@ fn Planner.is_back(self, move: Move) -> Bool {
 // `missing` has the originals of the rest, from the innermost outward.
 data Route { reached: Size, missing: List<Size> }
 
+// Returns the original that belongs in the route's folder at this level, counting from the
+// innermost.
+spec fn next_inward(move: Move, missing: [Size], level: Int) -> Size {
+  missing.get(level - 1) else move.original
+}
+
+spec fn leads_to(was: Tree, missing: [Size], move: Move) -> Bool {
+  every level, folder in missing {
+    was.entries.get(next_inward(move, missing, level))?.parent == folder
+  }
+}
+
 fn Planner.route_home(self, move: Move) -> Route {
+  claim leads_to(@draft.compared.was, result.missing, move)
+  claim @draft.is_home_of(result.reached, next_inward(move, result.missing, result.missing.size))
+
   originals = @draft.compared.was.entries
   var missing = List<Size>(), folder = originals[move.original].parent
   while @current[folder] is none {
+    invariant leads_to(@draft.compared.was, missing, move)
+    invariant originals.get(next_inward(move, missing, missing.size))?.parent == folder
+
     missing.push(folder)
     folder = originals[folder].parent
   }
@@ -203,6 +274,9 @@ fn Planner.route_home(self, move: Move) -> Route {
   while missing.last() is some(next)
       and @draft.child(reached, originals[next].name) is some(namesake)
       and @draft.nodes[namesake].role == next {
+    invariant leads_to(@draft.compared.was, missing, move)
+    invariant @draft.is_home_of(reached, next_inward(move, missing, missing.size))
+
     reached = namesake
     _ = missing.pop()
   }
@@ -223,9 +297,17 @@ fn Planner.occupant(self, route: Route) -> Size? {
 
 // Returns the folder that the entry left, after making it again if it has been deleted.
 fn Planner.make_home(edit self, move: Move) -> Size {
+  claim @draft.is_home_of(result, move.original)
+  claim @draft.steps.size > old @draft.steps.size or identical(self, old self)
+
+  spec start = self
   route = @route_home(move)
   var home = route.reached
-  for original in reverse route.missing {
+  for level, original in reverse route.missing {
+    invariant @draft.follows(start.draft)
+    invariant @draft.steps.size > start.draft.steps.size or identical(self, start)
+    invariant @draft.is_home_of(home, next_inward(move, route.missing, level))
+
     folder = @draft.compared.was.entries[original]
     home = @draft.make_folder(home, folder.name, original, folder.access)
   }
