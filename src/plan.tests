@@ -183,6 +183,20 @@ test "a merged file keeps its name if the entry that had it goes back too" {
   expect after.path_of(building().item("Level 1/plan.pdf")) == "Level 1/plan (put back).pdf"
 }
 
+test "a recreated folder inside a returning one gives way to the recreation that it meets" {
+  var site = building()
+  site.move("Level 3/Electrical", "Archive/Electrical")
+  site.add("Level 3/Electrical/notes.txt")
+  site.move("Level 3", "Level 2/Level 3")
+  site.add("Level 3/Electrical/notes.txt")
+
+  var expected = copy site
+  expected.move("Level 2/Level 3/Electrical/notes.txt", "Level 3/Electrical/notes (put back).txt")
+  expected.move("Level 2/Level 3/plan.pdf", "Level 3/plan.pdf")
+  expected.remove("Level 2/Level 3")
+  expect site.undone(building(), ["Level 3"]) == expected
+}
+
 fn Site.path_of(self, item: Item) -> Text? { @paths().first_where(path => @item(path) == item) }
 fn Site.holder(self, path: Str) -> Item { @item(folder_of(path)) }
 

@@ -1,4 +1,6 @@
-import ./sites { building, site_of }
+import ./histories { History, crowded, site_after }
+import ./sites { building, folder_of, site_of }
+import ./witness { Witness }
 
 test "a long drag lists its first files, or all of them on request" {
   before = site_of(["in/1", "in/2", "in/3", "in/4", "in/5", "in/6", "in/7"])
@@ -39,4 +41,27 @@ test "what was added or deleted is counted, and what was dragged or saved isn't"
   site.add("Roof/Photos/leak.jpg")
   expect of_other_changes(Comparison(building().tree(), site.tree()))
     == "\nOther changes: 3 entries new, 2 gone.\n"
+}
+
+test "the report has one code for each drag of a history, which approves just that" (
+  history: History,
+) {
+  (yesterday, today) = (crowded(), site_after(history))
+  compared = Comparison(yesterday.tree(), today.tree())
+  gestures = Witness(yesterday, today, compared).trips().group_by(trip => {
+    if today.item(trip.to).is_folder {
+      "{trip.from}"
+    } else {
+      "{folder_of(trip.from)} > {folder_of(trip.to)}"
+    }
+  })
+
+  report = of_drags(compared, shows_all: true)
+  approved = report.split_text("\n\n").list()[1..].map(part => {
+    codes: List<Text> = [part.cut(' ').0]
+    recalled = drags.recall(compared, codes)
+    drags.approve(recalled, codes).moves().map(move => recalled.now.path(move.entry))
+  })
+
+  expect approved.sorted() == gestures.map((_, trips) => trips.map(trip => trip.to)).sorted()
 }
