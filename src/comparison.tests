@@ -78,3 +78,18 @@ test "the moves are those that a long history has made, at each point in it" (se
   history = histories.draw(edit rng, 20, Means.all)
   for length in 1..=history.size { check_moves(history[..length]) }
 }
+
+test "a file that has its old path has moved, if its own folder is still somewhere" {
+  var site = building()
+  site.move("Level 1/plan.pdf", "Archive/plan.pdf")
+  site.move("Level 1", "First floor")
+  site.move("Archive", "Level 1")
+  expect moves_between(building(), site) == ["Level 1/plan.pdf > Level 1/plan.pdf"]
+}
+
+test "a new folder that has a dragged file's name isn't its recreation" {
+  var site = building()
+  site.move("Level 1/plan.pdf", "Archive/plan.pdf")
+  site.add("Level 1/plan.pdf/")
+  expect Comparison(building().tree(), site.tree()).recreated.is_empty()
+}

@@ -89,3 +89,17 @@ test "a folder that was dragged out of a copied one is found, though it was recr
   expect moves_between(before, site)
     == ["Level 3 > Level 2/Level 3", "Level 3/Electrical > Level 1/Electrical"]
 }
+
+test "a lone copied file is only recognized by a unique name, size and time" {
+  var site = building()
+  site.move("Level 1/plan.pdf", "Archive/plan.pdf")
+  site.replace_with_copy("Archive/plan.pdf", keeps_times: true)
+  expect moves_between(building(), site) == ["Level 1/plan.pdf > Archive/plan.pdf"]
+
+  var resized = copy site, touched = copy site, doubled = copy site
+  resized.item("Archive/plan.pdf").size += 100
+  touched.item("Archive/plan.pdf").modified += 100
+  doubled.items["plan.pdf"] = site.item("Archive/plan.pdf")
+  doubled.replace_with_copy("plan.pdf", keeps_times: true)
+  for unclear in [resized, touched, doubled] { expect moves_between(building(), unclear) == [] }
+}

@@ -298,3 +298,14 @@ test "a folder that can't be listed goes back whole, beside its recreation" with
     }
   })
 }
+
+test "a folder isn't merged into a recreation whose entries can't be listed or examined"
+    with scenarios {
+  after_a_drag(() => {
+    recreate_level_3()
+    file_details.chmod("site/Level 3", each(0o300, 0o600))
+    result = run_command("undo site monday {first_code()}")
+    expect result.exit_code == 0
+    expect result.stdout == "moved \"Level 2/Level 3\" -> \"Level 3 (put back)\"\n"
+  })
+}

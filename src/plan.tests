@@ -197,6 +197,16 @@ test "a recreated folder inside a returning one gives way to the recreation that
   expect site.undone(building(), ["Level 3"]) == expected
 }
 
+test "an entry that a merge renamed on its way is named after its old name" {
+  var site = building()
+  site.move("Level 3", "Level 2/Level 3")
+  site.move("Level 1/plan.pdf", "Level 2/Level 3/draft.pdf")
+  site.add("Level 3/draft.pdf")
+  site.add("Level 1/plan.pdf")
+  after = site.undone(building(), ["Level 1/plan.pdf", "Level 3"])
+  expect after.path_of(building().item("Level 1/plan.pdf")) == "Level 1/plan (put back).pdf"
+}
+
 fn Site.path_of(self, item: Item) -> Text? { @paths().first_where(path => @item(path) == item) }
 fn Site.holder(self, path: Str) -> Item { @item(folder_of(path)) }
 

@@ -20,3 +20,9 @@ test "a parent has to be an earlier folder" {
   expect Tree.of(entries) is none
   expect Tree.of([]) is none
 }
+
+test "the top has to be a folder" {
+  var entries = copy site_of([]).tree().entries
+  entries[root].kind = :file
+  expect Tree.of(entries) is none
+}
