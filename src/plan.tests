@@ -207,6 +207,17 @@ test "an entry that a merge renamed on its way is named after its old name" {
   expect after.path_of(building().item("Level 1/plan.pdf")) == "Level 1/plan (put back).pdf"
 }
 
+test "a merge can clear the way to a deleted folder's recreation" {
+  var site = building()
+  site.move("Level 3/Electrical/panel.dwg", "panel.dwg")
+  site.remove("Level 3/Electrical")
+  site.add("Level 3/Electrical")
+  site.move("Level 3", "Level 2/Level 3")
+  site.add("Level 3/Electrical/")
+  after = site.undone(building(), ["Level 3", "Level 3/Electrical/panel.dwg"])
+  expect after.path_of(site.item("panel.dwg")) == "Level 3/Electrical/panel.dwg"
+}
+
 fn Site.path_of(self, item: Item) -> Text? { @paths().first_where(path => @item(path) == item) }
 fn Site.holder(self, path: Str) -> Item { @item(folder_of(path)) }
 

@@ -55,6 +55,18 @@ expect_text 'site/Level 3/Photos (put back)/slab.jpg' slab
 expect_text "site/Level 3/$odd" recreated
 expect_text "site/Level 3/${odd%.txt} (put back).txt" dragged
 
+# A folder that has taken its deleted folder's name steps aside while that's made again.
+mkdir -p nest/Photos/Photos
+echo slab > nest/Photos/Photos/slab.jpg
+expect_exit 0 "$PROGRAM" inventory nest nest.inventory
+mv nest/Photos/Photos nest/inner
+rmdir nest/Photos
+mv nest/inner nest/Photos
+expect_exit 0 "$PROGRAM" report nest nest.inventory
+expect_exit 0 "$PROGRAM" undo nest nest.inventory "$(awk 'NR == 3 { print $1 }' out)"
+expect_text nest/Photos/Photos/slab.jpg slab
+test "$(ls nest)" = Photos
+
 # These need a disk that keeps birth times.
 if [ "$(stat -c %W site)" != 0 ]; then
   expect_exit 1 "$PROGRAM" report 'site/Level 2' monday
