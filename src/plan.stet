@@ -107,7 +107,6 @@ fn Planner.try_each(edit self, waiting: [Move], tactic: Tactic) -> Bool {
   spec start = self
   step_count = @draft.steps.size
   for at, move in waiting {
-    invariant @draft.follows(start.draft)
     invariant @draft.steps.size > step_count or identical(self, start)
     invariant if @draft.steps.size == step_count and tactic is :stand_beside {
       every tried in waiting[..at] {
@@ -263,7 +262,6 @@ fn Planner.route_home(self, move: Move) -> Route {
   originals = @draft.compared.was.entries
   var missing = List<Size>(), folder = originals[move.original].parent
   while @current[folder] is none {
-    invariant leads_to(@draft.compared.was, missing, move)
     invariant originals.get(next_inward(move, missing, missing.size))?.parent == folder
 
     missing.push(folder)
@@ -274,6 +272,7 @@ fn Planner.route_home(self, move: Move) -> Route {
   while missing.last() is some(next)
       and @draft.child(reached, originals[next].name) is some(namesake)
       and @draft.nodes[namesake].role == next {
+    // The route goes on from the folder that has been reached, with no gap.
     invariant leads_to(@draft.compared.was, missing, move)
     invariant @draft.is_home_of(reached, next_inward(move, missing, missing.size))
 
@@ -300,12 +299,9 @@ fn Planner.make_home(edit self, move: Move) -> Size {
   claim @draft.is_home_of(result, move.original)
   claim @draft.steps.size > old @draft.steps.size or identical(self, old self)
 
-  spec start = self
   route = @route_home(move)
   var home = route.reached
   for level, original in reverse route.missing {
-    invariant @draft.follows(start.draft)
-    invariant @draft.steps.size > start.draft.steps.size or identical(self, start)
     invariant @draft.is_home_of(home, next_inward(move, route.missing, level))
 
     folder = @draft.compared.was.entries[original]
