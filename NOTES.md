@@ -5,6 +5,9 @@
   Here the recreated folder's entry keeps it, and the returning one is put beside it.
 - The spec doesn't say whether a rename is a drag. Here a rename within one folder isn't, and is
   never undone. An entry that was both moved and renamed is one move, and gets its old name back.
+- Rules 2 and 5 pull apart when a recreated folder is itself inside a returning one. Here it travels
+  back like any work added since. If it then meets another recreation, it's merged into that one,
+  whose entries keep their names.
 
 ## Rules that must always hold
 1. Undoing a drag never overwrites or deletes anyone's file, even if it's cut short.

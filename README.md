@@ -71,17 +71,41 @@ Proved, or checked by the compiler:
   folder. This trusts Linux to refuse a taken name. NFS can't do that in one step, so run undrag on
   the file server.
 - A report and a dry run change nothing.
-- An undo only takes the steps of a plan that was made for drags whose codes you gave. Working out
-  the codes and the plan, and refusing a code that has lapsed, are only tested.
 - An entry that's still in its own folder is never counted as a move, wherever that folder went. One
   that has left a folder that still exists always is, unless it's in that folder's recreation.
-  Recognizing entries and recreated folders is only tested.
-- The ranking is in order of score. The scores are a rule of thumb.
+- Each move is in exactly one drag, and the report's text has one section for each drag, in order of
+  score. Which files share a drag, and what a section says, are only tested. The scores are a rule
+  of thumb.
+- An undo plans only for drags whose codes you gave. An entry that it counts as already back hasn't
+  gone missing or left its folder. Working out the codes, and so accepting a good one and refusing
+  one that has lapsed, is only tested.
+- No step of a plan moves, renames or removes anything but an approved entry, or what was inside
+  one. So what's in a recreated folder stays put, unless it's part of an approved drag itself.
+- After every step of a plan, each entry that you didn't approve is in the folder that it was in, or
+  in one that stands for the same folder of the inventory. So its move isn't undone, and work that
+  was added to a dragged folder comes along. Of an entry in a wholly new folder, this only says that
+  it's still in a new folder.
+- A plan ends with each approved entry, or the folder that it was merged into, in the folder that it
+  left or a recreation of that. The proof doesn't cover its name, or say that there will be a plan:
+  the planner could refuse, or never finish.
+- An undo takes its plan's steps in order, each once, and stops at the first that fails. If it
+  succeeds, and isn't a dry run, it has taken them all.
 
-Checked on every undo: a step only moves an approved entry, or passes something inside one to the
-matching folder of a merge. Just before each rename, the entry and both folders have to have the
-inode numbers that were planned for.
+These proofs start from the program's view of which entry is which, and which folder recreates
+which. Recognizing those is only tested. They end at steps that name entries by number, so the paths
+in a step, and what it does on the disk, are only tested too.
 
-Only tested: that approved drags go back with the work since, that unapproved moves stand, and that
-what's in a recreated folder stays put, on examples and on generated histories. An undo is also
+Checked on every undo: the rehearsal never uses a name that's taken, puts a folder inside itself,
+merges one with itself or removes one that isn't empty. Just before each rename, the entry and both
+folders have to have the inode numbers that were planned for.
+
+Tested on generated histories of drags, by renaming or by copying, mixed with other work:
+- The moves and drags are those that the history made. Where an entry has a new inode, the program's
+  guess has to be one that the history supports, and a whole copy with no rival has to be found.
+- A refusal names an obstacle that's really there, and that the other approved drags don't take
+  away. Where a merge could either bring a name into the way or clear it, both answers pass.
+- An approved entry returns to the very folder that it left, if that survives. The rest stay in
+  their folders unless those are merged away, and only give up a name that something else has.
+
+Those histories have birth times, so disks without them are only tested on examples. An undo is also
 tested against kills, power cuts, disk errors, a second undo and files that are saved meanwhile.

@@ -1,5 +1,6 @@
 // A copy of the tree on which an undo is rehearsed. It records each change as a step for the disk,
-// and panics at one that breaks the rules, so a mistake in the planner can't reach anyone's files.
+// and its claims say that those steps keep the rules. It also panics at a step that breaks one, so
+// a mistake in the planner can't reach anyone's files from a build that wasn't proved.
 import ./comparison { Comparison, Move }
 import ./outcome { Place, is_approved, is_bystander, spares_bystanders }
 import ./tree { Access, Tree, root }
