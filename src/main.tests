@@ -133,6 +133,18 @@ test "an approval lapses if the folder is moved again" with scenarios {
   })
 }
 
+test "a code is refused with an inventory that was taken after its drag" with scenarios {
+  after_a_drag(() => {
+    io.make_folders("site/Level 3")
+    code = first_code()
+    expect run_command("inventory site tuesday").exit_code == 0
+    expect run_command("undo site tuesday {code}") == CommandResult {
+      exit_code: 1,
+      stderr: "undrag: no drag has the code {code} now, so see a new report\n",
+    }
+  })
+}
+
 test "a deleted folder comes back with its owner and mode, unless its name is taken"
     with scenarios {
   with_site(() => {
