@@ -1,3 +1,5 @@
+import random
+import ./histories { Means, crowded, site_after }
 import ./sites { Site, building }
 
 fn codes(site: Site) -> List<Text> {
@@ -83,4 +85,21 @@ test "a code never approves other files than the ones that it was given for" {
   compared = Comparison(building().tree(), two.tree())
   expect approve(compared, codes(one)).moves().map(move => compared.now.path(move.entry))
     == ["lights.dwg"]
+}
+
+test "with any day's inventory, a code only stands for the entry that it was given for" (
+  seed: u64,
+) {
+  var rng = random.new(seed)
+  history = histories.draw(edit rng, 6, Means.all)
+  reported = Comparison(crowded().tree(), site_after(history).tree())
+  for day in 1..=history.size {
+    compared = Comparison(site_after(history[..day]).tree(), reported.now)
+    for move in reported.moves() {
+      approval = approve(compared, [code(reported, [move])]) catch _ { continue }
+      originals = approval.in_place + approval.moves().map(approved => approved.original)
+      expect originals.map(original => compared.was.entries[original].identity)
+        == [reported.was.entries[move.original].identity]
+    }
+  }
 }
