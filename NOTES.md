@@ -40,6 +40,7 @@ Undoing
 - A code lapses if its entry is moved or renamed again, replaced or deleted. A code for several
   files also lapses if its drag gains or loses one. One lapsed code, or one drag that can't go back,
   refuses the whole command before anything changes.
+- A code is refused with an inventory that doesn't have that very entry at its old path.
 - The code of a single entry that's already back is accepted, and does nothing. A deleted entry
   counts as back if a new one of its kind has its old name and place, as after a merge.
 - An entry returns to the folder that it left, wherever that is now. If the folder was deleted, it's

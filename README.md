@@ -28,7 +28,7 @@ A floor is dropped in its neighbor. One foreman works on in it, and another make
     echo redrawn > "site/Level 3/plan.pdf"
     undrag report site monday.inventory
 
-The report gives each drag a code. Yours will differ after the dash.
+The report gives each drag a code. Yours will differ.
 
     2 drags since the inventory.
 

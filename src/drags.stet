@@ -2,7 +2,7 @@
 import codec
 import sha256
 import ./comparison { Comparison, Move }
-import ./tree { Tree }
+import ./tree { Entry, Tree }
 
 // One gesture: a folder, or all the files that went from one folder to one other.
 pub type Drag = List<Move> where it.size > 0
@@ -49,20 +49,26 @@ pub fn find(compared: Comparison) -> List<Drag> {
 // A code's first half says what moved, and its second where that is now. So an approval lapses if
 // someone moves the entry again, and can't slip to another drag as a number in a list would.
 pub fn code(compared: Comparison, moves: [Move]) -> Text {
-  sources = moves.map(move => compared.was.path(move.original))
+  sources = moves.map(move => source(compared.was, move.original))
   places = moves.map(move => whereabouts(compared, move.entry))
   "{source_code(sources.join("\0"))}-{place_code(places.join("\0"))}"
 }
 
-fn source_code(path: Str) -> Text { codec.hex(sha256.sha256(path)[..4]) }
+fn source_code(text: Str) -> Text { codec.hex(sha256.sha256(text)[..4]) }
 fn place_code(place: Str) -> Text { codec.hex(sha256.sha256(place)[..3]) }
+
+// In a later inventory, the same path may be that of a recreation.
+fn source(was: Tree, original: Size) -> Text {
+  "{identity_text(was.entries[original])}/{was.path(original)}"
+}
+
+fn identity_text(entry: Entry) -> Text { "{entry.identity.inode}:{entry.identity.born else 0}" }
 
 // This starts from the nearest folder that the inventory knows, and not from the root, so that
 // undoing one drag doesn't change the codes of the others.
 fn whereabouts(compared: Comparison, entry: Size) -> Text {
   entries = compared.now.entries
-  identity = entries[entry].identity
-  var place = "{identity.inode}:{identity.born else 0}", at = entry
+  var place = identity_text(entries[entry]), at = entry
   loop {
     place.add("/{entries[at].name}")
     at = entries[at].parent
@@ -77,7 +83,7 @@ pub fn recall(take compared: Comparison, codes: [Text]) -> Comparison {
   sources = Set.of(codes.map(each => Text(each.cut('-').0)))
   var originals_by_name = Map<Text, List<Size>>()
   for original, before in compared.was.entries {
-    if before.kind is :folder and sources.has(source_code(compared.was.path(original))) {
+    if before.kind is :folder and sources.has(source_code(source(compared.was, original))) {
       originals_by_name.get_or_insert(before.name, []).push(original)
     }
   }
@@ -177,6 +183,6 @@ fn originals_named(was: Tree, codes: [Text]) -> List<(Text, Size?)> {
 
   if codes.is_empty() { return [] }
   var by_code = Map<Text, Size>()
-  for original in 1..was.entries.size { by_code[source_code(was.path(original))] = original }
+  for original in 1..was.entries.size { by_code[source_code(source(was, original))] = original }
   codes.map(given => (given, by_code.get(given.cut('-').0)))
 }
