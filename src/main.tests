@@ -145,6 +145,19 @@ test "a code is refused with an inventory that was taken after its drag" with sc
   })
 }
 
+test "a dragged folder that was deleted isn't said to be back because it was recreated"
+    with scenarios {
+  after_a_drag(() => {
+    io.make_folders("site/Level 3")
+    code = first_code()
+    io.remove_tree("site/Level 2/Level 3")
+    expect run_command("undo site monday {code}") == CommandResult {
+      stdout: `"Level 3" may already be back: a newer entry has its name and place, `
+        + "but it has lost 2 files\n",
+    }
+  })
+}
+
 test "a deleted folder comes back with its owner and mode, unless its name is taken"
     with scenarios {
   with_site(() => {
