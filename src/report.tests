@@ -1,5 +1,5 @@
 import ./histories { History, crowded, site_after }
-import ./sites { building, folder_of, site_of }
+import ./sites { building, folder_of, is_within, site_of }
 import ./witness { Witness }
 
 test "a long drag lists its first files, or all of them on request" {
@@ -64,4 +64,26 @@ test "the report has one code for each drag of a history, which approves just th
   })
 
   expect approved.sorted() == gestures.map((_, trips) => trips.map(trip => trip.to)).sorted()
+}
+
+test "only the very entry is said to be back, and another's lost files are counted" (
+  history: History,
+) {
+  (yesterday, today) = (crowded(), site_after(history))
+  compared = Comparison(yesterday.tree(), today.tree())
+  seen = Witness(yesterday, today, compared)
+  for original, old_path in yesterday.paths() {
+    if old_path == "" or not compared.is_in_place(original) { continue }
+    path = seen.new_path(old_path) else panic("what's in place exists")
+    is_same = today.item(path).inode == yesterday.item(old_path).inode
+    lost = yesterday.items.count(
+      (inner, item) => is_within(inner, old_path)
+        and not item.is_folder
+        and seen.new_path(inner) is none
+    )
+
+    said = of_in_place(compared, original)
+    expect said.contains("is already back") == is_same
+    expect said.contains("has lost {lost} file") == (not is_same and lost > 0)
+  }
 }
