@@ -42,7 +42,8 @@ Undoing
   refuses the whole command before anything changes.
 - A code is refused with an inventory that doesn't have that very entry at its old path.
 - The code of a single entry that's already back is accepted, and does nothing. A deleted entry
-  counts as back if a new one of its kind has its old name and place, as after a merge.
+  counts as back if a new one of its kind has its old name and place, as after a merge. An undo
+  then only says that it may be back, and how many of its files are gone.
 - An entry returns to the folder that it left, wherever that is now. If the folder was deleted, it's
   made again with its old mode, and its old owner and group if this user may set them.
 - A drag can't go back if its old folder is now inside it, or is gone and something else has its

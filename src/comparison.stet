@@ -109,3 +109,9 @@ pub fn Comparison.is_in_place(self, original: Size) -> Bool {
 
   @pairs.current[original] is some(entry) and not @is_displaced(Move { original, entry })
 }
+
+// Whether an original is still the same object on the disk, and hasn't been replaced or copied.
+pub fn Comparison.survives(self, original: Size) -> Bool {
+  @pairs.current[original] is some(entry)
+    and @was.entries[original].identity == @now.entries[entry].identity
+}

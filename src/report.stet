@@ -33,10 +33,7 @@ fn section(compared: Comparison, ranked: Ranked, shows_all: Bool) -> Text {
   text.add(
     if drag.size == 1 { one_entry(compared, drag) } else { many_files(compared, drag, shows_all) }
   )
-  if drag.any(
-    move => compared.was.entries[move.original].identity
-      != compared.now.entries[move.entry].identity
-  ) {
+  if drag.any(move => not compared.survives(move.original)) {
     text.add("  ? a copy, recognized by names and sizes\n")
   }
 
@@ -111,8 +108,16 @@ pub fn of_blocked(was: Tree, blocked: Blocked) -> Text {
   "{quoted(was.path(blocked.move.original))} can't go back: {blocked.obstacle.text}"
 }
 
+// A finished merge looks just like a folder that was recreated, and whose original was deleted.
 pub fn of_in_place(compared: Comparison, original: Size) -> Text {
-  "{quoted(compared.was.path(original))} is already back in its folder"
+  path = quoted(compared.was.path(original))
+  if compared.survives(original) { return "{path} is already back in its folder" }
+
+  text = "{path} may already be back: a newer entry has its name and place"
+  lost = compared.was.below(original).count(
+    at => compared.was.entries[at].kind is not :folder and compared.pairs.current[at] is none
+  )
+  if lost == 0 { text } else { "{text}, but it has lost {lost.with_noun("file", "files")}" }
 }
 
 fn quoted_parent(tree: Tree, entry: Size) -> Text { quoted(tree.path(tree.entries[entry].parent)) }
