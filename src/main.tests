@@ -334,3 +334,39 @@ test "a folder isn't merged into a recreation whose entries can't be listed or e
     expect result.stdout == "moved \"Level 2/Level 3\" -> \"Level 3 (put back)\"\n"
   })
 }
+
+test "a copied file goes back though it was recreated after the report" with scenarios {
+  with_site(() => {
+    expect run_command("inventory site monday").exit_code == 0
+    top = io.Folder.open_to_edit("site")
+    modified = file_details.metadata_of(top.open("Level 1/plan.pdf")).modified
+    top.save("plan.pdf", "one")
+    file_details.set_metadata(top, "plan.pdf", modified: modified)
+    top.remove("Level 1/plan.pdf")
+    code = first_code()
+
+    top.save("Level 1/plan.pdf", "redrawn")
+    expect run_command("undo site monday {code}")
+      == CommandResult { stdout: "moved \"plan.pdf\" -> \"Level 1/plan (put back).pdf\"\n" }
+  })
+}
+
+test "a copied folder that had only stepped aside goes back when the undo is run again"
+    with scenarios {
+  with_site(() => {
+    write_file("site/Level 3/Photos/Photos/slab.jpg", "slab")
+    expect run_command("inventory site monday").exit_code == 0
+    write_file("site/Level 2/Level 3/plan.pdf", "three")
+    write_file("site/Level 2/Level 3/Electrical/panel.dwg", "panel")
+    write_file("site/Level 2/Level 3/Photos/slab.jpg", "slab")
+    io.remove_tree("site/Level 3")
+    listed = run_command("report site monday").stdout
+    command = "undo site monday {listed.split_text("\n\n").list()[2].cut(' ').0}"
+    expect run_command("{command} --dry-run").stdout.lines()[0]
+      == `would move "Level 2/Level 3/Photos" -> "Level 2/Level 3/Photos (put back)"`
+
+    io.rename("site/Level 2/Level 3/Photos", "site/Level 2/Level 3/Photos (put back)")
+    expect run_command(command).exit_code == 0
+    expect read_file("site/Level 2/Level 3/Photos/Photos/slab.jpg") == "slab"
+  })
+}
