@@ -1,4 +1,5 @@
 import random
+import ./drags
 import ./histories { Change, History, crowded, site_after }
 import ./sites { Item, Site, building, folder_of, name_of, path_in, site_of }
 import ./witness { Trip, Witness }
@@ -221,10 +222,10 @@ test "a merge can clear the way to a deleted folder's recreation" {
 fn Site.path_of(self, item: Item) -> Text? { @paths().first_where(path => @item(path) == item) }
 fn Site.holder(self, path: Str) -> Item { @item(folder_of(path)) }
 
-test "undoing every drag restores the inventory's tree" (drags: List<(u8, u8)>) {
-  var site = site_after(drags.map(((entry, folder)) => Change.drag(entry, folder, :rename)))
+test "undoing every drag restores the inventory's tree" (picks: List<(u8, u8)>) {
+  var site = site_after(picks.map(((entry, folder)) => Change.drag(entry, folder, :rename)))
   compared = Comparison(crowded().tree(), site.tree())
-  expect compared.moves().size <= drags.size
+  expect compared.moves().size <= picks.size
   site.take_steps(undo(compared, compared.moves()))
   expect site == crowded()
 }
@@ -383,4 +384,79 @@ test "the rules hold after long histories" (seed: u64) {
       for approvals in [0, u8(rng.below(256))] { check_rules(history, approvals) }
     }
   }
+}
+
+// Plans as the undo command does.
+fn Site.steps_for(self, given: Text) -> List<Step> {
+  compared = drags.recall(Comparison(crowded().tree(), @tree()), [given])
+  undo(compared, drags.approve(compared, [given]).moves())
+}
+
+// A second run can't tell a spare name that the first gave from a rename, and so leaves it.
+fn gives_name_back(step: Step, earlier: [Step]) -> Bool {
+  step is :move(entry, from, to)
+    and from.folder == to.folder
+    and earlier.any(other => other is :move(moved, _, _) and moved == entry)
+}
+
+data Guess { original: Size, inode: Int }
+
+fn guess(compared: Comparison, move: Move) -> Guess {
+  Guess { original: move.original, inode: compared.now.entries[move.entry].identity.inode }
+}
+
+// Returns the other folders that a report would list as copies.
+fn Site.copies_besides(self, approved: Guess) -> List<Guess> {
+  compared = Comparison(crowded().tree(), @tree())
+  compared.moves()
+    .filter(move => not compared.survives(move.original))
+    .filter(move => compared.now.entries[move.entry].kind is :folder)
+    .map(move => guess(compared, move))
+    .filter(other => other != approved)
+}
+
+test "a code still sends its entry back after a recreation, or an undo that was cut short" (
+  seed: u64,
+) {
+  var rng = random.new(seed)
+  today = site_after(histories.draw(edit rng, 8, histories.Means.all))
+  reported = Comparison(crowded().tree(), today.tree())
+  for move in reported.moves() {
+    (given, approved) = (drags.code(reported, [move]), guess(reported, move))
+    steps = undo(reported, [move]) catch _ { continue }
+    for taken in 0..steps.size {
+      var site = copy today
+      site.take_steps(steps[..taken])
+
+      // A step may move the files that another copy is recognized by, and so change the right plan.
+      if site.copies_besides(approved) != today.copies_besides(approved) { continue }
+      var finished = copy site
+      finished.take_steps(steps[taken..].filter(step => not gives_name_back(step, steps[..taken])))
+      site.take_steps(site.steps_for(given))
+      expect site == finished
+    }
+
+    [:move(_, from, to)] = steps else continue
+    var site = copy today
+    site.create(to.path(), today.item(from.path()).is_folder)
+    if site.copies_besides(approved) != today.copies_besides(approved) { continue }
+    site.take_steps(site.steps_for(given))
+    expect site.path_of(today.item(from.path())) != from.path()
+  }
+}
+
+test "running a merge again doesn't take the recreation for a copy of another folder" {
+  var site = crowded()
+  site.move("a/b", "c/b")
+  site.replace_with_copy("c/b", keeps_times: false)
+  site.add("a/b/")
+  site.move("c/b/b/c", "a/b/c")
+  site.add("c/b/b/c")
+  reported = Comparison(crowded().tree(), site.tree())
+  given = drags.code(reported, reported.moves())
+  finished = site.undone(crowded(), ["a/b"])
+
+  site.take_steps(site.steps_for(given)[..1])
+  site.take_steps(site.steps_for(given))
+  expect site == finished
 }
