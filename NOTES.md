@@ -40,6 +40,8 @@ Undoing
 - A code lapses if its entry is moved or renamed again, replaced or deleted. A code for several
   files also lapses if its drag gains or loses one. One lapsed code, or one drag that can't go back,
   refuses the whole command before anything changes.
+- A code lasts through a spare name, unless that had to be shortened. It also goes on approving a
+  copy that a new report would no longer recognize.
 - A code is refused with an inventory that doesn't have that very entry at its old path.
 - The code of a single entry that's already back is accepted, and does nothing. A deleted entry
   counts as back if a new one of its kind has its old name and place, as after a merge. An undo
@@ -50,7 +52,8 @@ Undoing
   name, unless another approved drag clears the way. If an approved entry has that name itself, it
   first steps aside to a spare one.
 - A returning entry whose name is taken becomes "NAME (put back)", then "NAME (put back 2)", with a
-  file's extension last. It gets its own name after all if the same undo frees that.
+  file's extension last. It gets its own name after all if the same run frees that, but not
+  if the undo was cut short in between.
 - A folder is merged only with its recreation. It goes beside an inventoried folder that was moved
   or renamed to its name, and beside a recreation if either can't be listed.
 - After a merge, the recreated folder's owner, mode and ACL apply. An undo warns if the mode or the

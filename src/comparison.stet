@@ -11,6 +11,8 @@ pub type Comparison {
   pub readonly pairs: Pairs,
   pub readonly roles: List<Size?>,
   pub readonly recreated: Set<Size>,  // the originals that a recreated folder stands for
+  // Whether each original is still the same object on the disk, and not a copy or a replacement.
+  pub readonly survives: List<Bool>,
 }
   claim @roles.size == @pairs.original.size
   claim every at, original in @pairs.original {
@@ -32,14 +34,19 @@ spec fn recreations_are_in_place(was: Tree, now: Tree, paired: Pairs, roles: [Si
 
 pub data Move { original: Size, entry: Size }
 
-// `known` has any copied folders that an earlier comparison recognized.
+// `known` has any copies that an earlier comparison recognized.
 pub fn Comparison.new(take was: Tree, take now: Tree, known: [Move] = []) -> Comparison {
   var found = pairs.by_identity(was, now)
+  survives = found.current.map(entry => entry is not none)
+
+  // The votes come first, as they did for the report. Once a known copy is paired, its recreation
+  // would look like a new folder, and could be taken for a copy of another.
+  tally = copies.count_votes(found, was, now)
   for move in known {
     if found.are_free(move.original, move.entry) { found.add(move.original, move.entry) }
   }
 
-  copies.add_folders(edit found, was, now)
+  copies.add_folders(edit found, was, now, tally)
   found.add_by_place(was, now, root)
   copies.add_files(edit found, was, now)
 
@@ -55,7 +62,7 @@ pub fn Comparison.new(take was: Tree, take now: Tree, known: [Move] = []) -> Com
     recreated.add(namesake)
   }
 
-  Comparison { was, now, pairs: found, roles, recreated }
+  Comparison { was, now, pairs: found, roles, recreated, survives }
 }
 
 // Returns a move for each displaced entry, in the inventory's order.
@@ -108,10 +115,4 @@ pub fn Comparison.is_in_place(self, original: Size) -> Bool {
   }
 
   @pairs.current[original] is some(entry) and not @is_displaced(Move { original, entry })
-}
-
-// Whether an original is still the same object on the disk, and hasn't been replaced or copied.
-pub fn Comparison.survives(self, original: Size) -> Bool {
-  @pairs.current[original] is some(entry)
-    and @was.entries[original].identity == @now.entries[entry].identity
 }

@@ -11,8 +11,7 @@ const max_lookalikes = 64
 // Pairs a folder with a new one of the same name that holds what has gone missing from it. Each
 // missing entry gives two votes to a folder that has it, or one if it has been edited there, and a
 // folder needs more votes than there are missing entries.
-pub fn add_folders(edit pairs: Pairs, was: Tree, now: Tree) {
-  tally = count_votes(pairs, was, now)
+pub fn add_folders(edit pairs: Pairs, was: Tree, now: Tree, tally: Tally) {
   var candidates = List<Candidate>()
   for (original, entry), votes in tally.votes {
     if tally.is_enough(original, entry) {
@@ -57,13 +56,13 @@ fn repeated(items: [Size]) -> List<Size> {
 }
 
 // `missing` counts the entries missing below each original, and `votes` is by original and entry.
-data Tally { missing: List<Int>, votes: Map<(Size, Size), Int> = Map() }
+pub type Tally { missing: List<Int>, votes: Map<(Size, Size), Int> = Map() }
 
 fn Tally.is_enough(self, original: Size, entry: Size) -> Bool {
   @votes.get((original, entry)) is some(votes) and votes > @missing[original]
 }
 
-fn count_votes(pairs: Pairs, was: Tree, now: Tree) -> Tally {
+pub fn count_votes(pairs: Pairs, was: Tree, now: Tree) -> Tally {
   var by_place = copy pairs
   by_place.add_by_place(was, now, root)
   strays = Strays(by_place, now)

@@ -3,6 +3,7 @@ import codec
 import sha256
 import ./comparison { Comparison, Move }
 import ./tree { Entry, Tree }
+import ./names
 
 // One gesture: a folder, or all the files that went from one folder to one other.
 pub type Drag = List<Move> where it.size > 0
@@ -65,36 +66,38 @@ fn source(was: Tree, original: Size) -> Text {
 fn identity_text(entry: Entry) -> Text { "{entry.identity.inode}:{entry.identity.born else 0}" }
 
 // This starts from the nearest folder that the inventory knows, and not from the root, so that
-// undoing one drag doesn't change the codes of the others.
+// undoing one drag doesn't change the codes of the others. Nor does a spare name that it gives.
 fn whereabouts(compared: Comparison, entry: Size) -> Text {
   entries = compared.now.entries
   var place = identity_text(entries[entry]), at = entry
   loop {
-    place.add("/{entries[at].name}")
+    place.add("/{names.unmarked(entries[at].name)}")
     at = entries[at].parent
     if compared.roles[at] is some(role) { return "{place}//{compared.was.path(role)}" }
   }
 }
 
-// A merge that was cut short may leave too little in a copied folder to recognize it by. Its code
-// still says which folder it is, so this compares again if a code names such a one.
+// A copy may no longer be recognized once it has been recreated, or an undo of it was cut short.
+// Its code still says which entry it is, so this compares again if a code names such a one.
 pub fn recall(take compared: Comparison, codes: [Text]) -> Comparison {
   given = Set.of(codes)
   sources = Set.of(codes.map(each => Text(each.cut('-').0)))
   var originals_by_name = Map<Text, List<Size>>()
   for original, before in compared.was.entries {
-    if before.kind is :folder and sources.has(source_code(source(compared.was, original))) {
-      originals_by_name.get_or_insert(before.name, []).push(original)
+    if not compared.survives[original]
+        and sources.has(source_code(source(compared.was, original))) {
+      originals_by_name.get_or_insert(names.unmarked(before.name), []).push(original)
     }
   }
 
   var known = List<Move>()
   for entry, after in compared.now.entries {
-    if after.kind is not :folder { continue }
-    originals = originals_by_name.get(after.name) else continue
+    originals = originals_by_name.get(names.unmarked(after.name)) else continue
     for original in originals {
       move = Move { original, entry }
-      if given.has(code(compared, [move])) { known.push(move) }
+      if compared.was.entries[original].kind == after.kind and given.has(code(compared, [move])) {
+        known.push(move)
+      }
     }
   }
 

@@ -71,6 +71,13 @@ pub fn spare(name: Str, attempt: Int, is_folder: Bool) -> Text {
   }
 }
 
+// Returns a name without the marks that `spare` adds.
+pub fn unmarked(name: Str) -> Text {
+  (stem, some(marked)) = name.cut_text(" (put back") else return name
+  (_, some(ending)) = marked.cut(')') else return name
+  "{stem}{unmarked(ending)}"
+}
+
 fn shortened_to_fit(stem: Str, ending: Str) -> Text {
   "{stem.first_bytes(max_name_bytes - ending.size)}{ending}"
 }

@@ -30,3 +30,9 @@ test "a spare name fits on the disk" {
   expect spare("{"é".repeat(125)}.pdf", 1, is_folder: false) == "{"é".repeat(120)} (put back).pdf"
   expect spare("a.{"b".repeat(253)}", 10, is_folder: false).size == 255
 }
+
+test "a spare name, and a spare of that, are the same name without their marks" {
+  (name, is_folder) = (each("plan.v2.pdf", ".hidden", "Level 3 (east)"), each(true, false))
+  once = spare(name, each(1, 12), is_folder)
+  expect unmarked(once) == name and unmarked(spare(once, 1, is_folder)) == name
+}

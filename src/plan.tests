@@ -409,7 +409,7 @@ fn guess(compared: Comparison, move: Move) -> Guess {
 fn Site.copies_besides(self, approved: Guess) -> List<Guess> {
   compared = Comparison(crowded().tree(), @tree())
   compared.moves()
-    .filter(move => not compared.survives(move.original))
+    .filter(move => not compared.survives[move.original])
     .filter(move => compared.now.entries[move.entry].kind is :folder)
     .map(move => guess(compared, move))
     .filter(other => other != approved)

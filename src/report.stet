@@ -33,7 +33,7 @@ fn section(compared: Comparison, ranked: Ranked, shows_all: Bool) -> Text {
   text.add(
     if drag.size == 1 { one_entry(compared, drag) } else { many_files(compared, drag, shows_all) }
   )
-  if drag.any(move => not compared.survives(move.original)) {
+  if drag.any(move => not compared.survives[move.original]) {
     text.add("  ? a copy, recognized by names and sizes\n")
   }
 
@@ -111,7 +111,7 @@ pub fn of_blocked(was: Tree, blocked: Blocked) -> Text {
 // A finished merge looks just like a folder that was recreated, and whose original was deleted.
 pub fn of_in_place(compared: Comparison, original: Size) -> Text {
   path = quoted(compared.was.path(original))
-  if compared.survives(original) { return "{path} is already back in its folder" }
+  if compared.survives[original] { return "{path} is already back in its folder" }
 
   text = "{path} may already be back: a newer entry has its name and place"
   lost = compared.was.below(original).count(
