@@ -19,8 +19,12 @@ def undrag(*arguments):
     return output
 
 
+def codes_in(tree, inventory):
+    return re.findall(r"^\w{8}-\w{6}", undrag("report", tree, inventory), re.MULTILINE)
+
+
 def undo_all(tree, inventory, drag_count):
-    codes = re.findall(r"^\w{8}-\w{6}", undrag("report", tree, inventory), re.MULTILINE)
+    codes = codes_in(tree, inventory)
     assert len(codes) == drag_count, codes
     undrag("undo", tree, inventory, *codes)
     assert undrag("report", tree, inventory) == "No drags since the inventory.\n"
@@ -54,6 +58,28 @@ def large_tree():
     assert listing("site") == before
 
 
+def many_namesakes():
+    """Thousands of folders with one name are approved together."""
+    flats = [f"flats/{flat}" for flat in range(4000)]
+    for flat in flats:
+        os.makedirs(f"{flat}/Photos")
+        os.makedirs(f"{flat}/Plans")
+        open(f"{flat}/Photos/door.jpg", "w").close()
+    undrag("inventory", "flats", "wednesday")
+
+    # A sync client moves each folder a file at a time, so it has to be found by its code.
+    for flat in flats:
+        os.renames(f"{flat}/Photos/door.jpg", f"{flat}/Plans/Photos/door.jpg")
+
+    start = os.times().children_user
+    codes = codes_in("flats", "wednesday")
+    reported = os.times().children_user
+    steps = undrag("undo", "flats", "wednesday", "--dry-run", *codes).splitlines()
+    planned = os.times().children_user
+    assert len(steps) == len(flats)
+    assert planned - reported < 10 * (reported - start) + 1, "an undo took far longer than a report"
+
+
 def deep_tree():
     """Its paths are longer than Linux takes in one call."""
     os.mkdir("deep")
@@ -71,4 +97,5 @@ def deep_tree():
 
 
 large_tree()
+many_namesakes()
 deep_tree()
