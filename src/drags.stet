@@ -2,7 +2,7 @@
 import codec
 import sha256
 import ./comparison { Comparison, Move }
-import ./tree { Entry, Tree }
+import ./tree { Entry, Kind, Tree }
 import ./names
 
 // One gesture: a folder, or all the files that went from one folder to one other.
@@ -80,29 +80,48 @@ fn whereabouts(compared: Comparison, entry: Size) -> Text {
 // A copy may no longer be recognized once it has been recreated, or an undo of it was cut short.
 // Its code still says which entry it is, so this compares again if a code names such a one.
 pub fn recall(take compared: Comparison, codes: [Text]) -> Comparison {
-  given = Set.of(codes)
-  sources = Set.of(codes.map(each => Text(each.cut('-').0)))
-  var originals_by_name = Map<Text, List<Size>>()
-  for original, before in compared.was.entries {
-    if not compared.survives[original]
-        and sources.has(source_code(source(compared.was, original))) {
-      originals_by_name.get_or_insert(names.unmarked(before.name), []).push(original)
-    }
+  var places = Map<Text, List<Text>>()
+  for given in codes {
+    (first, some(second)) = given.cut('-') else continue
+    places.get_or_insert(first, []).push(second)
   }
 
+  var sought = List<(Size, Sighting)>()
+  for original, before in compared.was.entries {
+    if compared.survives[original] { continue }
+    halves = places.get(source_code(source(compared.was, original))) else continue
+    for place in halves { sought.push((original, Sighting(before, place))) }
+  }
+
+  seen = sightings(compared, Set.of(sought.map(each => each.1.name)))
   var known = List<Move>()
-  for entry, after in compared.now.entries {
-    originals = originals_by_name.get(names.unmarked(after.name)) else continue
-    for original in originals {
-      move = Move { original, entry }
-      if compared.was.entries[original].kind == after.kind and given.has(code(compared, [move])) {
-        known.push(move)
-      }
-    }
+  for (original, sighting) in sought {
+    // Half of a code is short enough for two namesakes to share it, and then it tells nothing.
+    if seen.get(sighting) is some([entry]) { known.push(Move { original, entry }) }
   }
 
   if known.all(move => compared.pairs.current[move.original] == move.entry) { return compared }
   Comparison(compared.was, compared.now, known)
+}
+
+// What a code says about one of today's entries. `place` is its second half.
+data Sighting { name: Text, kind: Kind, place: Text }
+
+fn Sighting.new(entry: Entry, place: Str) -> Sighting {
+  Sighting { name: names.unmarked(entry.name), kind: entry.kind, place }
+}
+
+// Returns the entries with these names that may be copies.
+fn sightings(compared: Comparison, wanted: Set<Text>) -> Map<Sighting, List<Size>> {
+  var seen = Map<Sighting, List<Size>>()
+  for at, entry in compared.now.entries {
+    if compared.pairs.original[at] is some(original) and compared.survives[original] { continue }
+    if wanted.has(names.unmarked(entry.name)) {
+      seen.get_or_insert(Sighting(entry, place_code(whereabouts(compared, at))), []).push(at)
+    }
+  }
+
+  seen
 }
 
 pub data UnknownCode { code: Text }
