@@ -158,14 +158,27 @@ test "a dragged folder that was deleted isn't said to be back because it was rec
   })
 }
 
-test "a deleted folder comes back with its owner and mode, unless its name is taken"
-    with scenarios {
+// The scene begins with Electrical dragged out of Level 3, and that deleted.
+fn after_a_deletion(scene: fn()) {
   with_site(() => {
     file_details.chown("site/Level 3", 7, 8)
     file_details.chmod("site/Level 3", 0o2770)
     expect run_command("inventory site monday").exit_code == 0
     io.rename("site/Level 3/Electrical", "site/Electrical")
     io.remove_tree("site/Level 3")
+    scene()
+  })
+}
+
+fn expect_level_3_remade() {
+  made = file_details.metadata("site/Level 3", follow: false) else panic("it's missing")
+  expect (made.mode, made.user, made.group) == (0o2770, 7, 8)
+  expect io.list_names("site") == ["Level 1", "Level 2", "Level 3"]
+}
+
+test "a deleted folder comes back with its owner and mode, unless its name is taken"
+    with scenarios {
+  after_a_deletion(() => {
     io.save("site/Level 3", "in the way")
     refused = run_command("undo site monday {first_code()}")
     expect refused.exit_code == 1
@@ -174,8 +187,18 @@ test "a deleted folder comes back with its owner and mode, unless its name is ta
     io.remove("site/Level 3")
     expect run_command("undo site monday {first_code()}").stdout
       == "made the folder \"Level 3\"\nmoved \"Electrical\" -> \"Level 3/Electrical\"\n"
-    made = file_details.metadata("site/Level 3", follow: false) else panic("it's missing")
-    expect (made.mode, made.user, made.group) == (0o2770, 7, 8)
+    expect_level_3_remade()
+  })
+}
+
+test "a folder gets its old rights though the first try to set them failed" with scenarios {
+  after_a_deletion(() => {
+    command = "undo site monday {first_code()}"
+    changes_made = each(0..5)
+    main_host().edit_disk(disk => { disk.failing_changes = [changes_made] })
+    expect run_command(command).exit_code == 1
+    expect run_command(command).exit_code == 0
+    expect_level_3_remade()
   })
 }
 
