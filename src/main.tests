@@ -202,6 +202,31 @@ test "a folder gets its old rights though the first try to set them failed" with
   })
 }
 
+test "whatever fails, a deleted folder comes back with its old rights" with scenarios {
+  after_a_deletion(() => {
+    command = "undo site monday {first_code()}"
+    if simulate(() => run_command(command)).exit_code == 0 { expect_level_3_remade() }
+    expect run_command(command).exit_code == 0
+    expect_level_3_remade()
+    expect read_file("site/Level 3/Electrical/panel.dwg") == "panel"
+  })
+}
+
+test "a folder that someone makes during an undo keeps its own rights" with scenarios {
+  after_a_deletion(() => {
+    io.make_folders("mine")
+    was_made = undo_meanwhile(each(1..=last_operation), () => {
+      io.rename_new("mine", "site/Level 3") catch _ { return false }
+      true
+    })
+
+    expect file_details.metadata("site/Level 3", follow: false)?.user
+      == if was_made { 0 } else { 7 }
+    expect io.list_names("site").filter(name => name != "Electrical")
+      == ["Level 1", "Level 2", "Level 3"]
+  })
+}
+
 test "whatever fails, a folder is either back or where it was dropped" with scenarios {
   after_a_drag(() => check_all_or_nothing("undo site monday {first_code()}"))
 }
