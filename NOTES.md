@@ -47,7 +47,8 @@ Undoing
   counts as back if a new one of its kind has its old name and place, as after a merge. An undo
   then only says that it may be back, and how many of its files are gone.
 - An entry returns to the folder that it left, wherever that is now. If the folder was deleted, it's
-  made again with its old mode, and its old owner and group if this user may set them.
+  made again with its old mode, and its old owner and group if this user may set them. Until it has
+  them it's called .undrag-unfinished, and running the undo again clears one that was left.
 - A drag can't go back if its old folder is now inside it, or is gone and something else has its
   name, unless another approved drag clears the way. If an approved entry has that name itself, it
   first steps aside to a spare one.

@@ -50,14 +50,28 @@ fn Worksite.check_entry(self, folder: io.Folder, name: Str, entry: Size) {
   }
 }
 
-fn make_folder(parent: io.Folder, name: Str, access: Access) -> io.Folder {
-  if parent.exists(name) { fail parent.error(name, :exists) }
-  parent.make_folders(name, mode: access.mode & 0o777)
-  made = parent.subfolder(name)
+const unfinished = ".undrag-unfinished"
 
-  // Only root may give a folder away, and others may only choose among their own groups.
-  file_details.set_metadata(made, group: access.group) catch io.Error { reason: :denied, .. } {}
-  file_details.set_metadata(made, user: access.user) catch io.Error { reason: :denied, .. } {}
-  file_details.set_metadata(made, mode: access.mode)
+// The folder only gets its name once it has its rights. If a run stopped between the two, the next
+// would take it for someone's recreation, and leave it as it was.
+fn make_folder(parent: io.Folder, name: Str, access: Access) -> io.Folder {
+  _ = parent.remove_folder_if_empty(unfinished)  // An earlier run may have left one.
+  if parent.exists(unfinished) { fail parent.error(unfinished, :exists) }
+  parent.make_folders(unfinished, mode: 0o700)
+  made = parent.subfolder(unfinished)
+  set_access(made, access)
+  made.sync_tree()
+  parent.rename_new(unfinished, name) catch e {
+    _ = parent.remove_folder_if_empty(unfinished)
+    fail e
+  }
+
   made
+}
+
+// Only root may give a folder away, and others may only choose among their own groups.
+fn set_access(folder: io.Folder, access: Access) {
+  file_details.set_metadata(folder, group: access.group) catch io.Error { reason: :denied, .. } {}
+  file_details.set_metadata(folder, user: access.user) catch io.Error { reason: :denied, .. } {}
+  file_details.set_metadata(folder, mode: access.mode)
 }
