@@ -93,3 +93,11 @@ test "a new folder that has a dragged file's name isn't its recreation" {
   site.add("Level 1/plan.pdf/")
   expect Comparison(building().tree(), site.tree()).recreated.is_empty()
 }
+
+test "a dragged folder is found though it can no longer be opened" {
+  var site = building()
+  site.move("Level 3", "Level 2/Level 3")
+  site.deny("Level 2/Level 3")
+  if each(false, true) { site.add("Level 3/") }
+  expect moves_between(building(), site) == ["Level 3 > Level 2/Level 3"]
+}

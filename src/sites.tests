@@ -5,7 +5,7 @@ import ./comparison { Comparison }
 import ./tree { Access, Entry, Identity, Tree }
 
 // `serial` says which entry this really is. A copy keeps it, and the program never sees it.
-pub data Item { serial: Int, inode: Int, born: Int, is_folder: Bool, size: Int, modified: Int }
+pub data Item { serial: Int, inode: Int, born: Int?, is_folder: Bool, size: Int, modified: Int }
 pub data Site { items: Map<Text, Item> = Map(), clock: Int = 0, has_birth_times: Bool = true }
 
 // A path that ends in a slash is a folder.
@@ -87,6 +87,12 @@ pub fn Site.replace_with_copy(edit self, top: Str, keeps_times: Bool) {
 }
 
 pub fn Site.remove(edit self, top: Str) { @items.retain((path, _) => not is_within(path, top)) }
+
+// Leaves what a scan sees of an entry that it may not open.
+pub fn Site.deny(edit self, top: Str) {
+  @item(top).born = none
+  @items.retain((path, _) => path == top or not is_within(path, top))
+}
 
 pub fn Site.paths(self) -> List<Text> { @items.keys().sorted() }
 
