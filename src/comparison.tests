@@ -101,3 +101,19 @@ test "a dragged folder is found though it can no longer be opened" {
   if each(false, true) { site.add("Level 3/") }
   expect moves_between(building(), site) == ["Level 3 > Level 2/Level 3"]
 }
+
+test "any entry is known for itself, whichever day it couldn't be opened" (history: History) {
+  today = site_after(history)
+  for path, item in today.items {
+    old_path = crowded().paths().first_where(other => crowded().item(other) == item) else continue
+    var before = crowded(), after = copy today
+    before.deny(old_path)
+    after.deny(path)
+    for (was, now) in [(before, today), (crowded(), after)] {
+      compared = Comparison(was.tree(), now.tree())
+      original = was.paths().find(old_path) else panic("no such path")
+      expect compared.pairs.current[original] == now.paths().find(path)
+      expect compared.survives[original]
+    }
+  }
+}
