@@ -30,6 +30,9 @@ Reports
   first. The words that mark a folder for old things, such as "archive", are English.
 - What someone has carried back into a recreated folder is at home.
 - An entry whose folder is gone hasn't moved if it has its old path, whichever folder now holds it.
+- Where a birth time is missing, as it is for an entry that this user may not open, an inode number
+  only counts if the entry has kept its name, its size and time, or one of its own entries. What's
+  in a folder that can't be listed today counts as gone.
 - A copied folder is recognized if it keeps its name, is somewhere new, and holds most of the files
   that went missing, with an edited file counting half. A tie isn't guessed at.
 - A lone file with a new inode is recognized only by a unique name, size and modification time, and

@@ -33,28 +33,41 @@ pub fn by_identity(was: Tree, now: Tree) -> Pairs {
   }
 
   pairs.add(root, root)
+  pairs.add_sole_holders(was, now, uses_birth: true)
 
-  today = sole_holders(now)
-  for key, holder in sole_holders(was) {
-    original = holder else continue
-    some(some(entry)) = today.get(key) else continue
-    if key.0.born is not none or is_corroborated(was, original, now, entry) {
-      pairs.add(original, entry)
-    }
-  }
-
+  // An entry that could be opened on only one of the two days has only one birth time.
+  pairs.add_sole_holders(was, now, uses_birth: false)
   pairs
 }
 
-// Hard links share an identity, so theirs maps to none.
-fn sole_holders(tree: Tree) -> Map<(Identity, Kind), Size?> {
+fn Pairs.add_sole_holders(edit self, was: Tree, now: Tree, uses_birth: Bool) {
+  today = sole_holders(now, @original, uses_birth)
+  for key, holder in sole_holders(was, @current, uses_birth) {
+    original = holder else continue
+    some(some(entry)) = today.get(key) else continue
+    if is_same_object(was, original, now, entry) { @add(original, entry) }
+  }
+}
+
+// Returns the unpaired entries by identity. Hard links share one, so theirs maps to none.
+fn sole_holders(tree: Tree, partners: [Size?], uses_birth: Bool) -> Map<(Identity, Kind), Size?> {
   var holders = Map<(Identity, Kind), Size?>()
-  for at in 1..tree.entries.size {
-    key = (tree.entries[at].identity, tree.entries[at].kind)
+  for at, entry in tree.entries {
+    if partners[at] is not none { continue }
+    key = (
+      if uses_birth { entry.identity } else { Identity { ..entry.identity, born: none } },
+      entry.kind,
+    )
     holders[key] = if holders.has(key) { none } else { at }
   }
 
   holders
+}
+
+fn is_same_object(was: Tree, original: Size, now: Tree, entry: Size) -> Bool {
+  (before, after) = (was.entries[original].identity, now.entries[entry].identity)
+  if before.born is not none and after.born is not none { return before == after }
+  before.inode == after.inode and is_corroborated(was, original, now, entry)
 }
 
 // With no birth time, an inode number may have been reused, so something else has to agree too.
@@ -70,7 +83,7 @@ fn is_corroborated(was: Tree, original: Size, now: Tree, entry: Size) -> Bool {
 }
 
 fn is_untouched(before: Entry, after: Entry) -> Bool {
-  before.identity == after.identity
+  before.identity.inode == after.identity.inode
     and before.size == after.size
     and before.modified == after.modified
 }
