@@ -117,3 +117,17 @@ test "any entry is known for itself, whichever day it couldn't be opened" (histo
     }
   }
 }
+
+test "a dragged file that has a second link is found, though it was edited or recreated" {
+  var before = building()
+  before.items["Archive/issued.pdf"] = before.item("Level 1/plan.pdf")
+  var site = copy before
+  site.move("Level 1/plan.pdf", "plan.pdf")
+  if each(false, true) {
+    site.add("Level 1/plan.pdf")
+  } else {
+    for link in ["plan.pdf", "Archive/issued.pdf"] { site.item(link).size += 1 }
+  }
+
+  expect moves_between(before, site) == ["Level 1/plan.pdf > plan.pdf"]
+}
