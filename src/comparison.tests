@@ -131,3 +131,16 @@ test "a dragged file that has a second link is found, though it was edited or re
 
   expect moves_between(before, site) == ["Level 1/plan.pdf > plan.pdf"]
 }
+
+test "a second link to every file changes none of a history's moves" (seed: u64) {
+  var rng = random.new(seed)
+  var yesterday = crowded(), today = site_after(histories.draw(edit rng, 8, Means.all))
+  expected = moves_between(yesterday, today)
+  for _, item in crowded().items {
+    if item.is_folder { continue }
+    yesterday.items["link {item.inode}"] = item
+    today.items["link {item.inode}"] = item
+  }
+
+  expect moves_between(yesterday, today) == expected
+}
