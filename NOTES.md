@@ -33,6 +33,7 @@ Reports
 - Where a birth time is missing, as it is for an entry that this user may not open, an inode number
   only counts if the entry has kept its name, its size and time, or one of its own entries. What's
   in a folder that can't be listed today counts as gone.
+- Of a file's hard links, one that moved is known by its inode if all the others stayed put.
 - A copied folder is recognized if it keeps its name, is somewhere new, and holds most of the files
   that went missing, with an edited file counting half. A tie isn't guessed at.
 - A lone file with a new inode is recognized only by a unique name, size and modification time, and

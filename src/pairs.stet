@@ -34,8 +34,10 @@ pub fn by_identity(was: Tree, now: Tree) -> Pairs {
 
   pairs.add(root, root)
   pairs.add_sole_holders(was, now, uses_birth: true)
+  pairs.add_unmoved_links(was, now)
 
-  // An entry that could be opened on only one of the two days has only one birth time.
+  // That leaves the one link that moved, and what could be opened on only one of the two days, and
+  // so has only one birth time.
   pairs.add_sole_holders(was, now, uses_birth: false)
   pairs
 }
@@ -64,7 +66,19 @@ fn sole_holders(tree: Tree, partners: [Size?], uses_birth: Bool) -> Map<(Identit
   holders
 }
 
+fn Pairs.add_unmoved_links(edit self, was: Tree, now: Tree) {
+  for original, before in was.entries {
+    if @current[original] is not none or before.kind is :folder { continue }
+    place = @current[before.parent] else continue
+    entry = now.child(place, before.name) else continue
+    if @are_free(original, entry) and is_same_object(was, original, now, entry) {
+      @add(original, entry)
+    }
+  }
+}
+
 fn is_same_object(was: Tree, original: Size, now: Tree, entry: Size) -> Bool {
+  if was.entries[original].kind != now.entries[entry].kind { return false }
   (before, after) = (was.entries[original].identity, now.entries[entry].identity)
   if before.born is not none and after.born is not none { return before == after }
   before.inode == after.inode and is_corroborated(was, original, now, entry)
