@@ -103,3 +103,17 @@ test "a lone copied file is only recognized by a unique name, size and time" {
   doubled.replace_with_copy("plan.pdf", keeps_times: true)
   for unclear in [resized, touched, doubled] { expect moves_between(building(), unclear) == [] }
 }
+
+test "a file that many new folders have, such as Thumbs.db, doesn't count against a copy" {
+  (home, away) = (each("", "Level 1/", "Tower/Level 1/"), each("Yard", "Yard/New"))
+  before = site_of(["{home}Photos/slab.jpg", "{home}Photos/Thumbs.db", "Yard/"])
+  var site = copy before
+  site.add("Yard/New/")
+  site.move("{home}Photos", "{away}/Photos")
+  site.replace_with_copy("{away}/Photos", keeps_times: false)
+  for flat in 0..each(0, max_lookalikes - 1, max_lookalikes) {
+    site.add("Flat {flat}/Photos/Thumbs.db")
+  }
+
+  expect moves_between(before, site) == ["{home}Photos > {away}/Photos"]
+}
