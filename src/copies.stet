@@ -136,7 +136,7 @@ fn Strays.like(self, was: Tree, original: Size, now: Tree) -> List<Size>? {
   // Every floor may use the same names, so come down from a folder with a rarer one.
   var way_down: List<Size> = [original], folder = file.parent
   while folder != root {
-    starts = @folders.get(was.entries[folder].name) else return []
+    starts = @folders.get(was.entries[folder].name) else return none
     if starts.size <= max_lookalikes {
       var found = copy starts
       for step in reverse way_down {
