@@ -1,3 +1,5 @@
+import system
+
 test "names sort as in a file browser" {
   sorted = ["annex", "Level", "level 0", "Level 2", "Level 2b", "LEVEL 009", "Level 10", "Roof"]
   for i in 1..sorted.size { expect sort_key(sorted[i - 1]) < sort_key(sorted[i]) }
@@ -35,4 +37,9 @@ test "a spare name, and a spare of that, are the same name without their marks" 
   (name, is_folder) = (each("plan.v2.pdf", ".hidden", "Level 3 (east)"), each(true, false))
   once = spare(name, each(1, 12), is_folder)
   expect unmarked(once) == name and unmarked(spare(once, 1, is_folder)) == name
+}
+
+test "a spare name keeps all of a name that isn't UTF-8" {
+  stem = system.decode_file_name(concat([List.filled(100, u8(0xe9)), " rev C"]))
+  expect spare("{stem}.pdf", 1, is_folder: false) == "{stem} (put back).pdf"
 }
