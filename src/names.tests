@@ -43,3 +43,12 @@ test "a spare name keeps all of a name that isn't UTF-8" {
   stem = system.decode_file_name(concat([List.filled(100, u8(0xe9)), " rev C"]))
   expect spare("{stem}.pdf", 1, is_folder: false) == "{stem} (put back).pdf"
 }
+
+test "a spare name of any bytes fits, and drops no more than it has to" {
+  letter = system.decode_file_name(each([u8('a')][..], "é".bytes, "🏗".bytes, [u8(0xe9)][..]))
+  width = system.raw_name_bytes(letter).size
+  name = "{letter.repeat(each(1..=240) / width + 1)}.{letter}"
+  whole = system.raw_name_bytes("{name} (put back)").size
+  size = system.raw_name_bytes(spare(name, 1, is_folder: false)).size
+  expect if whole <= 255 { size == whole } else { 255 - width < size <= 255 }
+}
