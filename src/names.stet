@@ -1,4 +1,5 @@
 // File names as people read them.
+import system
 import unicode
 
 // Some text, and the number after it. Numbers compare by their length first, so they can be of any
@@ -64,7 +65,7 @@ pub fn spare(name: Str, attempt: Int, is_folder: Bool) -> Text {
   if not is_folder
       and not stem.is_empty()
       and ending is some(extension)
-      and extension.size <= max_extension_bytes {
+      and size_on_disk(extension) <= max_extension_bytes {
     shortened_to_fit(stem, "{mark}.{extension}")
   } else {
     shortened_to_fit(name, mark)
@@ -79,5 +80,13 @@ pub fn unmarked(name: Str) -> Text {
 }
 
 fn shortened_to_fit(stem: Str, ending: Str) -> Text {
-  "{stem.first_bytes(max_name_bytes - ending.size)}{ending}"
+  var kept = Text(stem)
+  while size_on_disk("{kept}{ending}") > max_name_bytes {
+    _ = kept.pop() else panic("an ending is short")
+  }
+
+  "{kept}{ending}"
 }
+
+// A byte that isn't UTF-8 takes more room in text than on the disk.
+fn size_on_disk(name: Str) -> Size { system.raw_name_bytes(name).size }
