@@ -144,3 +144,19 @@ test "a second link to every file changes none of a history's moves" (seed: u64)
 
   expect moves_between(yesterday, today) == expected
 }
+
+test "a history of drags has the same moves on a disk without birth times" (picks: List<(u8, u8)>) {
+  today = site_after(picks.map(((entry, folder)) => Change.drag(entry, folder, :rename)))
+  expected = moves_between(crowded(), today)
+
+  // A folder that has moved and yet has its old path looks like a recreation with a reused inode.
+  if expected.any(move => move.cut_text(" > ") is (from, some(to)) and from == to) { return }
+
+  // A drag changes the times of its folders.
+  var site = Site { ..today, has_birth_times: false }
+  for path in site.paths() {
+    if site.item(path).is_folder { site.item(path).modified += 100 }
+  }
+
+  expect moves_between(Site { ..crowded(), has_birth_times: false }, site) == expected
+}

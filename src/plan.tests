@@ -208,6 +208,25 @@ test "an entry that a merge renamed on its way is named after its old name" {
   expect after.path_of(building().item("Level 1/plan.pdf")) == "Level 1/plan (put back).pdf"
 }
 
+test "a file that two merges renamed gets its own name back" {
+  before = site_of(["Spares/panel.dwg", "Tower/Level 3/Electrical/panel.dwg"])
+  var site = copy before
+  site.move("Tower/Level 3/Electrical", "Electrical")
+  site.move("Tower/Level 3", "Level 3")
+  site.add("Level 3/Electrical/")
+  site.move("Spares/panel.dwg", "Level 3/Electrical/panel.dwg")
+  site.add("Tower/Level 3/Electrical/panel (put back).dwg")
+
+  // Level 3 and the other panel have to wait, so Electrical is merged first.
+  site.move("Tower", "Level 3/Tower")
+  for path in ["Tower", "Spares/panel.dwg"] { site.add(path) }
+
+  after =
+    site.undone(before, ["Spares/panel.dwg", "Tower", "Tower/Level 3", "Tower/Level 3/Electrical"])
+  expect after.path_of(site.item("Electrical/panel.dwg"))
+    == "Tower (put back)/Level 3/Electrical/panel.dwg"
+}
+
 test "a merge can clear the way to a deleted folder's recreation" {
   var site = building()
   site.move("Level 3/Electrical/panel.dwg", "panel.dwg")
