@@ -62,6 +62,9 @@ fn main() -> u8 {
 }
 
 fn run(command: Command) -> u8 {
+  // Only an undo that the user didn't call a dry run takes a step.
+  claim before Worksite.apply(_, _) { command is :undo(_, _, _, options) and not options.dry_run }
+
   match command {
     :inventory(tree, file) => take_inventory(tree.path(), file.path())
     :report(tree, file, options) => report_drags(tree.path(), file.path(), options.all)
