@@ -8,6 +8,19 @@
 - Rules 2 and 5 pull apart when a recreated folder is itself inside a returning one. Here it travels
   back like any work added since. If it then meets another recreation, it's merged into that one,
   whose entries keep their names.
+- Should a code fail when a newer entry has its place and files are gone? Here it warns on standard
+  output and exits with 0, so that a finished merge can be run again.
+- Is it all right to open every file? That's how its birth time is read. It breaks any write lease
+  that Samba or NFS holds, and waits until that's given up. The alternative is to open only folders,
+  and be less sure of lone files.
+- Is a drop into a neighbor that was made today an accident? Here it's "likely deliberate", as with
+  any new folder. Adjacency could go by today's tree instead.
+- If a lone file is dragged, and its editor then renames it to a backup and saves a new one, which
+  should go back? Here it's the backup, under the old name, and the report says "also renamed".
+- Should an inventory of another tree be refused? Here it's accepted, since a tree that was restored
+  from a backup looks like another one too.
+- Should a scan enter other disks and snapshots inside the tree? Here it does. Their inode numbers
+  can repeat the tree's, which may hide a drag or get the inventory refused.
 
 ## Rules that must always hold
 1. Undoing a drag never overwrites or deletes anyone's file, even if it's cut short.
@@ -31,11 +44,14 @@ Reports
 - What someone has carried back into a recreated folder is at home.
 - An entry whose folder is gone hasn't moved if it has its old path, whichever folder now holds it.
 - Where a birth time is missing, as it is for an entry that this user may not open, an inode number
-  only counts if the entry has kept its name, its size and time, or one of its own entries. What's
-  in a folder that can't be listed today counts as gone.
+  only counts if the entry has its old size and time, an unchanged entry of its own, or its old name
+  at a new path.
+- What's in a folder that can't be listed today counts as gone.
 - Of a file's hard links, one that moved is known by its inode if all the others stayed put.
 - A copied folder is recognized if it keeps its name, is somewhere new, and holds most of the files
-  that went missing, with an edited file counting half. A tie isn't guessed at.
+  that went missing, with an edited file counting half. A tie isn't guessed at, and a file with over
+  64 lookalikes may not count. Once an undo gives such a folder a spare name, a report may list its
+  files as drags.
 - A lone file with a new inode is recognized only by a unique name, size and modification time, and
   only if its old name is free. So one that was dragged alone, and then saved by an editor that
   replaces files, counts as one gone and one new.

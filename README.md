@@ -11,7 +11,8 @@ Build it with `stet release -o out/undrag`, and put out/ on your PATH.
 
 Take an inventory each night, with the date in its name. The exit code is 0 for success, 1 for a
 failure, 2 for a wrong command line, and 3 if an inventory or a report had to leave out a folder
-that you may not read.
+that you may not read. A closed pipe, as with `| head`, can stop a command with 141, even partway
+through an undo. An inventory or an undo whose output can't be written otherwise ends with 101.
 
 ## An example
 
@@ -53,6 +54,7 @@ Tender stays in the archive.
     removed the emptied folder "Level 2/Level 3"
 
 If an undo is cut short, run it again, with codes from a new report if it asks for them.
+Then take a last report, since the first run may have changed what a copy is recognized by.
 
 ## How it works
 
@@ -76,9 +78,10 @@ Proved, or checked by the compiler:
 - Each move is in exactly one drag, and the report's text has one section for each drag, in order of
   score. Which files share a drag, and what a section says, are only tested. The scores are a rule
   of thumb.
-- An undo plans only for drags whose codes you gave. An entry that it counts as already back hasn't
-  gone missing or left its folder. Working out the codes, and so accepting a good one and refusing
-  one that has lapsed, is only tested.
+- An undo plans only for drags whose codes you gave. If it counts an entry as already back, then
+  that entry, or a newer one that's taken for it, exists and hasn't left a folder that still does.
+  Telling you which of the two is only tested. So is working out the codes, and with that accepting
+  a good one and refusing one that has lapsed.
 - No step of a plan moves, renames or removes anything but an approved entry, or what was inside
   one. So what's in a recreated folder stays put, unless it's part of an approved drag itself.
 - After every step of a plan, each entry that you didn't approve is in the folder that it was in, or
@@ -96,7 +99,7 @@ which. Recognizing those is only tested. They end at steps that name entries by 
 in a step, and what it does on the disk, are only tested too.
 
 Checked on every undo: the rehearsal never uses a name that's taken, puts a folder inside itself,
-merges one with itself or removes one that isn't empty. Just before each rename, the entry and both
+merges one with itself or removes one that isn't empty. Just before each move, the entry and both
 folders have to have the inode numbers that were planned for.
 
 Tested on generated histories of drags, by renaming or by copying, mixed with other work:
@@ -106,6 +109,10 @@ Tested on generated histories of drags, by renaming or by copying, mixed with ot
   away. Where a merge could either bring a name into the way or clear it, both answers pass.
 - An approved entry returns to the very folder that it left, if that survives. The rest stay in
   their folders unless those are merged away, and only give up a name that something else has.
+- A code stands for the same entry with any day's inventory, or is refused.
+- An undo of one entry that's cut short is finished by the same code, though a spare name may stay.
+  That leaves out a first run that changed which other folders are taken for copies.
 
-Those histories have birth times, so disks without them are only tested on examples. An undo is also
-tested against kills, power cuts, disk errors, a second undo and files that are saved meanwhile.
+Without birth times, the generated histories only have drags by renaming, and reuse no inode number.
+The rest is tested there on examples. An undo is also tested against kills, power cuts, disk errors,
+a second undo, and files and folders that are made meanwhile.
