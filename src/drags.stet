@@ -2,8 +2,8 @@
 import codec
 import sha256
 import ./comparison { Comparison, Move }
-import ./tree { Entry, Kind, Tree }
 import ./names
+import ./tree { Entry, Kind, Tree }
 
 // One gesture: a folder, or all the files that went from one folder to one other.
 pub type Drag = List<Move> where it.size > 0
@@ -96,7 +96,7 @@ pub fn recall(take compared: Comparison, codes: [Text]) -> Comparison {
   seen = sightings(compared, Set.of(sought.map(each => each.1.name)))
   var known = List<Move>()
   for (original, sighting) in sought {
-    // Half of a code is short enough for two namesakes to share it, and then it tells nothing.
+    // Two namesakes may share a code's second half by chance, and then neither is chosen.
     if seen.get(sighting) is some([entry]) { known.push(Move { original, entry }) }
   }
 
