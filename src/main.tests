@@ -418,3 +418,62 @@ test "a copied folder that had only stepped aside goes back when the undo is run
     expect read_file("site/Level 2/Level 3/Photos/Photos/slab.jpg") == "slab"
   })
 }
+
+// The scene begins after an inventory of three floors, which have one drawing between them.
+fn with_one_drawing(scene: fn()) {
+  scenarios.run(main, autostart: false, files: [("site/Level 3/plan.dwg", "A")], () => {
+    for floor in 1..=2 { io.make_folders("site/Level {floor}") }
+    io.make_folders("site/Level 3/Photos")
+    expect run_command("inventory site monday").exit_code == 0
+    scene()
+  })
+}
+
+// Returns the report, with CODE in place of its first code.
+fn whole_report() -> Text {
+  run_command("report site monday").stdout.replace(first_code(), "CODE")
+}
+
+test "a drawing that was dragged and saved anew goes back, and its backup stays" with scenarios {
+  with_one_drawing(() => {
+    backup = each("plan.bak", "plan.dwg.bak", "plan.dwg~")
+    io.rename("site/Level 3/plan.dwg", "site/Level 3/Photos/{backup}")
+    io.save("site/Level 3/Photos/plan.dwg", "BB")
+    expect whole_report() == """
+      1 drag since the inventory.
+
+      CODE  likely accidental
+        file "Level 3/plan.dwg" -> "Level 3/Photos/plan.dwg"
+        ? saved anew, recognized by its backup
+        + dropped into the folder listed next to it
+
+      Other changes: 1 entry new, 0 gone.
+
+      """
+    expect run_command("undo site monday {first_code()}").exit_code == 0
+    expect site_files() == ["Level 3/Photos/{backup}=A", "Level 3/plan.dwg=BB"]
+    expect run_command("report site monday").stdout.starts_with("No drags")
+  })
+}
+
+test "a drawing that was saved anew goes back beside one that was redrawn" with scenarios {
+  with_one_drawing(() => {
+    io.rename("site/Level 3/plan.dwg", "site/Level 3/Photos/plan.bak")
+    io.save("site/Level 3/Photos/plan.dwg", "BB")
+    io.save("site/Level 3/plan.dwg", "CCC")
+    expect whole_report().contains(`file "Level 3/plan.dwg" -> "Level 3/Photos/plan.dwg"`)
+    expect run_command("undo site monday {first_code()}").exit_code == 0
+    expect site_files()
+      == ["Level 3/Photos/plan.bak=A", "Level 3/plan (put back).dwg=BB", "Level 3/plan.dwg=CCC"]
+    expect run_command("report site monday").stdout.starts_with("No drags")
+  })
+}
+
+test "a file with a backup's name and no successor was only renamed" with scenarios {
+  with_one_drawing(() => {
+    io.rename("site/Level 3/plan.dwg", "site/Level 3/Photos/plan.bak")
+    expect whole_report().starts_with("1 drag ") and whole_report().ends_with("- also renamed\n")
+    expect run_command("undo site monday {first_code()}").exit_code == 0
+    expect site_files() == ["Level 3/plan.dwg=A"]
+  })
+}
