@@ -7,11 +7,17 @@ pub type Name = a | b | c
 
 pub type Means = rename | copy_with_times | copy_without_times
 
+pub table Backup | ending: Str {
+  bak            | ".bak"
+  tilde          | "~"
+}
+
 pub type Change =
   | drag(u8, u8, Means)
   | drag_and_recreate(u8, u8, Means)
   | rename(u8, Name)
   | save(u8, Name)
+  | save_with_backup(u8, Backup)
   | make_folder(u8, Name)
   | delete(u8)
 
@@ -31,12 +37,13 @@ pub fn site_after(history: [Change]) -> Site {
 pub fn draw(edit rng: random.Rng, length: Size, means: [Means]) -> List<Change> {
   List.filled_by(length, _ => {
     (first, second, name) = (u8(rng.below(256)), u8(rng.below(256)), Name.all[rng.below(3)])
-    match rng.below(12) {
+    match rng.below(14) {
       0..=2 => Change.drag(first, second, means[rng.below(means.size)])
       3..=6 => :drag_and_recreate(first, second, means[rng.below(means.size)])
       7 => :rename(first, name)
       8 => :save(first, name)
       9..=10 => :make_folder(first, name)
+      11..=12 => :save_with_backup(first, Backup.all[rng.below(2)])
       else => :delete(first)
     }
   })
@@ -63,6 +70,12 @@ fn make(edit site: Site, change: Change) {
     :save(folder, name) => {
       path = pick_place(site, folder, name.name)
       if site.items.get(path)?.is_folder != true { site.create(path, is_folder: false) }
+    }
+    :save_with_backup(choice, backup) => {
+      files = site.paths().filter(path => not site.item(path).is_folder)
+      if files.is_empty() { return }
+      path = files[Int(choice) % files.size]
+      site.save_with_backup(path, "{name_of(path)}{backup.ending}")
     }
     :make_folder(folder, name) => {
       path = pick_place(site, folder, name.name)

@@ -249,6 +249,27 @@ test "undoing every drag restores the inventory's tree" (picks: List<(u8, u8)>) 
   expect site == crowded()
 }
 
+test "undoing every drag brings back the latest revision of each file, and keeps its backup" (
+  picks: List<(u8, u8)>,
+  saves: u8,
+) {
+  var site = site_after(picks.map(((entry, folder)) => Change.drag(entry, folder, :rename)))
+  var latest = crowded()
+  for at, old_path in crowded().paths().filter(path => not crowded().item(path).is_folder) {
+    if ((saves >> at) & 1) == 0 { continue }
+    path = site.path_of(crowded().item(old_path)) else panic("a drag loses nothing")
+    site.save_with_backup(path, "{name_of(path)}.bak")
+    latest.item(old_path) = site.item(path)
+  }
+
+  dragged = copy site
+  compared = Comparison(crowded().tree(), site.tree())
+  site.take_steps(undo(compared, compared.moves()))
+  for path, item in latest.items { expect site.item(path) == item }
+  for _, item in dragged.items { expect site.path_of(item) is not none }
+  expect sites.moves_between(crowded(), site) == []
+}
+
 // Approves the history's moves that the bits of `approvals` choose, and checks the outcome.
 fn check_rules(history: [Change], approvals: u8) {
   (yesterday, today) = (crowded(), site_after(history))

@@ -77,6 +77,14 @@ pub fn Site.move(edit self, from: Str, to: Str) {
   @remove(from)
 }
 
+// Saves a file as an editor does that keeps the old revision beside it.
+pub fn Site.save_with_backup(edit self, path: Str, backup_name: Str) {
+  backup = path_in(folder_of(path), backup_name)
+  @remove(backup)
+  @move(path, backup)
+  @create(path, is_folder: false)
+}
+
 pub fn Site.replace_with_copy(edit self, top: Str, keeps_times: Bool) {
   for path in @paths().filter(path => is_within(path, top)) {
     @clock += 1

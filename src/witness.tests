@@ -17,22 +17,56 @@ pub fn Witness.new(yesterday: Site, today: Site, compared: Comparison) -> Witnes
   }
 
   old_paths = yesterday.paths()
+  guesses: List<Text?> = compared.pairs.original.map(guess => guess.map(at => old_paths[at]))
   for at, path in today.paths() {
-    guess: Text? = compared.pairs.original[at].map(original => old_paths[original])
-    if witness.old_paths.get(path) is some(known) {
-      expect guess == known
-    } else if guess is some(old_path) {
-      expect witness.new_path(old_path) is none and witness.is_fair_guess(path, old_path)
-      witness.old_paths[path] = old_path
-    }
+    old_path = guesses[at] else continue
+    if witness.old_paths.has(path) or witness.new_path(old_path) is not none { continue }
+    expect witness.is_fair_guess(path, old_path)
+    witness.old_paths[path] = old_path
   }
 
   for path, _ in today.items {
     for old_path in old_paths { witness.expect_recognized_if_plain(path, old_path) }
   }
 
+  witness.prefer_saved_files()
+  for at, path in today.paths() { expect guesses[at] == witness.old_paths.get(path) }
   witness
 }
+
+data Save { old_path: Text, backup: Text, saved: Text }
+
+fn Witness.prefer_saved_files(edit self) {
+  var saves = List<Save>()
+  for backup, old_path in @old_paths {
+    name = name_of(old_path)
+    (stem, extension) = name.cut_last('.')
+    is_backup = name_of(backup) == "{name}.bak"
+      or name_of(backup) == "{name}~"
+      or (name_of(backup) == "{stem}.bak" and stem != "" and extension != "bak")
+    if not is_backup or @today.item(backup).is_folder { continue }
+
+    var places: List<Text> = [path_in(folder_of(backup), name)]
+    if @new_path(folder_of(old_path)) is some(left) { places.push(path_in(left, name)) }
+    saved = places.first_where(
+      path => @today.items.get(path)?.is_folder == false and not @old_paths.has(path)
+    ) else continue
+    saves.push(Save { old_path, backup, saved })
+  }
+
+  for save in saves {
+    is_rivaled = saves.any(
+      other => other != save
+        and other.saved == save.saved
+        and (other.is_beside() or not save.is_beside())
+    )
+    if is_rivaled { continue }
+    _ = @old_paths.swap_remove(save.backup)
+    @old_paths[save.saved] = save.old_path
+  }
+}
+
+fn Save.is_beside(self) -> Bool { folder_of(@backup) == folder_of(@saved) }
 
 fn Witness.is_fair_guess(self, path: Str, old_path: Str) -> Bool {
   @are_namesakes(path, old_path)
