@@ -15,8 +15,6 @@
   and be less sure of lone files.
 - Is a drop into a neighbor that was made today an accident? Here it's "likely deliberate", as with
   any new folder. Adjacency could go by today's tree instead.
-- If a lone file is dragged, and its editor then renames it to a backup and saves a new one, which
-  should go back? Here it's the backup, under the old name, and the report says "also renamed".
 - Should an inventory of another tree be refused? Here it's accepted, since a tree that was restored
   from a backup looks like another one too.
 - Should a scan enter other disks and snapshots inside the tree? Here it does. Their inode numbers
@@ -29,6 +27,8 @@
 4. A folder that moved whole is reported as one move.
 5. What I approve goes back, with the files that were added or edited since.
 6. Looking changes nothing: neither a report nor a dry run touches the tree.
+7. When I approve a drawing that was saved anew beside its backup, the saved one goes back, and
+   neither is lost.
 
 ## Other rules
 Inventories
@@ -54,7 +54,13 @@ Reports
   files as drags.
 - A lone file with a new inode is recognized only by a unique name, size and modification time, and
   only if its old name is free. So one that was dragged alone, and then saved by an editor that
-  replaces files, counts as one gone and one new.
+  replaces files and keeps no backup, counts as one gone and one new.
+- Where a file now has one of its backup names, a file with its old name that would count as new is
+  taken for it: first one beside the backup, and then one in the folder that it left, wherever that
+  is now. The backup then counts as new, and stays where it is. With no such file, it was only
+  renamed. A file's own name is never its backup name.
+- If several backups lead to one new file, one that's beside it wins over one that left its folder.
+  In a tie, each was only renamed.
 
 Undoing
 - A code lapses if its entry is moved or renamed again, replaced or deleted. A code for several

@@ -63,6 +63,10 @@ copying and deleting is recognized by names and sizes, and the report says so. A
 in memory, and then made by renames that refuse to replace anything. No link is followed, and no
 file's contents are read. NOTES.md has the finer rules.
 
+Some editors save by renaming plan.dwg to plan.bak, plan.dwg.bak or plan.dwg~, and writing a new
+plan.dwg. The new file is then the one that goes back, and the backup stays where it is. A second
+save that deletes the backup hides the drag.
+
 A report on a million files took about 5 seconds and 450 MB, with the tree in the system's cache.
 
 ## What's proved, and what isn't

@@ -1,4 +1,5 @@
 // Compares today's tree with an inventory, and finds the entries that have left their folders.
+import ./backups
 import ./copies
 import ./pairs { Pairs }
 import ./tree { Tree, root }
@@ -13,6 +14,7 @@ pub type Comparison {
   pub readonly recreated: Set<Size>,  // the originals that a recreated folder stands for
   // Whether each original is still the same object on the disk, and not a copy or a replacement.
   pub readonly survives: List<Bool>,
+  pub readonly backups: Map<Size, Size>,  // the backup of each original that was saved anew
 }
   claim @roles.size == @pairs.original.size
   claim every at, original in @pairs.original {
@@ -37,7 +39,7 @@ pub data Move { original: Size, entry: Size }
 // `known` has any copies that an earlier comparison recognized.
 pub fn Comparison.new(take was: Tree, take now: Tree, known: [Move] = []) -> Comparison {
   var found = pairs.by_identity(was, now)
-  survives = found.current.map(entry => entry is not none)
+  var survives = found.current.map(entry => entry is not none)
 
   // The votes come first, as they did for the report. Once a known copy is paired, its recreation
   // would look like a new folder, and could be taken for a copy of another.
@@ -49,6 +51,13 @@ pub fn Comparison.new(take was: Tree, take now: Tree, known: [Move] = []) -> Com
   copies.add_folders(edit found, was, now, tally)
   found.add_by_place(was, now, root)
   copies.add_files(edit found, was, now)
+
+  var backup_of = Map<Size, Size>()
+  for save in backups.find(found, was, now) {
+    found.reassign(save.original, save.entry)
+    survives[save.original] = false
+    backup_of[save.original] = save.backup
+  }
 
   var roles = copy found.original, recreated = Set<Size>()
   for at, entry in now.entries {
@@ -62,7 +71,7 @@ pub fn Comparison.new(take was: Tree, take now: Tree, known: [Move] = []) -> Com
     recreated.add(namesake)
   }
 
-  Comparison { was, now, pairs: found, roles, recreated, survives }
+  Comparison { was, now, pairs: found, roles, recreated, survives, backups: backup_of }
 }
 
 // Returns a move for each displaced entry, in the inventory's order.

@@ -1,6 +1,6 @@
 import random
 import ./histories { Change, History, Means, crowded, site_after }
-import ./sites { Site, building, moves_between }
+import ./sites { Site, building, moves_between, name_of }
 import ./witness { Witness }
 
 test "a folder that moved whole is one move, whatever was done in it since" {
@@ -112,8 +112,12 @@ test "any entry is known for itself, whichever day it couldn't be opened" (histo
     for (was, now) in [(before, today), (crowded(), after)] {
       compared = Comparison(was.tree(), now.tree())
       original = was.paths().find(old_path) else panic("no such path")
-      expect compared.pairs.current[original] == now.paths().find(path)
-      expect compared.survives[original]
+      if compared.backups.get(original) is some(backup) {
+        expect backup == now.paths().find(path) and name_of(path) != name_of(old_path)
+      } else {
+        expect compared.pairs.current[original] == now.paths().find(path)
+        expect compared.survives[original]
+      }
     }
   }
 }

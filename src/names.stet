@@ -54,6 +54,15 @@ pub fn is_for_filing(name: Str) -> Bool {
   name.lower_ascii().split_in(separators).any(word => filing_words.any(known => known == word))
 }
 
+// Whether an editor might rename a file to this. The backup names of plan.dwg are plan.bak,
+// plan.dwg.bak and plan.dwg~.
+pub fn is_backup_of(backup: Str, name: Str) -> Bool {
+  if backup == name { return false }
+  if backup.strip_suffix("~") == name { return true }
+  stem = backup.strip_suffix(".bak") else return false
+  stem == name or (stem == name.cut_last('.').0 and not stem.is_empty())
+}
+
 const max_name_bytes = 255  // This is Linux's limit.
 const max_extension_bytes = 16
 

@@ -21,6 +21,18 @@ test is_for_filing {
   "Scaffold"     => false
 }
 
+test is_backup_of {
+  "plan.bak", "plan.dwg"       => true
+  "plan.dwg.bak", "plan.dwg"   => true
+  "plan.dwg~", "plan.dwg"      => true
+  "plan.v2.bak", "plan.v2.dwg" => true
+  "README.bak", "README"       => true
+  "plan.bak", "plan.v2.dwg"    => false
+  "plan~", "plan.dwg"          => false
+  "plan.bak", "plan.bak"       => false
+  ".bak", ".hidden"            => false
+}
+
 test spare {
   "plan.pdf", 1, false    => "plan (put back).pdf"
   "plan.v2.pdf", 2, false => "plan.v2 (put back 2).pdf"

@@ -23,6 +23,15 @@ pub fn Pairs.add(edit self, original: Size, entry: Size) {
   @original[entry] = original
 }
 
+// The entry that the original had before, if any, then counts as new.
+pub fn Pairs.reassign(edit self, original: Size, entry: Size) {
+  require @original[entry] is none
+
+  if @current[original] is some(earlier) { @original[earlier] = none }
+  @current[original] = entry
+  @original[entry] = original
+}
+
 // Pairs the two roots, and the entries that are still the same object on the disk.
 pub fn by_identity(was: Tree, now: Tree) -> Pairs {
   claim result.current.size == was.entries.size and result.original.size == now.entries.size

@@ -33,8 +33,13 @@ fn section(compared: Comparison, ranked: Ranked, shows_all: Bool) -> Text {
   text.add(
     if drag.size == 1 { one_entry(compared, drag) } else { many_files(compared, drag, shows_all) }
   )
-  if drag.any(move => not compared.survives[move.original]) {
+  guessed = drag.filter(move => not compared.survives[move.original])
+  if guessed.any(move => not compared.backups.has(move.original)) {
     text.add("  ? a copy, recognized by names and sizes\n")
+  }
+
+  if guessed.any(move => compared.backups.has(move.original)) {
+    text.add("  ? saved anew, recognized by its backup\n")
   }
 
   for clue in ranked.clues {

@@ -31,6 +31,17 @@ test "a report says when a drag was only recognized as a copy" {
     == is_copy
 }
 
+test "a drag of several files says each way in which one was guessed at" {
+  var site = building()
+  for name in ["lights.dwg", "panel.dwg"] { site.move("Level 3/Electrical/{name}", name) }
+  site.save_with_backup("panel.dwg", "panel.bak")
+  has_copy = each(false, true)
+  if has_copy { site.replace_with_copy("lights.dwg", keeps_times: true) }
+  text = of_drags(Comparison(building().tree(), site.tree()), shows_all: false)
+  expect text.contains("2 files from") and text.contains("? saved anew")
+  expect text.contains("? a copy") == has_copy
+}
+
 test "what was added or deleted is counted, and what was dragged or saved isn't" {
   var site = building()
   site.move("Level 3", "Level 2/Level 3")
