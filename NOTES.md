@@ -67,7 +67,8 @@ Undoing
   files also lapses if its drag gains or loses one. One lapsed code, or one drag that can't go back,
   refuses the whole command before anything changes.
 - A code lasts through a spare name, unless that had to be shortened. It also goes on approving a
-  copy that a new report would no longer recognize.
+  copy or a saved file that a new report would no longer recognize, and a file with a backup's name
+  that has been recreated since the report.
 - A code is refused with an inventory that doesn't have that very entry at its old path.
 - The code of a single entry that's already back is accepted, and does nothing. A deleted entry
   counts as back if a new one of its kind has its old name and place, as after a merge. An undo

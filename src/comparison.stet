@@ -36,7 +36,7 @@ spec fn recreations_are_in_place(was: Tree, now: Tree, paired: Pairs, roles: [Si
 
 pub data Move { original: Size, entry: Size }
 
-// `known` has any copies that an earlier comparison recognized.
+// `known` has any copies and saved files that an earlier comparison recognized.
 pub fn Comparison.new(take was: Tree, take now: Tree, known: [Move] = []) -> Comparison {
   var found = pairs.by_identity(was, now)
   var survives = found.current.map(entry => entry is not none)
@@ -45,15 +45,19 @@ pub fn Comparison.new(take was: Tree, take now: Tree, known: [Move] = []) -> Com
   // would look like a new folder, and could be taken for a copy of another.
   tally = copies.count_votes(found, was, now)
   for move in known {
-    if found.are_free(move.original, move.entry) { found.add(move.original, move.entry) }
+    if found.original[move.entry] is not none { continue }
+    found.reassign(move.original, move.entry)
+    survives[move.original] = false
   }
 
   copies.add_folders(edit found, was, now, tally)
   found.add_by_place(was, now, root)
   copies.add_files(edit found, was, now)
 
+  recalled = Set.of(known.map(move => move.original))
   var backup_of = Map<Size, Size>()
   for save in backups.find(found, was, now) {
+    if recalled.has(save.original) { continue }
     found.reassign(save.original, save.entry)
     survives[save.original] = false
     backup_of[save.original] = save.backup

@@ -77,8 +77,9 @@ fn whereabouts(compared: Comparison, entry: Size) -> Text {
   }
 }
 
-// A copy may no longer be recognized once it has been recreated, or an undo of it was cut short.
-// Its code still says which entry it is, so this compares again if a code names such a one.
+// A copy may no longer be recognized once it has been recreated, or an undo of it was cut short,
+// and nor may a saved file once its backup has left it. Its code still says which entry it is, so
+// this compares again if a code names such a one.
 pub fn recall(take compared: Comparison, codes: [Text]) -> Comparison {
   var places = Map<Text, List<Text>>()
   for given in codes {
@@ -88,7 +89,7 @@ pub fn recall(take compared: Comparison, codes: [Text]) -> Comparison {
 
   var sought = List<(Size, Sighting)>()
   for original, before in compared.was.entries {
-    if compared.survives[original] { continue }
+    if is_beyond_doubt(compared, original) { continue }
     halves = places.get(source_code(source(compared.was, original))) else continue
     for place in halves { sought.push((original, Sighting(before, place))) }
   }
@@ -100,8 +101,22 @@ pub fn recall(take compared: Comparison, codes: [Text]) -> Comparison {
     if seen.get(sighting) is some([entry]) { known.push(Move { original, entry }) }
   }
 
+  // A file that was approved under a backup's name still goes back once it has been recreated.
+  approved = Set.of(codes)
+  for original, entry in compared.backups {
+    move = Move { original, entry }
+    if compared.is_in_place(original) and approved.has(code(compared, [move])) { known.push(move) }
+  }
+
   if known.all(move => compared.pairs.current[move.original] == move.entry) { return compared }
   Comparison(compared.was, compared.now, known)
+}
+
+// A file that has another name now may be a backup.
+fn is_beyond_doubt(compared: Comparison, original: Size) -> Bool {
+  entry = compared.pairs.current[original] else return false
+  (before, after) = (compared.was.entries[original], compared.now.entries[entry])
+  compared.survives[original] and (before.kind is :folder or before.name == after.name)
 }
 
 // What a code says about one of today's entries. `place` is its second half.

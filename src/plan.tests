@@ -504,3 +504,42 @@ test "running a merge again doesn't take the recreation for a copy of another fo
   site.take_steps(site.steps_for(given))
   expect site == finished
 }
+
+test "an approved drawing that was saved anew goes back, whatever becomes of its backup" {
+  var site = crowded()
+  site.move("b/c", "b/b/c")
+  site.save_with_backup("b/b/c", "c.bak")
+  reported = Comparison(crowded().tree(), site.tree())
+  given = drags.code(reported, reported.moves())
+
+  site.move("b/b/c.bak", each("b/c.bak", "c.bak", "b/b/c (put back).bak", "b/b/c~", "b/b/old"))
+  var expected = copy site
+  expected.move("b/b/c", "b/c")
+  site.take_steps(site.steps_for(given))
+  expect site == expected
+}
+
+test "an approved file with a backup's name goes back though it was recreated after the report" {
+  var site = crowded()
+  site.move("b/c", "b/b/c.bak")
+  reported = Comparison(crowded().tree(), site.tree())
+  given = drags.code(reported, reported.moves())
+
+  site.add("b/c")
+  var expected = copy site
+  expected.move("b/b/c.bak", "b/c (put back)")
+  site.take_steps(site.steps_for(given))
+  expect site == expected
+}
+
+test "a code from before a save, or from the middle of one, doesn't send the backup back" {
+  var site = crowded()
+  name = each("c", "c.bak")
+  site.move("b/c", "b/b/{name}")
+  reported = Comparison(crowded().tree(), site.tree())
+  given = drags.code(reported, reported.moves())
+
+  if name == "c" { site.move("b/b/c", "b/b/c.bak") }
+  site.add("b/b/c")
+  expect site.steps_for(given) fails drags.UnknownCode { .. }
+}
