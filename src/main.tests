@@ -477,3 +477,49 @@ test "a file with a backup's name and no successor was only renamed" with scenar
     expect site_files() == ["Level 3/plan.dwg=A"]
   })
 }
+
+const other_trees: [(Str, [u8])] = [
+  ("site/Level 1/a.pdf", "a"),
+  ("site/Level 1/b.pdf", "bb"),
+  ("site/Level 2/c.pdf", "ccc"),
+  ("site/Level 2/d.pdf", "dddd"),
+  ("restored/Level 1/a.pdf", "a"),
+  ("restored/Level 1/b.pdf", "bb"),
+  ("restored/Level 2/c.pdf", "ccc"),
+  ("restored/Level 2/d.pdf", "dddd"),
+  ("half/Level 1/a.pdf", "a"),
+  ("half/Level 1/b.pdf", "bb"),
+  ("other/Level 1/a.pdf", "a"),
+  ("other/Level 1/x.pdf", "xxxxx"),
+  ("other/Level 2/y.pdf", "yyyyyy"),
+]
+
+fn refusal_of_another_tree() -> CommandResult {
+  CommandResult { exit_code: 1, stderr: "undrag: the inventory seems to be of another tree\n" }
+}
+
+test "another site and an empty folder are refused, but a restored backup isn't" with scenarios {
+  scenarios.run(main, autostart: false, files: other_trees, () => {
+    io.make_folders("empty")
+    expect run_command("inventory site inv") == CommandResult { stdout: "Recorded 6 entries.\n" }
+    for wrong in ["other", "empty"] {
+      expect run_command("report {wrong} inv") == refusal_of_another_tree()
+      expect run_command("undo {wrong} inv 00000000-000000") == refusal_of_another_tree()
+    }
+
+    expect run_command("report restored inv")
+      == CommandResult { stdout: "No drags since the inventory.\n" }
+    expect run_command("report half inv") == CommandResult {
+      stdout: "No drags since the inventory.\n\nOther changes: 0 entries new, 3 gone.\n",
+    }
+  })
+}
+
+test "the inventoried folder isn't refused, however much it has lost" with scenarios {
+  with_one_drawing(() => {
+    for floor in 1..=3 { io.remove_tree("site/Level {floor}") }
+    expect run_command("report site monday") == CommandResult {
+      stdout: "No drags since the inventory.\n\nOther changes: 0 entries new, 5 gone.\n",
+    }
+  })
+}
