@@ -15,8 +15,6 @@
   and be less sure of lone files.
 - Is a drop into a neighbor that was made today an accident? Here it's "likely deliberate", as with
   any new folder. Adjacency could go by today's tree instead.
-- Should an inventory of another tree be refused? Here it's accepted, since a tree that was restored
-  from a backup looks like another one too.
 - Should a scan enter other disks and snapshots inside the tree? Here it does. Their inode numbers
   can repeat the tree's, which may hide a drag or get the inventory refused.
 
@@ -29,12 +27,17 @@
 6. Looking changes nothing: neither a report nor a dry run touches the tree.
 7. When I approve a drawing that was saved anew beside its backup, the saved one goes back, and
    neither is lost.
+8. A refusal changes nothing.
 
 ## Other rules
 Inventories
 - An inventory never replaces a file, and only its owner can read it.
 - One that's damaged is refused. So is one of a folder above or below the tree, if the disk keeps
   birth times.
+- If the top folder isn't the very one that was inventoried, and fewer than half of the inventory's
+  files are recognized in it, a report or an undo refuses before it looks at any code. A file with
+  its old path counts as recognized, whatever its size. Without a birth time, the top is known by
+  its inode number alone.
 
 Reports
 - Each folder is a drag of its own. Files that went from one folder to one other are one drag, and

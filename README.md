@@ -14,6 +14,9 @@ failure, 2 for a wrong command line, and 3 if an inventory or a report had to le
 that you may not read. A closed pipe, as with `| head`, can stop a command with 141, even partway
 through an undo. An inventory or an undo whose output can't be written otherwise ends with 101.
 
+A report or an undo refuses what seems to be another tree, such as another site's folder or an empty
+mount point. A restored backup works, and so does the inventoried folder, however much it has lost.
+
 ## An example
 
 A floor is dropped in its neighbor. One foreman works on in it, and another makes it again.

@@ -78,6 +78,18 @@ pub fn Comparison.new(take was: Tree, take now: Tree, known: [Move] = []) -> Com
   Comparison { was, now, pairs: found, roles, recreated, survives, backups: backup_of }
 }
 
+// A tree that was restored from a backup has another top too, but it has the files.
+pub fn Comparison.seems_another_tree(self) -> Bool {
+  if @was.entries[root].identity.may_be(@now.entries[root].identity) { return false }
+  var recognized = 0, missing = 0
+  for original, before in @was.entries {
+    if before.kind is :folder { continue }
+    if @pairs.current[original] is none { missing += 1 } else { recognized += 1 }
+  }
+
+  recognized < missing
+}
+
 // Returns a move for each displaced entry, in the inventory's order.
 pub fn Comparison.moves(self) -> List<Move> {
   // What's still in its own folder is never listed, wherever that folder has gone.

@@ -47,6 +47,7 @@ Command is cli.Cli
 table Problem   | message: LogLine {
   bad_inventory | "the inventory is damaged, or isn't an inventory"
   wrong_level   | "the inventory is of a folder above or below this one"
+  another_tree  | "the inventory seems to be of another tree"
 }
 
 Problem is Shown {
@@ -84,6 +85,9 @@ fn take_inventory(tree: Path, file: Path) -> u8 {
 fn report_drags(tree: Path, file: Path, shows_all: Bool) -> u8 {
   claim never uses files except [files.read, io.Folder.lock]
 
+  // The wrong tree never gets a report.
+  claim before report.of_drags(reported, _) { not reported.seems_another_tree() }
+
   was = load_inventory(file)
   now = look_at(tree)
   code = exit_code(now)
@@ -102,6 +106,10 @@ fn undo(tree: Path, file: Path, codes: [Text], is_dry_run: Bool) -> u8 {
     Worksite.apply,
   ]
   claim if is_dry_run { Worksite.apply never called }
+
+  // The wrong tree is refused before any code is looked at, and so before anything changes.
+  claim before drags.recall(first, _) { not first.seems_another_tree() }
+  claim before drags.approve(recalled, _) { last drags.recall returned recalled }
 
   // Nothing changes until every code has been accepted, and then only by the plan for those codes.
   claim before plan.undo(_, moves) {
@@ -161,7 +169,9 @@ fn load_inventory(file: Path) -> Tree {
 fn compare(take was: Tree, take now: Tree) -> Comparison {
   // Everything would seem to have been dragged up or down a level.
   if was.surrounds(now) or now.surrounds(was) { fail Problem.wrong_level }
-  Comparison(was, now)
+  compared = Comparison(was, now)
+  if compared.seems_another_tree() { fail Problem.another_tree }
+  compared
 }
 
 // Waits for any undo to finish, so that it doesn't see half of one.

@@ -554,3 +554,17 @@ test "a tree is refused just if it has another top, and has fewer than half of t
   expect (refusal == "the inventory seems to be of another tree")
     == (is_another_top and kept < total - kept)
 }
+
+test "a good code is refused in another tree, and nothing changes there" with scenarios {
+  with_site(() => {
+    expect run_command("inventory site monday").exit_code == 0
+    io.rename("site/Level 1", "site/Level 2/Level 1")
+    code = first_code()
+    io.rename("site", "former")
+    io.make_folders("site/Level 2")
+    io.rename("former/Level 2/Level 1", "site/Level 2/Level 1")
+    expect run_command("undo site monday {code}{each("", " --dry-run")}")
+      == refusal_of_another_tree()
+    expect site_files() == ["Level 2/Level 1/plan.pdf=one"]
+  })
+}

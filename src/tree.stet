@@ -10,6 +10,11 @@ pub type Kind = folder | file | other
 // since a reboot can change it.
 pub data Identity { inode: Int, born: Int? }
 
+// A birth time that's missing rules nothing out.
+pub fn Identity.may_be(self, other: Identity) -> Bool {
+  @inode == other.inode and (@born is none or other.born is none or @born == other.born)
+}
+
 pub type Mode = Int where 0 <= it <= 0o7777
 pub type AccountId = Int where 0 <= it < 0xffff_ffff
 pub data Access { mode: Mode, user: AccountId, group: AccountId }

@@ -74,6 +74,18 @@ if [ "$(stat -c %W site)" != 0 ]; then
   expect_exit 1 "$PROGRAM" report . monday
   expect_text err 'above or below'
 
+  # On ext4, the new top gets the deleted one's inode number.
+  mkdir mount
+  echo plan > mount/plan.pdf
+  expect_exit 0 "$PROGRAM" inventory mount mount.inventory
+  rm mount/plan.pdf
+  expect_exit 0 "$PROGRAM" report mount mount.inventory
+  sleep 0.1
+  rmdir mount
+  mkdir mount
+  expect_exit 1 "$PROGRAM" report mount mount.inventory
+  expect_text err 'of another tree'
+
   # On ext4, the new file gets the deleted one's inode number.
   mkdir -p reuse/a reuse/b
   echo old > reuse/a/notes
