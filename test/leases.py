@@ -3,6 +3,7 @@
 import contextlib
 import fcntl
 import os
+import random
 import re
 import signal
 import subprocess
@@ -66,4 +67,65 @@ def dragged_floor():
         assert os.path.exists("site/Level 3/plan.dwg")
 
 
+def walk():
+    """Returns the site's folders and its files."""
+    found = sorted(os.walk("site"))
+    files = [f"{folder}/{name}" for folder, _, names in found for name in sorted(names)]
+    return [folder for folder, _, _ in found], files
+
+
+def place_of(path):
+    folder, name = os.path.split(path)
+    return os.stat(folder).st_ino, name, os.stat(path).st_ino
+
+
+def change_something(rng):
+    folders, files = walk()
+    file, entry = rng.choice(files), rng.choice(folders[1:] + [rng.choice(files)])
+    target = f"{rng.choice(folders)}/{os.path.basename(entry)}"
+    change = rng.choice(["drag", "drag and recreate", "rename", "edit", "save", "link"])
+    if change == "edit":
+        append(file, "edited")
+    elif change == "save":
+        os.rename(file, f"{file}~")
+        append(file, "saved")
+    elif change == "link":
+        os.link(file, f"{rng.choice(folders)}/Issued {rng.random()}")
+    elif change == "rename":
+        os.rename(entry, f"{entry} {rng.random()}")
+    elif not os.path.exists(target) and not target.startswith(f"{entry}/"):
+        os.rename(entry, target)
+        if change == "drag and recreate" and os.path.isdir(target):
+            os.mkdir(entry)
+            append(f"{entry}/plan.dwg", "redrawn")
+
+
+def generated_history(seed):
+    """Whatever has happened, no command asks for a file that stayed in its folder."""
+    rng = random.Random(seed)
+    drawings = [f"{folder}/{name}" for folder in FLOORS + ["Level 3"] for name in ["plan.dwg", "z"]]
+    with inventoried(f"history {seed}", FLOORS, drawings):
+        # While these are open, no inode number is used again, so it says which entry is which.
+        pins = [os.open(path, os.O_PATH) for paths in walk() for path in paths]
+        places = {place_of(path) for path in walk()[1]}
+
+        def those_that_stayed():
+            return [path for path in walk()[1] if place_of(path) in places]
+
+        for _ in range(8):
+            change_something(rng)
+        with leases_on(those_that_stayed()):
+            approved = codes()
+
+        # The second undo finds its entries back already.
+        for options in [["--dry-run"], [], []] if approved else []:
+            with leases_on(those_that_stayed()):
+                result = undrag("undo", *approved, *options)
+            assert result.returncode == 0 or "no drag has the code" in result.stderr, result
+        for pin in pins:
+            os.close(pin)
+
+
 dragged_floor()
+for number in range(60):
+    generated_history(number)
