@@ -10,9 +10,6 @@
   whose entries keep their names.
 - Should a code fail when a newer entry has its place and files are gone? Here it warns on standard
   output and exits with 0, so that a finished merge can be run again.
-- Is it all right to open every file? That's how its birth time is read. It breaks any write lease
-  that Samba or NFS holds, and waits until that's given up. The alternative is to open only folders,
-  and be less sure of lone files.
 - Is a drop into a neighbor that was made today an accident? Here it's "likely deliberate", as with
   any new folder. Adjacency could go by today's tree instead.
 - Should a scan enter other disks and snapshots inside the tree? Here it does. Their inode numbers
@@ -28,6 +25,7 @@
 7. When I approve a drawing that was saved anew beside its backup, the saved one goes back, and
    neither is lost.
 8. A refusal changes nothing.
+9. A file that stayed in its folder never holds up a report or an undo.
 
 ## Other rules
 Inventories
@@ -49,6 +47,9 @@ Reports
 - Where a birth time is missing, as it is for an entry that this user may not open, an inode number
   only counts if the entry has its old size and time, an unchanged entry of its own, or its old name
   at a new path.
+- A file with its old name and inode number, in its very folder, is taken for the inventoried one
+  without being opened, and so are its other hard links. In a recreated folder, as after a merge, it
+  needs its old size and time too.
 - What's in a folder that can't be listed today counts as gone.
 - Of a file's hard links, one that moved is known by its inode if all the others stayed put.
 - A copied folder is recognized if it keeps its name, is somewhere new, and holds most of the files
@@ -75,7 +76,8 @@ Undoing
 - A code is refused with an inventory that doesn't have that very entry at its old path.
 - The code of a single entry that's already back is accepted, and does nothing. A deleted entry
   counts as back if a new one of its kind has its old name and place, as after a merge. An undo
-  then only says that it may be back, and how many of its files are gone.
+  then only says that it may be back, and how many of its files are gone. A new file that has the old
+  inode number too can't be told from an edit, so for both it says "already back", with a warning.
 - An entry returns to the folder that it left, wherever that is now. If the folder was deleted, it's
   made again with its old mode, and its old owner and group if this user may set them. Until it has
   them it's called .undrag-unfinished, and running the undo again clears one that was left.
@@ -90,4 +92,5 @@ Undoing
 - After a merge, the recreated folder's owner, mode and ACL apply. An undo warns if the mode or the
   group differs from the dragged folder's.
 - An undo stops at the first step that fails, and keeps the steps before it. It never copies, so it
-  fails for a drag onto another file system.
+  fails for a drag onto another file system. It syncs the names that it changes, and not what's in
+  the files.

@@ -70,6 +70,11 @@ Some editors save by renaming plan.dwg to plan.bak, plan.dwg.bak or plan.dwg~, a
 plan.dwg. The new file is then the one that goes back, and the backup stays where it is. A second
 save that deletes the backup hides the drag.
 
+A birth time is read by opening the file, which breaks a write lease, such as Samba's, and waits for
+its holder. A report, a dry run or an undo never opens a file that's still in its inventoried folder
+under its name, edited or not, wherever that folder has gone. Other files may be waited for, and so
+may any file during an inventory. Linux itself recalls an NFS delegation when a merge renames a file.
+
 A report on a million files took about 5 seconds and 450 MB, with the tree in the system's cache.
 
 ## What's proved, and what isn't

@@ -36,7 +36,11 @@ fn Worksite.move(self, entry: Size, from: Spot, to: Spot) {
     @check_folder(source, from.folder)
     @check_folder(target, to.folder)
     @check_entry(source, from.name, entry)
-    source.rename_new(from.name, to.name, into: target)
+
+    // A durable rename would open the file to sync its contents, and so break its lease.
+    source.rename_new(from.name, to.name, durable: false, into: target)
+    target.sync()
+    source.sync()
   }))
 }
 

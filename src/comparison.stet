@@ -90,6 +90,18 @@ pub fn Comparison.seems_another_tree(self) -> Bool {
   recognized < missing
 }
 
+// A scan doesn't open a file that has stayed, and so can't tell an edit from a newer file that has
+// been given its inode number.
+pub fn Comparison.may_be_replaced(self, original: Size) -> Bool {
+  entry = @pairs.current[original] else return false
+  (before, after) = (@was.entries[original], @now.entries[entry])
+  @survives[original]
+    and before.kind is :file
+    and @pairs.current[before.parent] == after.parent
+    and before.name == after.name
+    and not pairs.is_untouched(before, after)
+}
+
 // Returns a move for each displaced entry, in the inventory's order.
 pub fn Comparison.moves(self) -> List<Move> {
   // What's still in its own folder is never listed, wherever that folder has gone.

@@ -98,7 +98,10 @@ pub fn recall(take compared: Comparison, codes: [Text]) -> Comparison {
   var known = List<Move>()
   for (original, sighting) in sought {
     // Two namesakes may share a code's second half by chance, and then neither is chosen.
-    if seen.get(sighting) is some([entry]) { known.push(Move { original, entry }) }
+    some([entry]) = seen.get(sighting) else continue
+    is_second_link = compared.survives[original]
+      and compared.now.entries[entry].identity == compared.was.entries[original].identity
+    if not is_second_link { known.push(Move { original, entry }) }
   }
 
   // A file that was approved under a backup's name still goes back once it has been recreated.
@@ -116,7 +119,9 @@ pub fn recall(take compared: Comparison, codes: [Text]) -> Comparison {
 fn is_beyond_doubt(compared: Comparison, original: Size) -> Bool {
   entry = compared.pairs.current[original] else return false
   (before, after) = (compared.was.entries[original], compared.now.entries[entry])
-  compared.survives[original] and (before.kind is :folder or before.name == after.name)
+  compared.survives[original]
+    and not compared.may_be_replaced(original)
+    and (before.kind is :folder or before.name == after.name)
 }
 
 // What a code says about one of today's entries. `place` is its second half.

@@ -18,6 +18,8 @@ claim never uses files except [
   io.save_new_private,
   io.Folder.open_to_edit,
   io.Folder.lock,
+  io.Folder.sync,
+  io.Folder.sync_all,
   io.Folder.sync_tree,
   io.Folder.rename_new,
   io.Folder.make_folders,
@@ -74,7 +76,7 @@ fn run(command: Command) -> u8 {
 }
 
 fn take_inventory(tree: Path, file: Path) -> u8 {
-  now = look_at(tree)
+  now = look_at(tree, none)
 
   // It's private because it names what's in folders that not everyone may open.
   io.save_new_private(file, inventory.encode(now.tree))
@@ -89,7 +91,7 @@ fn report_drags(tree: Path, file: Path, shows_all: Bool) -> u8 {
   claim before report.of_drags(reported, _) { not reported.seems_another_tree() }
 
   was = load_inventory(file)
-  now = look_at(tree)
+  now = look_at(tree, was)
   code = exit_code(now)
   compared = compare(was, now.tree)
   text = report.of_drags(compared, shows_all) + report.of_other_changes(compared)
@@ -102,7 +104,7 @@ fn undo(tree: Path, file: Path, codes: [Text], is_dry_run: Bool) -> u8 {
     files.read,
     io.Folder.open_to_edit,
     io.Folder.lock,
-    io.Folder.sync_tree,
+    io.Folder.sync_all,
     Worksite.apply,
   ]
   claim if is_dry_run { Worksite.apply never called }
@@ -135,7 +137,8 @@ fn undo(tree: Path, file: Path, codes: [Text], is_dry_run: Bool) -> u8 {
   was = load_inventory(file)
   top = io.Folder.open_to_edit(tree)
   _lock = top.lock()
-  compared = drags.recall(compare(was, scan_and_warn(top).tree), codes)
+  now = scan_and_warn(top, was)
+  compared = drags.recall(compare(was, now.tree), codes)
   approval = drags.approve(compared, codes)
   steps = plan.undo(compared, approval.moves()) catch blocked {
     warn(report.of_blocked(compared.was, blocked))
@@ -143,8 +146,11 @@ fn undo(tree: Path, file: Path, codes: [Text], is_dry_run: Bool) -> u8 {
   }
 
   // An earlier run may have been stopped between a rename and its sync.
-  if not is_dry_run and not approval.in_place.is_empty() { top.sync_tree() }
-  for original in approval.in_place { Console.print(report.of_in_place(compared, original)) }
+  if not is_dry_run and not approval.in_place.is_empty() { sync_folders(top, compared.now) }
+  for original in approval.in_place {
+    Console.print(report.of_in_place(compared, original))
+    if report.of_doubt(compared, original) is some(warning) { warn(warning) }
+  }
 
   var worksite = Worksite(top, compared.now)
   for step in steps {
@@ -162,6 +168,16 @@ fn undo(tree: Path, file: Path, codes: [Text], is_dry_run: Bool) -> u8 {
   0
 }
 
+// Syncing the whole tree would open its files, and so break their leases.
+fn sync_folders(top: io.Folder, now: Tree) {
+  var paths = List<Text>()
+  for at, entry in now.entries {
+    if entry.kind is :folder and not entry.is_unread { paths.push(now.path(at)) }
+  }
+
+  top.sync_all(paths)
+}
+
 fn load_inventory(file: Path) -> Tree {
   inventory.decode(io.read(file)) else fail Problem.bad_inventory
 }
@@ -175,14 +191,14 @@ fn compare(take was: Tree, take now: Tree) -> Comparison {
 }
 
 // Waits for any undo to finish, so that it doesn't see half of one.
-fn look_at(tree: Path) -> Scan {
+fn look_at(tree: Path, was: read Tree?) -> Scan {
   top = io.Folder.open_to_read(tree)
   _lock = top.lock(shared: true)
-  scan_and_warn(top)
+  scan_and_warn(top, was)
 }
 
-fn scan_and_warn(top: io.Folder) -> Scan {
-  now = scan.read(top)
+fn scan_and_warn(top: io.Folder, was: read Tree?) -> Scan {
+  now = scan.read(top, was)
   for failure in now.failures { warn("left out {failure}") }
   now
 }

@@ -362,6 +362,16 @@ test "a merge takes along a file that this user may not read" with scenarios {
   })
 }
 
+test "an undo can be run again where a folder can't be read, or can't be synced" with scenarios {
+  after_a_drag(() => {
+    command = "undo site monday {first_code()}"
+    file_details.chmod("site/Level 1", each(0, 0o300, 0o600, 0o755))
+    can_sync = each(true, false)
+    main_host().edit_disk(disk => { disk.can_sync_folders = can_sync })
+    for _ in 0..2 { expect run_command(command).exit_code == 0 }
+  })
+}
+
 test "a folder that can't be listed goes back whole, beside its recreation" with scenarios {
   after_a_drag(() => {
     recreate_level_3()
@@ -566,5 +576,24 @@ test "a good code is refused in another tree, and nothing changes there" with sc
     expect run_command("undo site monday {code}{each("", " --dry-run")}")
       == refusal_of_another_tree()
     expect site_files() == ["Level 2/Level 1/plan.pdf=one"]
+  })
+}
+
+test "a file that's back, and has changed, comes with a warning that it may be another"
+    with scenarios {
+  with_one_drawing(() => {
+    io.rename("site/Level 3/plan.dwg", "site/plan.dwg")
+    command = "undo site monday {first_code()}"
+    expect run_command(command).exit_code == 0
+    expect run_command(command)
+      == CommandResult { stdout: "\"Level 3/plan.dwg\" is already back in its folder\n" }
+
+    // This disk has no birth times, so the file is only known for itself at a new path.
+    io.append_lines("site/Level 3/plan.dwg", "edited\n")
+    io.rename("site/Level 3", "site/Third")
+    expect run_command(command) == CommandResult {
+      stdout: "\"Level 3/plan.dwg\" is already back in its folder\n",
+      stderr: "undrag: \"Level 3/plan.dwg\" has changed since the inventory, and may be a newer file\n",
+    }
   })
 }

@@ -105,7 +105,7 @@ fn is_corroborated(was: Tree, original: Size, now: Tree, entry: Size) -> Bool {
   was.entries[original].name == now.entries[entry].name and was.path(original) != now.path(entry)
 }
 
-fn is_untouched(before: Entry, after: Entry) -> Bool {
+pub fn is_untouched(before: Entry, after: Entry) -> Bool {
   before.identity.inode == after.identity.inode
     and before.size == after.size
     and before.modified == after.modified

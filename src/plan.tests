@@ -543,3 +543,27 @@ test "a code from before a save, or from the middle of one, doesn't send the bac
   site.add("b/b/c")
   expect site.steps_for(given) fails drags.UnknownCode { .. }
 }
+
+test "a copied file goes back though its recreation passes for the original" {
+  var site = crowded()
+  site.move("b/c", "b/b/c")
+  site.replace_with_copy("b/b/c", keeps_times: true)
+  reported = Comparison(crowded().tree(), site.tree())
+  given = drags.code(reported, reported.moves())
+
+  // It has the old inode number, so a scan takes its birth time from the inventory.
+  site.items["b/c"] = Item { ..crowded().item("b/c"), size: 100, modified: 100 }
+  var expected = copy site
+  expected.move("b/b/c", "b/c (put back)")
+  site.take_steps(site.steps_for(given))
+  expect site == expected
+}
+
+test "an edited file that's back, and still has its other name too, isn't sent back again" {
+  var site = crowded()
+  site.move("b/c", "b/b/c")
+  site.item("b/b/c").size += 1
+  reported = Comparison(crowded().tree(), site.tree())
+  site.items["b/c"] = site.item("b/b/c")
+  expect site.steps_for(drags.code(reported, reported.moves())) == []
+}

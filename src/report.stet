@@ -125,6 +125,11 @@ pub fn of_in_place(compared: Comparison, original: Size) -> Text {
   if lost == 0 { text } else { "{text}, but it has lost {lost.with_noun("file", "files")}" }
 }
 
+pub fn of_doubt(compared: Comparison, original: Size) -> Text? {
+  if not compared.may_be_replaced(original) { return none }
+  "{quoted(compared.was.path(original))} has changed since the inventory, and may be a newer file"
+}
+
 fn quoted_parent(tree: Tree, entry: Size) -> Text { quoted(tree.path(tree.entries[entry].parent)) }
 
 // Anyone can name a file, so a name mustn't be able to start a line or move the cursor.

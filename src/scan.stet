@@ -4,16 +4,20 @@ import file_trees { WalkEntry }
 import io
 import system { OpenFile }
 import unix { FileInfo, Metadata }
+import ./homes { Homes }
 import ./tree { Access, Entry, Identity, Kind, Tree, root }
 
 // `failures` names the parts that were left out because this user may not read them. Any other
 // error fails the scan, since another try may work.
 pub data Scan { tree: Tree, failures: List<io.Error> }
 
-pub fn read(top: io.Folder) -> Scan {
+// Only an open file tells its birth time, but opening one breaks its lease, and waits for whoever
+// holds that. So a file that's still where `was` has it isn't opened, under any of its names.
+pub fn read(top: io.Folder, was: read Tree? = none) -> Scan {
   born = birth_time(top.handle) catch reason { fail top.error("", reason) }
   var entries: List<Entry> = [entry_of(root, "", file_details.metadata_of(top), born)]
   var folders = Map<Text, Size>(), failures = List<io.Error>()
+  var births = Births { homes: if was is some(known) { Homes(known) } else { none } }
   folders[""] = root
 
   file_trees.walk_in(top, found => {
@@ -27,7 +31,7 @@ pub fn read(top: io.Folder) -> Scan {
     if found.event is not :found(_) { return :skip }
     (folder, name) = tree.split(path)
     parent = folders.get(folder) else panic("a walk finds a folder before its entries")
-    examined = examine(found, parent, name) catch e {
+    examined = births.examine(found, entries, parent, name) catch e {
       if e.reason is not :denied { fail top.error(path, e.reason) }
       failures.push(top.error(path, e.reason))
       entries[parent].is_unread = true
@@ -40,23 +44,69 @@ pub fn read(top: io.Folder) -> Scan {
     :enter
   })
 
+  births.finish(top, edit entries)
+
   // A folder that changes while it's listed can give the same name twice.
   Scan { tree: Tree.of(entries) else fail top.error("", :changed), failures }
 }
 
-// Returns none if the entry has just been removed.
-fn examine(found: WalkEntry, parent: Size, name: Str) -> Entry? {
-  metadata = try file_trees.metadata_of(found)
-  if metadata.kind is not (:file | :folder) { return entry_of(parent, name, metadata, none) }
+// A file with several names may have stayed under one that the walk has yet to reach, so its other
+// names wait in `links` until the end. `stayed` has such files by device and inode.
+type Births { homes: Homes?, links: List<Link> = [], stayed: Map<(Int, Int), Identity> = Map() }
 
-  // Only an open file tells its birth time. One that this user may not read can still be dragged.
-  opened = file_trees.open_entry(found) catch io.Error { reason: :denied, .. } {
-    return entry_of(parent, name, metadata, none)
+data Link { at: Size, path: Text, device: Int }
+
+// Returns the entry that follows `entries`, or none if it has just been removed.
+fn Births.examine(
+  edit self,
+  found: WalkEntry,
+  entries: [Entry],
+  parent: Size,
+  name: Str,
+) -> Entry? {
+  metadata = try file_trees.metadata_of(found)
+  var entry = entry_of(parent, name, metadata, none)
+  if entry.kind is :other { return entry }
+
+  if entry.kind is :file and @homes is some(homes) {
+    if homes.identity_of(entry, entries[parent]) is some(identity) {
+      if metadata.links > 1 { @stayed[(metadata.device, metadata.inode)] = identity }
+      entry.identity = identity
+      return entry
+    }
+
+    if metadata.links > 1 {
+      path = system.decode_file_name(found.relative_path)
+      @links.push(Link { at: entries.size, path, device: metadata.device })
+      return entry
+    }
   }
 
+  // One that this user may not read can still be dragged.
+  opened = file_trees.open_entry(found) catch io.Error { reason: :denied, .. } { return entry }
   file = try opened
-  born = birth_time(file.handle) catch reason { fail file.error(reason) }
-  entry_of(parent, name, metadata, born)
+  entry.identity.born = birth_time(file.handle) catch reason { fail file.error(reason) }
+  if entry.kind is :folder and edit @homes is some(homes) { homes.add_folder(entries.size, entry) }
+  entry
+}
+
+fn Births.finish(self, top: io.Folder, edit entries: [Entry]) {
+  for link in @links {
+    edit identity = entries[link.at].identity
+    if @stayed.get((link.device, identity.inode)) is some(known) {
+      identity = known
+      continue
+    }
+
+    // It may have gone, or been replaced, since the walk saw it.
+    file = top.open(link.path) catch e {
+      if e.reason is :denied | :missing | :link | :not_folder | :is_folder | :not_file { continue }
+      fail e
+    }
+
+    if file_details.metadata_of(file).inode != identity.inode { continue }
+    identity.born = birth_time(file.handle) catch reason { fail file.error(reason) }
+  }
 }
 
 fn birth_time(file: OpenFile) -> Int? {

@@ -27,6 +27,7 @@ def undo_all(tree, inventory, drag_count):
     codes = codes_in(tree, inventory)
     assert len(codes) == drag_count, codes
     undrag("undo", tree, inventory, *codes)
+    undrag("undo", tree, inventory, codes[0])
     assert undrag("report", tree, inventory) == "No drags since the inventory.\n"
 
 

@@ -67,6 +67,36 @@ def dragged_floor():
         assert os.path.exists("site/Level 3/plan.dwg")
 
 
+def merged_floor():
+    """A merge moves the drawing itself, and the undo is run again before a last report."""
+    with inventoried("merge", FLOORS, ["Level 3/plan.dwg"]):
+        os.rename("site/Level 3", "site/Level 2/Level 3")
+        os.mkdir("site/Level 3")
+        with leases_on(["site/Level 2/Level 3/plan.dwg"]):
+            approved = codes()
+            assert '-> "Level 3/plan.dwg"' in undrag("undo", *approved).stdout
+            assert "may already be back" in undrag("undo", *approved).stdout
+            assert codes() == []
+
+
+def hard_links():
+    """Each is edited and renamed, so only a birth time can tell which file it is."""
+    with inventoried("links", FLOORS, ["Level 2/plan.dwg", "Level 3/roof.dwg"]):
+        os.link("site/Level 2/plan.dwg", "site/Level 3/issued.dwg")
+        os.remove("monday")
+        undrag("inventory")
+        os.rename("site/Level 3/issued.dwg", "site/Level 1/sent.dwg")
+        os.rename("site/Level 3/roof.dwg", "site/top.dwg")
+        os.link("site/top.dwg", "outside")
+        for path in ["site/Level 1/sent.dwg", "site/top.dwg"]:
+            append(path, "edited")
+        with leases_on(["site/Level 2/plan.dwg"]):
+            report = undrag("report").stdout
+        if subprocess.check_output(["stat", "-c", "%W", "site"]) != b"0\n":
+            assert '"Level 3/issued.dwg" -> "Level 1/sent.dwg"' in report, report
+            assert '"Level 3/roof.dwg" -> "top.dwg"' in report and "?" not in report, report
+
+
 def walk():
     """Returns the site's folders and its files."""
     found = sorted(os.walk("site"))
@@ -127,5 +157,7 @@ def generated_history(seed):
 
 
 dragged_floor()
+merged_floor()
+hard_links()
 for number in range(60):
     generated_history(number)

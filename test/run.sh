@@ -97,6 +97,17 @@ if [ "$(stat -c %W site)" != 0 ]; then
   expect_text out 'No drags'
 fi
 
+# A copy goes back, though a file that was redrawn since may have the original's inode number.
+mkdir -p copied/a copied/b
+echo old > copied/a/notes
+expect_exit 0 "$PROGRAM" inventory copied copied.inventory
+cp -p copied/a/notes copied/b
+rm copied/a/notes
+expect_exit 0 "$PROGRAM" report copied copied.inventory
+echo redrawn > copied/a/notes
+expect_exit 0 "$PROGRAM" undo copied copied.inventory "$(awk 'NR == 3 { print $1 }' out)"
+expect_text 'copied/a/notes (put back)' old
+
 expect_exit 1 "$PROGRAM" inventory missing tuesday
 expect_text err 'no such file or folder'
 
