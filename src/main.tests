@@ -597,3 +597,30 @@ test "a file that's back, and has changed, comes with a warning that it may be a
     }
   })
 }
+
+test "a slip into today's new floor is likely accidental, but not one into any new folder"
+    with scenarios {
+  with_one_drawing(() => {
+    series = "  + put inside another of its numbered series\n"
+    (floor, target, verdict, clues) = each(
+      (
+        "Level 3",
+        "Level 4",
+        "accidental",
+        "  + dropped into the folder listed next to it\n{series}",
+      ),
+      (
+        "Level 1",
+        "Level 4",
+        "accidental",
+        "  + dropped into another folder of the same list\n{series}",
+      ),
+      ("Level 3", "Handover", "deliberate", "  - put in a new folder\n"),
+    )
+
+    io.make_folders("site/{target}")
+    io.rename("site/{floor}", "site/{target}/{floor}")
+    expect whole_report().contains("CODE  likely {verdict}\n")
+    expect whole_report().ends_with(")\n{clues}\nOther changes: 1 entry new, 0 gone.\n")
+  })
+}
