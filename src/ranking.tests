@@ -1,4 +1,5 @@
-import ./sites { Site, site_of }
+import random
+import ./sites { Site, folder_of, name_of, site_of }
 
 fn tower() -> Site {
   site_of([
@@ -55,4 +56,46 @@ test "the most suspicious drag comes first" {
   site.move("Level 9 notes.txt", "Roof/Level 9 notes.txt")
   expect ranked(site).map(each => each.clues.map(clue => clue.name).join(" "))
     == ["adjacent series", "recreated same_list", "adjacent several", "same_list filed_away"]
+}
+
+fn clues_of(before: Site, after: Site, path: Str) -> List<Clue> {
+  compared = Comparison(before.tree(), after.tree())
+  found = rank(compared, drags.find(compared))
+    .first_where(each => compared.was.path(each.drag[0].original) == path)
+  (found else panic("it was dragged")).clues
+}
+
+test "a new folder of an entry's series and list is judged as if it were old, and no other is" (
+  seed: u64,
+) {
+  var rng = random.new(seed)
+  var unused: List<Text> = [
+    "Level 1", "Level 02", "Level 2", "level 2", "Level 2 notes", "Level 3", "Level 9", "Level 10",
+    "Annex", "Roof", "Zone 1",
+  ]
+  rng.shuffle(edit unused)
+
+  // Some are files, which a browser may list after the folders.
+  var before = site_of(["Yard/"])
+  for name in unused[3..5 + rng.below(7)] { before.add("Tower/{name}{["", "/"][rng.below(2)]}") }
+  (first, second) = ("Tower/{unused[3]}", "Tower/{unused[4]}")
+
+  // The other new folders, and a drag into one of them, mustn't make a difference.
+  var site = copy before
+  for name in unused[..2] { site.add("Tower/{name}/") }
+  site.move(second, "Tower/{unused[0]}/{unused[4]}")
+  target = "{["Tower", "Tower", "Yard", "Tower/{unused[1]}"][rng.below(4)]}/{unused[2]}"
+  site.add("{target}/")
+  site.move(first, "{target}/{unused[3]}")
+
+  clues = clues_of(before, site, first)
+  is_floor = [first, target].all(
+    path => name_of(path).lower_ascii().trim_prefix("level ").to_int() is not none
+  )
+  if is_floor and folder_of(target) == "Tower" {
+    before.items[target] = site.item(target)
+    expect clues == clues_of(before, site, first) and not clues.has(:new_folder)
+  } else {
+    expect clues.filter(clue => clue is not :series) == [:new_folder]
+  }
 }
