@@ -10,8 +10,6 @@
   whose entries keep their names.
 - Should a code fail when a newer entry has its place and files are gone? Here it warns on standard
   output and exits with 0, so that a finished merge can be run again.
-- Is a drop into a neighbor that was made today an accident? Here it's "likely deliberate", as with
-  any new folder. Adjacency could go by today's tree instead.
 - Should a scan enter other disks and snapshots inside the tree? Here it does. Their inode numbers
   can repeat the tree's, which may hide a drag or get the inventory refused.
 
@@ -42,6 +40,9 @@ Reports
   each also has its own code.
 - Adjacent means next to it in the inventory, sorted as a file browser does, with or without folders
   first. The words that mark a folder for old things, such as "archive", are English.
+- A new folder counts against a drag, unless it's of the entry's numbered series, and in the folder
+  that the entry left or a recreation of that. It then gives the clues that it would if it alone had
+  been added to the inventory.
 - What someone has carried back into a recreated folder is at home.
 - An entry whose folder is gone hasn't moved if it has its old path, whichever folder now holds it.
 - Where a birth time is missing, as it is for an entry that this user may not open, an inode number

@@ -2,8 +2,8 @@
 // undone because of its score.
 import ./comparison { Comparison, Move }
 import ./drags { Drag }
-import ./names
-import ./tree { Tree, root }
+import ./names { Piece }
+import ./tree { Entry, Tree, root }
 
 pub table Clue   | points: Int | text: Str {
   adjacent       | 4           | "dropped into the folder listed next to it"
@@ -54,19 +54,28 @@ pub fn rank(compared: Comparison, found: [Drag]) -> List<Ranked> {
 fn clues_for(compared: Comparison, move: Move, edit listings: Listings) -> List<Clue> {
   before = compared.was.entries[move.original]
   after = compared.now.entries[move.entry]
+  folder = compared.now.entries[after.parent]
   var clues = List<Clue>()
   if compared.recreated.has(move.original) { clues.push(:recreated) }
   if after.name != before.name { clues.push(:renamed) }
-  if names.are_in_series(before.name, compared.now.entries[after.parent].name) {
-    clues.push(:series)
-  }
-
+  is_in_series = names.are_in_series(before.name, folder.name)
+  if is_in_series { clues.push(:series) }
   if filing_depth(compared.now, after.parent) > filing_depth(compared.was, before.parent) {
     clues.push(:filed_away)
   }
 
-  target = compared.roles[after.parent] else return clues + [:new_folder]
-  if nearness(compared.was, move.original, target, edit listings) is some(clue) { clues.push(clue) }
+  if compared.roles[after.parent] is some(target) {
+    if nearness(compared.was, move.original, target, edit listings) is some(clue) {
+      clues.push(clue)
+    }
+  } else if is_in_series and compared.roles[folder.parent] == before.parent {
+    // Today's new floor is as easy to slip into as an old one.
+    is_adjacent = listings.are_adjacent(compared.was, before, folder)
+    clues.push(if is_adjacent { :adjacent } else { :same_list })
+  } else {
+    clues.push(:new_folder)
+  }
+
   clues
 }
 
@@ -88,7 +97,7 @@ fn nearness(was: Tree, original: Size, target: Size, edit listings: Listings) ->
 
   if listed == root { return none }
 
-  is_adjacent = listings.are_adjacent(was, original, listed)
+  is_adjacent = listings.are_adjacent(was, was.entries[original], was.entries[listed])
   if listed == target {
     return if is_adjacent { :adjacent } else { :same_list }
   }
@@ -96,23 +105,33 @@ fn nearness(was: Tree, original: Size, target: Size, edit listings: Listings) ->
   if is_adjacent { :below_adjacent } else { none }
 }
 
-// Each entry's row in its folder, for the folders that have been asked about. Some browsers mix
-// folders with files, and others list the folders first.
-type Listings { mixed: Map<Size, Size> = Map(), folders_first: Map<Size, Size> = Map() }
+// Some browsers mix folders with files, and others list the folders first.
+type Layout = mixed | folders_first
 
-fn Listings.are_adjacent(edit self, tree: Tree, entry: Size, sibling: Size) -> Bool {
-  if not @mixed.has(entry) { @add(tree, tree.entries[entry].parent) }
-  are_next_rows(@mixed, entry, sibling) or are_next_rows(@folders_first, entry, sibling)
+// What a browser sorts a folder's entries by.
+data Row { is_after_folders: Bool, key: List<Piece>, name: Text }
+Row is Ordered
+
+fn Row.new(entry: Entry, layout: Layout) -> Row {
+  is_after_folders = layout is :folders_first and entry.kind is not :folder
+  Row { is_after_folders, key: names.sort_key(entry.name), name: entry.name }
 }
 
-fn Listings.add(edit self, tree: Tree, folder: Size) {
-  var rows = tree.children[folder].map(at => (names.sort_key(tree.entries[at].name), at))
-  rows.sort()
-  for row, (_, at) in rows { @mixed[at] = row }
-  rows.sort_by(((_, at)) => tree.entries[at].kind is not :folder)
-  for row, (_, at) in rows { @folders_first[at] = row }
-}
+// The sorted rows of the inventory's folders that have been asked about.
+type Listings { rows: Map<(Size, Layout), List<Row>> = Map() }
 
-fn are_next_rows(rows: Map<Size, Size>, first: Size, second: Size) -> Bool {
-  rows.get(first) is some(a) and rows.get(second) is some(b) and (a - b).abs() == 1
+// Whether the inventory lists nothing between one of its entries and a sibling, which may be new.
+fn Listings.are_adjacent(edit self, was: Tree, entry: Entry, sibling: Entry) -> Bool {
+  for layout in Layout.all {
+    rows = @rows.get_or_insert_by((entry.parent, layout), () => {
+      was.children[entry.parent].map(at => Row(was.entries[at], layout)).sorted()
+    })
+
+    ends = [Row(entry, layout), Row(sibling, layout)].sorted()
+    if rows.partition_point(row => row <= ends[0]) == rows.partition_point(row => row < ends[1]) {
+      return true
+    }
+  }
+
+  false
 }
