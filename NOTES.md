@@ -1,21 +1,12 @@
 # Notes
 
 ## Open questions
-- The spec doesn't say who keeps a name when a recreated folder and the returning one both use it.
-  Here the recreated folder's entry keeps it, and the returning one is put beside it.
-- The spec doesn't say whether a rename is a drag. Here a rename within one folder isn't, and is
-  never undone. An entry that was both moved and renamed is one move, and gets its old name back.
-- Rules 2 and 5 pull apart when a recreated folder is itself inside a returning one. Here it travels
-  back like any work added since. If it then meets another recreation, it's merged into that one,
-  whose entries keep their names.
-- Should a code fail when a newer entry has its place and files are gone? Here it warns on standard
-  output and exits with 0, so that a finished merge can be run again.
-- Should a scan enter other disks and snapshots inside the tree? Here it does. Their inode numbers
-  can repeat the tree's, which may hide a drag or get the inventory refused.
+None.
 
 ## Rules that must always hold
 1. Undoing a drag never overwrites or deletes anyone's file, even if it's cut short.
-2. Whatever someone put in a recreated folder stays there, under its own name.
+2. Whatever someone put in a recreated folder stays there, under its own name. That leaves out a
+   recreated folder that's inside a returning one.
 3. A move that I didn't approve is never undone.
 4. A folder that moved whole is reported as one move.
 5. What I approve goes back, with the files that were added or edited since.
@@ -28,6 +19,7 @@
 ## Other rules
 Inventories
 - An inventory never replaces a file, and only its owner can read it.
+- A scan enters other disks and snapshots inside the tree.
 - One that's damaged is refused. So is one of a folder above or below the tree, if the disk keeps
   birth times.
 - If the top folder isn't the very one that was inventoried, and fewer than half of the inventory's
@@ -38,6 +30,8 @@ Inventories
 Reports
 - Each folder is a drag of its own. Files that went from one folder to one other are one drag, and
   each also has its own code.
+- A rename within one folder isn't a drag, and is never undone. An entry that was both moved and
+  renamed is one move, and gets its old name back.
 - Adjacent means next to it in the inventory, sorted as a file browser does, with or without folders
   first. The words that mark a folder for old things, such as "archive", are English.
 - A new folder counts against a drag, unless it's of the entry's numbered series, and in the folder
@@ -77,14 +71,19 @@ Undoing
 - A code is refused with an inventory that doesn't have that very entry at its old path.
 - The code of a single entry that's already back is accepted, and does nothing. A deleted entry
   counts as back if a new one of its kind has its old name and place, as after a merge. An undo
-  then only says that it may be back, and how many of its files are gone. A new file that has the old
-  inode number too can't be told from an edit, so for both it says "already back", with a warning.
+  then only says that it may be back, and how many of its files are gone. It still exits with 0, so
+  that a finished merge can be run again.
+- A new file that has a deleted one's name, place and inode number can't be told from an edit. For
+  both, an undo says "already back", and warns that it may be a newer file.
 - An entry returns to the folder that it left, wherever that is now. If the folder was deleted, it's
   made again with its old mode, and its old owner and group if this user may set them. Until it has
   them it's called .undrag-unfinished, and running the undo again clears one that was left.
 - A drag can't go back if its old folder is now inside it, or is gone and something else has its
   name, unless another approved drag clears the way. If an approved entry has that name itself, it
   first steps aside to a spare one.
+- On a clash, the recreated folder's entry keeps its name, and the returning one is put beside it.
+- A recreated folder that's inside a returning one travels with it, like any added work. If it then
+  meets another recreation, it's merged into that one, whose entries keep their names.
 - A returning entry whose name is taken becomes "NAME (put back)", then "NAME (put back 2)", with a
   file's extension last. It gets its own name after all if the same run frees that, but not
   if the undo was cut short in between.

@@ -75,6 +75,9 @@ its holder. A report, a dry run or an undo never opens a file that's still in it
 under its name, edited or not, wherever that folder has gone. Other files may be waited for, and so
 may any file during an inventory. Linux itself recalls an NFS delegation when a merge renames a file.
 
+Careful: a scan enters other disks and snapshots inside the tree. Their inode numbers can repeat the
+tree's, which may hide a drag or get the inventory refused.
+
 A report on a million files took about 5 seconds and 450 MB, with the tree in the system's cache.
 
 ## What's proved, and what isn't
