@@ -20,7 +20,8 @@ def leases_on(paths):
     try:
         yield
     finally:
-        asked = [path for path in held if fcntl.fcntl(held[path], fcntl.F_GETLEASE) != fcntl.F_WRLCK]
+        leases = {path: fcntl.fcntl(file, fcntl.F_GETLEASE) for path, file in held.items()}
+        asked = [path for path, lease in leases.items() if lease != fcntl.F_WRLCK]
         for file in held.values():
             os.close(file)
         assert not asked, f"the holder was asked for {asked} in {os.getcwd()}"
@@ -147,10 +148,15 @@ def generated_history(seed):
         with leases_on(those_that_stayed()):
             approved = codes()
 
-        # The second undo finds its entries back already.
-        for options in [["--dry-run"], [], []] if approved else []:
+        for options in [["--dry-run"], []] if approved else []:
             with leases_on(those_that_stayed()):
                 result = undrag("undo", *approved, *options)
+            assert result.returncode == 0, result
+
+        # Now an entry is back already, or its code has lapsed, as one for several files does.
+        for code in approved:
+            with leases_on(those_that_stayed()):
+                result = undrag("undo", code)
             assert result.returncode == 0 or "no drag has the code" in result.stderr, result
         for pin in pins:
             os.close(pin)
