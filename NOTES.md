@@ -1,7 +1,11 @@
 # Notes
 
 ## Open questions
-None.
+- Should a backup that an undo left behind be reported again? The rule for backups has no memory, so
+  it is if its drawing is later renamed, moved or deleted, or went back under a spare name beside
+  another inventoried file. And a newer file of the old name beside it is taken for the drawing.
+- Should a file have to match in size to count toward "the same tree"? Here its path is enough, so
+  another site that was made from the same template of files isn't refused.
 
 ## Rules that must always hold
 1. Undoing a drag never overwrites or deletes anyone's file, even if it's cut short.
@@ -19,13 +23,13 @@ None.
 ## Other rules
 Inventories
 - An inventory never replaces a file, and only its owner can read it.
-- A scan enters other disks and snapshots inside the tree.
 - One that's damaged is refused. So is one of a folder above or below the tree, if the disk keeps
   birth times.
 - If the top folder isn't the very one that was inventoried, and fewer than half of the inventory's
   files are recognized in it, a report or an undo refuses before it looks at any code. A file with
   its old path counts as recognized, whatever its size. Without a birth time, the top is known by
   its inode number alone.
+- A scan enters other disks and snapshots inside the tree.
 
 Reports
 - Each folder is a drag of its own. Files that went from one folder to one other are one drag, and

@@ -73,12 +73,13 @@ save that deletes the backup hides the drag.
 A birth time is read by opening the file, which breaks a write lease, such as Samba's, and waits for
 its holder. A report, a dry run or an undo never opens a file that's still in its inventoried folder
 under its name, edited or not, wherever that folder has gone. Other files may be waited for, and so
-may any file during an inventory. Linux itself recalls an NFS delegation when a merge renames a file.
+may any file during an inventory. Linux itself recalls an NFS delegation when a merge renames
+its file.
 
 Careful: a scan enters other disks and snapshots inside the tree. Their inode numbers can repeat the
 tree's, which may hide a drag or get the inventory refused.
 
-A report on a million files took about 5 seconds and 450 MB, with the tree in the system's cache.
+A report on a million files took about 3 seconds and 450 MB, with the tree in the system's cache.
 
 ## What's proved, and what isn't
 
@@ -88,6 +89,8 @@ Proved, or checked by the compiler:
   folder. This trusts Linux to refuse a taken name. NFS can't do that in one step, so run undrag on
   the file server.
 - A report and a dry run change nothing.
+- A tree that's judged to be another one gets no list of drags, and an undo changes nothing in it.
+  Judging that is only tested.
 - An entry that's still in its own folder is never counted as a move, wherever that folder went. One
   that has left a folder that still exists always is, unless it's in that folder's recreation.
 - Each move is in exactly one drag, and the report's text has one section for each drag, in order of
@@ -120,6 +123,8 @@ folders have to have the inode numbers that were planned for.
 Tested on generated histories of drags, by renaming or by copying, mixed with other work:
 - The moves and drags are those that the history made. Where an entry has a new inode, the program's
   guess has to be one that the history supports, and a whole copy with no rival has to be found.
+- Undoing every drag brings back the latest revision of a file that was saved beside its backup, and
+  keeps both.
 - A refusal names an obstacle that's really there, and that the other approved drags don't take
   away. Where a merge could either bring a name into the way or clear it, both answers pass.
 - An approved entry returns to the very folder that it left, if that survives. The rest stay in
@@ -130,4 +135,5 @@ Tested on generated histories of drags, by renaming or by copying, mixed with ot
 
 Without birth times, the generated histories only have drags by renaming, and reuse no inode number.
 The rest is tested there on examples. An undo is also tested against kills, power cuts, disk errors,
-a second undo, and files and folders that are made meanwhile.
+a second undo, and files and folders that are made meanwhile. That a report or an undo leaves the
+leases of files that stayed alone is tested on a real disk, with generated drags by renaming.
