@@ -1,11 +1,7 @@
 # Notes
 
 ## Open questions
-- Should a backup that an undo left behind be reported again? The rule for backups has no memory, so
-  it is if its drawing is later renamed, moved or deleted, or went back under a spare name beside
-  another inventoried file. And a newer file of the old name beside it is taken for the drawing.
-- Should a file have to match in size to count toward "the same tree"? Here its path is enough, so
-  another site that was made from the same template of files isn't refused.
+None.
 
 ## Rules that must always hold
 1. Undoing a drag never overwrites or deletes anyone's file, even if it's cut short.
@@ -14,11 +10,18 @@
 3. A move that I didn't approve is never undone.
 4. A folder that moved whole is reported as one move.
 5. What I approve goes back, with the files that were added or edited since.
-6. Looking changes nothing: neither a report nor a dry run touches the tree.
+6. Looking changes nothing: neither a report nor a dry run touches the tree, or the set-aside
+   folder.
 7. When I approve a drawing that was saved anew beside its backup, the saved one goes back, and
    neither is lost.
 8. A refusal changes nothing.
-9. A file that stayed in its folder never holds up a report or an undo.
+9. A file that stayed in its folder never holds up a report or an undo. The one exception is a clash
+   and its rival of equal size, which --set-aside opens, even in a dry run.
+10. A file leaves the tree only if one with the very same bytes stays in it, under the name that it
+    was returning to.
+11. Setting aside never overwrites or deletes anything, in the tree or in the set-aside folder, even
+    if it's cut short.
+12. With --set-aside, every clash of a finished run is either set aside or in the summary.
 
 ## Other rules
 Inventories
@@ -27,8 +30,8 @@ Inventories
   birth times.
 - If the top folder isn't the very one that was inventoried, and fewer than half of the inventory's
   files are recognized in it, a report or an undo refuses before it looks at any code. A file with
-  its old path counts as recognized, whatever its size. Without a birth time, the top is known by
-  its inode number alone.
+  its old path counts as recognized, whatever its size, so another site that was made from the same
+  template of files isn't refused. Without a birth time, the top is known by its inode number alone.
 - A scan enters other disks and snapshots inside the tree.
 
 Reports
@@ -64,6 +67,9 @@ Reports
   renamed. A file's own name is never its backup name.
 - If several backups lead to one new file, one that's beside it wins over one that left its folder.
   In a tie, each was only renamed.
+- The rule for backups has no memory. One that an undo left behind is reported again if its drawing
+  is later renamed, moved or deleted, or went back under a spare name beside another inventoried
+  file. And a newer file of the old name beside it is taken for the drawing.
 
 Undoing
 - A code lapses if its entry is moved or renamed again, replaced or deleted. A code for several
@@ -98,3 +104,20 @@ Undoing
 - An undo stops at the first step that fails, and keeps the steps before it. It never copies, so it
   fails for a drag onto another file system. It syncs the names that it changes, and not what's in
   the files.
+
+Setting aside (only with --set-aside FOLDER)
+- A clash is an entry that the undo would leave under a spare name, and its rival is the entry that
+  ends up with its name. If both are regular files with the same bytes, whatever their times, the
+  returning one is a duplicate, and is renamed into FOLDER. The rival isn't touched.
+- A file in an unapproved drag of its own gets its spare name all the same. So, with a warning, does
+  one that's open for writing, where Linux can tell, or if it or its rival may not be read.
+- Only pairs of equal size are opened, and memory doesn't grow with a file's size.
+- If either file is changed, replaced or removed between the comparison and the check just before
+  the move, the undo stops.
+- FOLDER has to be an existing folder on the tree's file system, and not the tree, inside it or
+  above it, even through a link. Otherwise the undo refuses before it looks at any code.
+- A duplicate's path in FOLDER is its rival's final path in the tree, with the usual spare name if
+  that's taken. Folders are made there only as needed, silently, with mode 700. If a link or a file
+  is where a folder is needed, the step fails.
+- A successful undo or dry run ends with the counts of duplicates and of other clashes, even if both
+  are 0. It lists the latter by their final paths, in byte order. They don't change the exit code.
