@@ -10,7 +10,7 @@ test "a step is refused if its entry, or either folder, has been replaced since 
   was = scan.read(top).tree
   top.rename("home/dragged", "astray/dragged")
   compared = Comparison(was, scan.read(top).tree)
-  [step] = plan.undo(compared, compared.moves()) else panic("one move is one step")
+  [step] = plan.undo(compared, compared.moves()).steps else panic("one move is one step")
 
   replaced = each("home", "astray", "astray/dragged")
   top.rename(replaced, "elsewhere")
@@ -30,7 +30,7 @@ test "a folder isn't made if its name has been taken, or its parent replaced, si
   top.rename("tower/home/dragged", "dragged")
   top.remove("tower/home")
   compared = Comparison(was, scan.read(top).tree)
-  making = plan.undo(compared, compared.moves())[0]
+  making = plan.undo(compared, compared.moves()).steps[0]
   var worksite = Worksite(top, compared.now)
 
   top.make_folders("tower/home", mode: 0o700)
@@ -51,7 +51,7 @@ test "a merged folder isn't removed if it has been added to, or replaced, since 
   top.rename("home/dragged", "dragged")
   top.make_folders("home/dragged")
   compared = Comparison(was, scan.read(top).tree)
-  [removal] = plan.undo(compared, compared.moves()) else panic("it has nothing to pass on")
+  [removal] = plan.undo(compared, compared.moves()).steps else panic("it has nothing to pass on")
   var worksite = Worksite(top, compared.now)
 
   top.make_folders("dragged/late")

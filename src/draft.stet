@@ -205,7 +205,7 @@ pub fn Draft.remove_folder(edit self, folder: Size, successor: Size) {
   @steps.push(:remove_folder(folder, at, successor))
 }
 
-fn Draft.spot(self, folder: Size, name: Str) -> Spot {
+pub fn Draft.spot(self, folder: Size, name: Str) -> Spot {
   var names = List<Str>(), at = folder
   while at != root {
     names.push(@nodes[at].name)

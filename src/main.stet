@@ -118,11 +118,13 @@ fn undo(tree: Path, file: Path, codes: [Text], is_dry_run: Bool) -> u8 {
     last drags.approve(_, codes) returned accepted and moves == accepted.moves()
   }
 
-  claim before Worksite.apply(_, taken) { last plan.undo returned planned and planned.has(taken) }
+  claim before Worksite.apply(_, taken) {
+    last plan.undo returned planned and planned.steps.has(taken)
+  }
 
   // The steps are taken in order, each once, and none follows one that failed.
   claim before Worksite.apply(_, taken) {
-    last plan.undo returned planned and planned.get(Worksite.apply.calls.size) == taken
+    last plan.undo returned planned and planned.steps.get(Worksite.apply.calls.size) == taken
   }
 
   claim before Worksite.apply(_, _) { Worksite.apply never failed }
@@ -131,7 +133,7 @@ fn undo(tree: Path, file: Path, codes: [Text], is_dry_run: Bool) -> u8 {
   claim if succeeds and result == 0 and not is_dry_run {
     Worksite.apply never failed
       and last plan.undo returned planned
-      and Worksite.apply.calls.size == planned.size
+      and Worksite.apply.calls.size == planned.steps.size
   }
 
   was = load_inventory(file)
@@ -140,7 +142,7 @@ fn undo(tree: Path, file: Path, codes: [Text], is_dry_run: Bool) -> u8 {
   now = scan_and_warn(top, was)
   compared = drags.recall(compare(was, now.tree), codes)
   approval = drags.approve(compared, codes)
-  steps = plan.undo(compared, approval.moves()) catch blocked {
+  undoing = plan.undo(compared, approval.moves()) catch blocked {
     warn(report.of_blocked(compared.was, blocked))
     return 1
   }
@@ -153,7 +155,7 @@ fn undo(tree: Path, file: Path, codes: [Text], is_dry_run: Bool) -> u8 {
   }
 
   var worksite = Worksite(top, compared.now)
-  for step in steps {
+  for step in undoing.steps {
     if not is_dry_run {
       worksite.apply(step) catch e {
         warn("stopped before finishing: {e}")

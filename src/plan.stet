@@ -1,7 +1,7 @@
 // Works out the steps that reverse the approved moves. An entry goes back to the folder that it
 // left, wherever that folder is now, so no other move is disturbed.
 import ./comparison { Comparison, Move }
-import ./draft { Draft, Step }
+import ./draft { Draft, Spot, Step }
 import ./names
 import ./outcome { spares_bystanders }
 import ./tree { Tree, root }
@@ -12,6 +12,13 @@ pub table Obstacle | text: Str {
 }
 
 pub data Blocked { move: Move, obstacle: Obstacle }
+
+// An entry that's left under a spare name, and its rival, which has the name that it wanted. Both
+// spots are as the plan leaves them. There's no rival if the plan's very last renames free that
+// name.
+pub data Clash { entry: Size, at: Spot, wanted: Spot, rival: Size? }
+
+pub data Plan { steps: List<Step>, clashes: List<Clash> }
 
 type Planner {
   draft: Draft,
@@ -31,23 +38,25 @@ type Planner {
 // ones are stuck, since the entry that has the name may be about to leave.
 type Tactic = wait | merge | stand_beside
 
-pub fn undo(compared: Comparison, approved: [Move]) -> List<Step> {
+pub fn undo(compared: Comparison, approved: [Move]) -> Plan {
   require every move in approved {
     move.entry != root and compared.pairs.current.get(move.original) == some(some(move.entry))
   }
 
   // No step moves, renames or removes anything but an approved entry, or what's inside one.
   claim if succeeds {
-    every step in result { spares_bystanders(compared.now, approved, step) }
+    every step in result.steps { spares_bystanders(compared.now, approved, step) }
   }
 
   // A move that wasn't approved is never undone, and what's in a returning folder comes along.
-  claim if succeeds { outcome.always_keeps_unapproved(compared, approved, result) }
+  claim if succeeds {
+    outcome.always_keeps_unapproved(compared, approved, result.steps)
+  }
 
   // Everything that was approved goes back.
   claim if succeeds {
     every move in approved {
-      outcome.has_returned(compared.was, outcome.places_after(compared, result), move)
+      outcome.has_returned(compared.was, outcome.places_after(compared, result.steps), move)
     }
   }
 
@@ -63,7 +72,27 @@ pub fn undo(compared: Comparison, approved: [Move]) -> List<Step> {
   // Those that aren't blocked are in their folders, under spare names.
   if planner.blockage(waiting) is some(blocked) { fail blocked }
   planner.restore_names()
-  planner.draft.steps
+  clashes = planner.clashes()
+  Plan { steps: planner.draft.steps, clashes }
+}
+
+fn Planner.clashes(self) -> List<Clash> {
+  // An approved entry wants its old name, whatever it was called when a merge moved it.
+  var wanted = copy @lost_names
+  for move in @draft.approved {
+    wanted[move.entry] = @draft.compared.was.entries[move.original].name
+  }
+
+  var clashes = List<Clash>()
+  for entry, name in wanted {
+    node = @draft.nodes[entry]
+    if node.successor is not none or node.name == name { continue }
+    at = @draft.spot(node.parent, node.name)
+    rival = @draft.child(node.parent, name)
+    clashes.push(Clash { entry, at, wanted: Spot { ..at, name }, rival })
+  }
+
+  clashes
 }
 
 // Names an innermost entry that's blocked, since one around it may only be waiting for it to leave.

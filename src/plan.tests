@@ -29,7 +29,7 @@ fn Site.undone(self, before: Site, paths: [Str]) -> Site {
     compared.moves().filter(move => paths.any(path => path == compared.was.path(move.original)))
   expect approved.size == paths.size
   var site = copy self
-  site.take_steps(undo(compared, approved))
+  site.take_steps(undo(compared, approved).steps)
   site
 }
 
@@ -245,7 +245,7 @@ test "undoing every drag restores the inventory's tree" (picks: List<(u8, u8)>) 
   var site = site_after(picks.map(((entry, folder)) => Change.drag(entry, folder, :rename)))
   compared = Comparison(crowded().tree(), site.tree())
   expect compared.moves().size <= picks.size
-  site.take_steps(undo(compared, compared.moves()))
+  site.take_steps(undo(compared, compared.moves()).steps)
   expect site == crowded()
 }
 
@@ -264,7 +264,7 @@ test "undoing every drag brings back the latest revision of each file, and keeps
 
   dragged = copy site
   compared = Comparison(crowded().tree(), site.tree())
-  site.take_steps(undo(compared, compared.moves()))
+  site.take_steps(undo(compared, compared.moves()).steps)
   for path, item in latest.items { expect site.item(path) == item }
   for _, item in dragged.items { expect site.path_of(item) is not none }
 
@@ -281,7 +281,7 @@ fn check_rules(history: [Change], approvals: u8) {
   seen = Witness(yesterday, today, compared)
   approved =
     seen.trips().filter(trip => ((approvals >> (seen.move_of(trip).original % 8)) & 1) == 0)
-  steps = undo(compared, approved.map(trip => seen.move_of(trip))) catch blocked {
+  planned = undo(compared, approved.map(trip => seen.move_of(trip))) catch blocked {
     named = approved.first_where(trip => seen.move_of(trip) == blocked.move)
       else panic("it wasn't approved")
     expect seen.is_blocked(named, blocked.obstacle, approved)
@@ -289,9 +289,27 @@ fn check_rules(history: [Change], approvals: u8) {
   }
 
   var after = copy today
-  after.take_steps(steps)
+  after.take_steps(planned.steps)
   check_the_rest(today, after, approved.map(trip => trip.to))
   check_folders(seen, after, approved)
+  check_clashes(today, after, approved, planned.clashes)
+}
+
+// No name in a history is a spare one, so each that's in the tree now was given by this undo.
+fn check_clashes(before: Site, after: Site, approved: [Trip], clashes: [Clash]) {
+  expect clashes.map(clash => clash.at.path()).sorted()
+    == after.paths().filter(path => name_of(path).contains(" (put back"))
+
+  for clash in clashes {
+    rival = after.item(clash.wanted.path())
+    expect clash.rival is some(at) and before.paths().get(at) == before.path_of(rival)
+
+    // Otherwise it's a folder that the undo made.
+    path = before.paths().get(clash.entry) else continue
+    name = name_of(approved.first_where(trip => trip.to == path)?.from else path)
+    expect after.item(clash.at.path()) == before.item(path)
+    expect clash.wanted.path() == path_in(folder_of(clash.at.path()), name)
+  }
 }
 
 fn Witness.move_of(self, trip: Trip) -> Move {
@@ -433,7 +451,7 @@ test "the rules hold after long histories" (seed: u64) {
 // Plans as the undo command does.
 fn Site.steps_for(self, given: Text) -> List<Step> {
   compared = drags.recall(Comparison(crowded().tree(), @tree()), [given])
-  undo(compared, drags.approve(compared, [given]).moves())
+  undo(compared, drags.approve(compared, [given]).moves()).steps
 }
 
 // A second run can't tell a spare name that the first gave from a rename, and so leaves it.
@@ -467,7 +485,7 @@ test "a code still sends its entry back after a recreation, or an undo that was 
   reported = Comparison(crowded().tree(), today.tree())
   for move in reported.moves() {
     (given, approved) = (drags.code(reported, [move]), guess(reported, move))
-    steps = undo(reported, [move]) catch _ { continue }
+    steps = (undo(reported, [move]) catch _ { continue }).steps
     for taken in 0..steps.size {
       var site = copy today
       site.take_steps(steps[..taken])
