@@ -4,6 +4,7 @@ import file_details
 import io
 import system
 import ./apply { Worksite }
+import ./aside
 import ./comparison { Comparison }
 import ./drags
 import ./inventory
@@ -41,10 +42,12 @@ data Report {
 }
 
 data Undo {
-  dry_run: Bool,  // print the steps, and change nothing
+  dry_run: Bool,         // print the steps, and change nothing
+  set_aside: cli.File?,  // move duplicates into this folder, and list the other clashes
 }
 
 Command is cli.Cli
+Undo is cli.Cli { set_aside as "--set-aside FOLDER" }
 
 table Problem   | message: LogLine {
   bad_inventory | "the inventory is damaged, or isn't an inventory"
@@ -71,7 +74,8 @@ fn run(command: Command) -> u8 {
   match command {
     :inventory(tree, file) => take_inventory(tree.path(), file.path())
     :report(tree, file, options) => report_drags(tree.path(), file.path(), options.all)
-    :undo(tree, file, codes, options) => undo(tree.path(), file.path(), codes, options.dry_run)
+    :undo(tree, file, codes, options) =>
+      undo(tree.path(), file.path(), codes, options.dry_run, options.set_aside?.path())
   }
 }
 
@@ -99,7 +103,7 @@ fn report_drags(tree: Path, file: Path, shows_all: Bool) -> u8 {
   code
 }
 
-fn undo(tree: Path, file: Path, codes: [Text], is_dry_run: Bool) -> u8 {
+fn undo(tree: Path, file: Path, codes: [Text], is_dry_run: Bool, aside_path: Path?) -> u8 {
   claim never uses files except [
     files.read,
     io.Folder.open_to_edit,
@@ -138,6 +142,7 @@ fn undo(tree: Path, file: Path, codes: [Text], is_dry_run: Bool) -> u8 {
 
   was = load_inventory(file)
   top = io.Folder.open_to_edit(tree)
+  folder: io.Folder? = if aside_path is some(path) { aside.open(path, tree, top) } else { none }
   _lock = top.lock()
   now = scan_and_warn(top, was)
   compared = drags.recall(compare(was, now.tree), codes)
@@ -167,6 +172,7 @@ fn undo(tree: Path, file: Path, codes: [Text], is_dry_run: Bool) -> u8 {
     if report.of_changed_rights(compared.now, step) is some(warning) { warn(warning) }
   }
 
+  if folder is not none { Console.print(report.of_clashes(compared, undoing)) }
   0
 }
 

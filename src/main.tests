@@ -624,3 +624,77 @@ test "a slip into today's new floor is likely accidental, but not one into any n
     expect whole_report().ends_with(")\n{clues}\nOther changes: 1 entry new, 0 gone.\n")
   })
 }
+
+test "a set-aside folder has to be a folder that's apart from the tree, on its disk"
+    with scenarios {
+  files: [(Str, [u8])] = [
+    ("job/site/Level 2/d.pdf", "DDDD"),
+    ("job/site/Level 3/a.pdf", "A"),
+    ("job/site aside/keep.txt", "k"),
+  ]
+
+  scenarios.run(main, autostart: false, files: files, () => {
+    expect run_command("inventory job/site inv")
+      == CommandResult { stdout: "Recorded 4 entries.\n" }
+    file_details.make_symlink("job/site", "same")
+    file_details.make_symlink("job/site/Level 2", "inside")
+    file_details.make_symlink("job", "above")
+    command =
+      "undo {each("job/site", "same")} inv 00000000-000000{each("", " --dry-run")} --set-aside"
+    for unfit in [
+      "missing",
+      "job/site aside/keep.txt",
+      "job/site",
+      "job/site/Level 2",
+      "job",
+      ".",
+      "same",
+      "inside",
+      "above",
+      "inside/..",
+      "/tmp",
+    ] {
+      refused = run_command("{command} '{unfit}'")
+      expect (refused.exit_code, refused.stdout) == (1, "")
+      expect refused.stderr.contains("set-aside folder")
+    }
+
+    for fit in ["job/site aside", "above/site aside/"] {
+      expect run_command("{command} '{fit}'") == CommandResult {
+        exit_code: 1,
+        stderr: "undrag: no drag has the code 00000000-000000 now, so see a new report\n",
+      }
+    }
+
+    expect run_command("report job/site inv")
+      == CommandResult { stdout: "No drags since the inventory.\n" }
+  })
+}
+
+test "a summary describes each clash, in byte order" with scenarios {
+  after_a_drag(() => {
+    io.make_folders("site/Level 3")
+    for name in ["plan.pdf", "Electrical", "é", "z", "z 2"] {
+      io.save("site/Level 3/{name}", "redrawn")
+    }
+
+    for name in ["é", "z", "z 2"] { io.save("site/Level 2/Level 3/{name}", "added") }
+
+    // As text, a byte that isn't UTF-8 would come after every letter.
+    odd = system.decode_file_name([0xb0])
+    io.save("site/Level 3/{odd}", "redrawn")
+    io.save("site/Level 2/Level 3/{odd}", "added")
+    io.make_folders("aside")
+    result = run_command("undo site monday {first_code()} --set-aside aside")
+    expect result.exit_code == 0
+    expect result.stdout.lines().last_items(7).join("\n") == """
+      0 duplicates, 6 clashes to settle.
+        "Level 3/Electrical (put back)" (folder) beside "Level 3/Electrical"
+        "Level 3/plan (put back).pdf" (unchanged) beside "Level 3/plan.pdf"
+        "Level 3/z (put back)" (new) beside "Level 3/z"
+        "Level 3/z 2 (put back)" (new) beside "Level 3/z 2"
+        "Level 3/� (put back)" (new) beside "Level 3/�"
+        "Level 3/é (put back)" (new) beside "Level 3/é"
+      """
+  })
+}

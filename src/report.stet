@@ -1,9 +1,10 @@
 // The words that the commands print.
 import printf
+import system
 import ./comparison { Comparison }
 import ./draft { Step }
 import ./drags { Drag }
-import ./plan { Blocked }
+import ./plan { Blocked, Clash, Plan }
 import ./ranking { Ranked }
 import ./tree { Access, Tree }
 
@@ -94,6 +95,32 @@ pub fn of_step(step: Step, is_done: Bool) -> Text {
   }
 
   if is_done { "{done} {object}" } else { "would {planned} {object}" }
+}
+
+pub fn of_clashes(compared: Comparison, planned: Plan) -> Text {
+  var text = "0 duplicates, {planned.clashes.size.with_noun("clash", "clashes")} to settle."
+  for clash in planned.clashes.sorted_by(each => system.raw_name_bytes(each.at.path())) {
+    text.add(clash_line(compared, clash))
+  }
+
+  text
+}
+
+fn clash_line(compared: Comparison, clash: Clash) -> Text {
+  state = state_of(compared, clash.entry)
+  "\n  {quoted(clash.at.path())} ({state}) beside {quoted(clash.wanted.path())}"
+}
+
+fn state_of(compared: Comparison, entry: Size) -> Str {
+  // What isn't in today's tree is a folder that this undo made.
+  after = compared.now.entries.get(entry) else return "folder"
+  if after.kind is :folder { return "folder" }
+  before = compared.was.entries[compared.pairs.original[entry] else return "new"]
+  if before.size == after.size and before.modified == after.modified {
+    "unchanged"
+  } else {
+    "edited"
+  }
 }
 
 // A merge leaves the recreated folder's rights as they are, which may let other people in.

@@ -1,0 +1,40 @@
+// The folder that duplicates are set aside in.
+import file_details
+import io
+import unix { FileInfo }
+
+pub type Unfit = cannot_open(io.Error) | overlaps | another_disk
+
+pub Unfit is Shown {
+  fn text(self) -> LogLine {
+    match self {
+      :cannot_open(cause) => "the set-aside folder can't be opened: {cause}"
+      :overlaps => "the set-aside folder can't be the tree, inside it or above it"
+      :another_disk => "the set-aside folder has to be on the tree's file system and mount"
+    }
+  }
+}
+
+// `top` is the folder at `tree_path`.
+pub fn open(path: Path, tree_path: Path, top: io.Folder) -> io.Folder {
+  {
+    folder = io.Folder.open_to_edit(path)
+    if io.is_within(path, tree_path) or io.is_within(tree_path, path) { fail Unfit.overlaps }
+    if disk_of(folder) != disk_of(top) { fail Unfit.another_disk }
+    folder
+  } catch io.Error(cause) {
+    fail Unfit.cannot_open(cause)
+  }
+}
+
+// A rename can't cross between two mounts of one disk, and a second mount could also hide that the
+// folder is in the tree.
+fn disk_of(folder: io.Folder) -> (Int, Int?) {
+  mount: Int? = match FileInfo.id_of(folder.handle) {
+    :ok(id) => id.mount
+    :unsupported => none
+    :failed(reason) => fail folder.error("", reason)
+  }
+
+  (file_details.metadata_of(folder).device, mount)
+}
