@@ -1,0 +1,74 @@
+// Finds the clashes that are only duplicates of their rivals.
+import file_details
+import io
+import ./comparison { Comparison, Move }
+import ./contents { Stamp, Stamps }
+import ./plan { Clash }
+import ./tree { Tree }
+
+pub data Duplicate { clash: Clash, stamps: Stamps }
+
+pub table Hindrance | text: Str {
+  being_written     | "someone has it open for writing"
+  unreadable        | "you may not read it"
+  rival_unreadable  | "you may not read the file that has its name"
+}
+
+pub data Uncompared { entry: Size, hindrance: Hindrance }
+
+pub data Findings { duplicates: List<Duplicate> = [], uncompared: List<Uncompared> = [] }
+
+// It has to be called before any step is taken, since it goes by today's paths.
+pub fn find(top: io.Folder, compared: Comparison, approved: [Move], clashes: [Clash]) -> Findings {
+  claim never uses files except [files.read]
+
+  // Setting one of these aside would take its drag off the report.
+  unapproved = Set.of(compared.moves().map(move => move.entry))
+    .difference(Set.of(approved.map(move => move.entry)))
+
+  // One clash's spare name may be the name that another wanted. It's then a rival, and has to stay.
+  rivals = Set.of(clashes.filter_map(clash => clash.rival))
+
+  var findings = Findings {}
+  for clash in clashes {
+    if unapproved.has(clash.entry) or rivals.has(clash.entry) { continue }
+    found = examine(top, compared.now, clash) catch Hindrance(hindrance) {
+      findings.uncompared.push(Uncompared { entry: clash.entry, hindrance })
+      continue
+    }
+
+    if found is some(duplicate) { findings.duplicates.push(duplicate) }
+  }
+
+  findings
+}
+
+fn examine(top: io.Folder, now: Tree, clash: Clash) -> Duplicate? {
+  rival = try clash.rival
+  if not are_files_of_one_size(now, clash.entry, rival) { return none }
+  file = open(top, now, clash.entry) else fail Hindrance.unreadable
+  if top.is_open_for_writing(now.path(clash.entry)) == true { fail Hindrance.being_written }
+  rival_file = open(top, now, rival) else fail Hindrance.rival_unreadable
+
+  // Opening a file may have made the holder of its lease write to it, so the scan's details won't
+  // do.
+  stamps = Stamps {
+    file: Stamp(file_details.metadata_of(file)),
+    rival: Stamp(file_details.metadata_of(rival_file)),
+  }
+
+  if contents.are_same(file, rival_file) { Duplicate { clash, stamps } } else { none }
+}
+
+// What isn't in today's tree is a folder that the undo makes.
+fn are_files_of_one_size(now: Tree, first: Size, second: Size) -> Bool {
+  [first, second].all(at => now.entries.get(at)?.kind == :file)
+    and now.entries[first].size == now.entries[second].size
+}
+
+// Returns none if this user may not read it.
+fn open(top: io.Folder, now: Tree, entry: Size) -> io.File? {
+  file = top.open(now.path(entry)) catch io.Error { reason: :denied, .. } { return none }
+  if file.stat().inode != now.entries[entry].identity.inode { fail file.error(:changed) }
+  file
+}
