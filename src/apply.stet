@@ -2,14 +2,20 @@
 // that it has the entries that were planned for, and fails with :changed if it hasn't.
 import file_details
 import io
+import ./contents { Stamp, Stamps }
 import ./draft { Spot, Step }
 import ./tree { Access, Tree }
 
-// `inodes` is indexed as the steps' entries are.
-pub type Worksite { top: read io.Folder, inodes: List<Int> }
+pub type Worksite {
+  top: read io.Folder,
+  aside: read io.Folder?,
+  inodes: List<Int>,              // indexed as the steps' entries are
+  renamed: Set<Int> = Set(),      // the inodes that the steps so far have renamed
+  made_aside: Set<Text> = Set(),  // the folders that they have needed in `aside`
+}
 
-pub fn Worksite.new(top: io.Folder, now: Tree) -> Worksite {
-  Worksite { top, inodes: now.entries.map(entry => entry.identity.inode) }
+pub fn Worksite.new(top: io.Folder, now: Tree, aside: read io.Folder? = none) -> Worksite {
+  Worksite { top, aside, inodes: now.entries.map(entry => entry.identity.inode) }
 }
 
 pub fn Worksite.apply(edit self, step: Step) {
@@ -27,21 +33,73 @@ pub fn Worksite.apply(edit self, step: Step) {
       @check_entry(parent, name, entry)
       if not parent.remove_folder_if_empty(name) { fail parent.error(name, :not_empty) }
     })
+    :set_aside(_, from, rival, to, stamps) => @set_aside(from, rival, to, stamps)
   }
 }
 
 // Both folders stay open from their check to the rename, so neither can be swapped for another.
-fn Worksite.move(self, entry: Size, from: Spot, to: Spot) {
+fn Worksite.move(edit self, entry: Size, from: Spot, to: Spot) {
   @top.with_parent(from.path(), (source, _) => @top.with_parent(to.path(), (target, _) => {
     @check_folder(source, from.folder)
     @check_folder(target, to.folder)
     @check_entry(source, from.name, entry)
-
-    // A durable rename would open the file to sync its contents, and so break its lease.
-    source.rename_new(from.name, to.name, durable: false, into: target)
-    target.sync()
-    source.sync()
+    rename(source, from.name, target, to.name)
   }))
+
+  @renamed.add(@inodes[entry])
+}
+
+fn Worksite.set_aside(edit self, from: Spot, rival: Spot, to: Str, compared: Stamps) {
+  aside = @aside else panic("only an undo with a set-aside folder plans this step")
+  stamps = Stamps { file: @renew(compared.file, from), rival: @renew(compared.rival, rival) }
+
+  // They're read again, since a write through a mapping, or within a tick, leaves a stamp as it
+  // was.
+  if not contents.are_same(@top.open(from.path()), @top.open(rival.path())) {
+    fail @top.error(from.path(), :changed)
+  }
+
+  (folder, _) = tree.split(to)
+  if not folder.is_empty() and not @made_aside.has(folder) {
+    aside.make_folders(folder, mode: 0o700)
+    @made_aside.add(folder)
+  }
+
+  @top.with_parent(from.path(), (source, _) => aside.with_parent(to, (target, name) => {
+    @check_folder(source, from.folder)
+    if source.is_open_for_writing(from.name) == true { fail source.error(from.name, :busy) }
+    @check_stamp(rival, stamps.rival)
+    @check_stamp(from, stamps.file)
+    rename(source, from.name, target, name)
+  }))
+
+  @renamed.add(stamps.file.inode)
+}
+
+// A durable rename would open the file to sync its contents, and so break its lease.
+fn rename(source: io.Folder, from: Str, target: io.Folder, to: Str) {
+  source.rename_new(from, to, durable: false, into: target)
+  target.sync()
+  source.sync()
+}
+
+// Fails if the file has changed, except that an earlier step may have renamed it, or a link to it.
+fn Worksite.renew(self, earlier: Stamp, at: Spot) -> Stamp {
+  stamp = @stamp(at)
+  changed = if @renamed.has(earlier.inode) { stamp.changed } else { earlier.changed }
+  if stamp != (Stamp { ..earlier, changed }) { fail @top.error(at.path(), :changed) }
+  stamp
+}
+
+fn Worksite.stamp(self, at: Spot) -> Stamp {
+  @top.with_parent(at.path(), (parent, name) => {
+    @check_folder(parent, at.folder)
+    Stamp(file_details.metadata_in(parent, name) else fail parent.error(name, :changed))
+  })
+}
+
+fn Worksite.check_stamp(self, at: Spot, stamp: Stamp) {
+  if @stamp(at) != stamp { fail @top.error(at.path(), :changed) }
 }
 
 fn Worksite.check_folder(self, folder: io.Folder, entry: Size) {

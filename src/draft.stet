@@ -2,6 +2,7 @@
 // and its claims say that those steps keep the rules. It also panics at a step that breaks one, so
 // a mistake in the planner can't reach anyone's files from a build that wasn't proved.
 import ./comparison { Comparison, Move }
+import ./contents { Stamps }
 import ./outcome { Place, is_approved, is_bystander, spares_bystanders }
 import ./tree { Access, Tree, root }
 
@@ -15,6 +16,8 @@ pub type Step =
   | move(entry: Size, from: Spot, to: Spot)
   | make_folder(at: Spot, original: Size, access: Access)
   | remove_folder(entry: Size, at: Spot, successor: Size)
+  // `to` is a path in the set-aside folder.
+  | set_aside(entry: Size, from: Spot, rival: Spot, to: Text, stamps: Stamps)
 
 pub data Node {
   parent: Size,

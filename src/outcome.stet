@@ -19,7 +19,8 @@ pub spec fn places_after(compared: Comparison, steps: [Step]) -> [Place] {
 
 pub spec fn after_step(places: [Place], step: Step) -> [Place] {
   match step {
-    :move(entry, _, to) => {
+    // A duplicate counts as being where its rival is.
+    :move(entry, _, to) | :set_aside(entry, _, to, _, _) => {
       place = places.get(entry) else return places
       places.with_item_at(entry, Place { ..place, folder: to.folder })
     }
@@ -52,7 +53,8 @@ pub spec fn is_bystander(now: Tree, approved: [Move], entry: Int) -> Bool {
 
 pub spec fn spares_bystanders(now: Tree, approved: [Move], step: Step) -> Bool {
   match step {
-    :move(entry, _, _) | :remove_folder(entry, _, _) => not is_bystander(now, approved, entry)
+    :move(entry, _, _) | :remove_folder(entry, _, _) | :set_aside(entry, _, _, _, _) =>
+      not is_bystander(now, approved, entry)
     :make_folder(_, _, _) => true
   }
 }

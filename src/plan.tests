@@ -18,6 +18,10 @@ fn Site.take_steps(edit self, steps: [Step]) {
         expect @paths().count(path => sites.is_within(path, at.path())) == 1
         @remove(at.path())
       }
+      :set_aside(_, from, rival, _, _) => {
+        expect not @item(from.path()).is_folder and not @item(rival.path()).is_folder
+        @remove(from.path())
+      }
     }
   }
 }

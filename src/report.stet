@@ -92,6 +92,7 @@ pub fn of_step(step: Step, is_done: Bool) -> Text {
     :move(_, from, to) => ("moved", "move", "{quoted(from.path())} -> {quoted(to.path())}")
     :make_folder(at, _, _) => ("made", "make", "the folder {quoted(at.path())}")
     :remove_folder(_, at, _) => ("removed", "remove", "the emptied folder {quoted(at.path())}")
+    :set_aside(_, from, _, to, _) => ("set", "set", "aside {quoted(from.path())} as {quoted(to)}")
   }
 
   if is_done { "{done} {object}" } else { "would {planned} {object}" }
