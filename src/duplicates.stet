@@ -3,10 +3,8 @@ import file_details
 import io
 import ./comparison { Comparison, Move }
 import ./contents { Stamp, Stamps }
-import ./plan { Clash }
+import ./plan { Clash, Duplicate }
 import ./tree { Tree }
-
-pub data Duplicate { clash: Clash, stamps: Stamps }
 
 pub table Hindrance | text: Str {
   being_written     | "someone has it open for writing"

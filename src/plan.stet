@@ -1,6 +1,7 @@
 // Works out the steps that reverse the approved moves. An entry goes back to the folder that it
 // left, wherever that folder is now, so no other move is disturbed.
 import ./comparison { Comparison, Move }
+import ./contents { Stamps }
 import ./draft { Draft, Spot, Step }
 import ./names
 import ./outcome { spares_bystanders }
@@ -17,6 +18,8 @@ pub data Blocked { move: Move, obstacle: Obstacle }
 // spots are as the plan leaves them. There's no rival if the plan's very last renames free that
 // name.
 pub data Clash { entry: Size, at: Spot, wanted: Spot, rival: Size? }
+
+pub data Duplicate { clash: Clash, stamps: Stamps }
 
 pub data Plan { steps: List<Step>, clashes: List<Clash> }
 
@@ -93,6 +96,34 @@ fn Planner.clashes(self) -> List<Clash> {
   }
 
   clashes
+}
+
+// Returns this plan with each duplicate going to its path in the set-aside folder, and not to a
+// spare name. All else goes just where it would have.
+pub fn Plan.setting_aside(self, duplicates: [Duplicate], paths: [Text]) -> Plan {
+  require paths.size == duplicates.size
+
+  var last_moves = Map<Size, Size>()
+  for at, step in @steps {
+    if step is :move(entry, _, _) { last_moves[entry] = at }
+  }
+
+  var steps = copy @steps
+  for index, duplicate in duplicates {
+    (clash, stamps, path) = (duplicate.clash, duplicate.stamps, paths[index])
+    at = last_moves.get(clash.entry) else panic("a move gave it its spare name")
+    :move(_, from, to) = @steps[at] else panic("it's a move")
+    if clash.rival is some(rival) and last_moves.get(rival) is some(arrival) and arrival > at {
+      // The undo may be cut short, so it waits under its spare name until its rival has the name.
+      steps.push(:set_aside(clash.entry, clash.at, clash.wanted, path, stamps))
+    } else {
+      steps[at] =
+        :set_aside(clash.entry, from, Spot { ..to, name: clash.wanted.name }, path, stamps)
+    }
+  }
+
+  settled = Set.of(duplicates.map(duplicate => duplicate.clash.entry))
+  Plan { steps, clashes: @clashes.filter(clash => not settled.has(clash.entry)) }
 }
 
 // Names an innermost entry that's blocked, since one around it may only be waiting for it to leave.

@@ -1,4 +1,6 @@
 import random
+import system { FileTime }
+import ./contents { Stamp }
 import ./drags
 import ./histories { Change, History, crowded, site_after }
 import ./sites { Item, Site, building, folder_of, name_of, path_in, site_of }
@@ -297,6 +299,53 @@ fn check_rules(history: [Change], approvals: u8) {
   check_the_rest(today, after, approved.map(trip => trip.to))
   check_folders(seen, after, approved)
   check_clashes(today, after, approved, planned.clashes)
+  check_setting_aside(today, after, planned)
+}
+
+// Takes each clash of two files for a duplicate. `plain` is the outcome with nothing set aside.
+fn check_setting_aside(before: Site, plain: Site, planned: Plan) {
+  never_changed = FileTime.from_seconds(0)
+  stamp = Stamp { inode: 0, size: 0, modified: never_changed, changed: never_changed }
+  duplicates = planned.clashes
+    .filter(clash => [clash.at, clash.wanted].all(spot => not plain.item(spot.path()).is_folder))
+    .map(clash => Duplicate { clash, stamps: Stamps { file: stamp, rival: stamp } })
+  if duplicates.is_empty() { return }
+  amended = planned.setting_aside(duplicates, duplicates.map(each => each.clash.wanted.path()))
+
+  var site = copy before
+  for step in amended.steps {
+    // The file that ends up with the name has it already, in case the undo is cut short here.
+    if step is :set_aside(_, _, rival, to, _) {
+      expect site.item(rival.path()) == plain.item(to) and rival.name == name_of(to)
+    }
+
+    site.take_steps([step])
+  }
+
+  var expected = copy plain
+  for duplicate in duplicates { expected.remove(duplicate.clash.at.path()) }
+  expect site == expected
+  expect amended.clashes == planned.clashes.filter(clash => site.items.has(clash.at.path()))
+}
+
+test "a duplicate stays in the tree until its rival has the name" {
+  var site = building()
+  site.move("Level 3/Electrical", "Archive/Electrical")
+  site.add("Level 3/Electrical/panel.dwg")
+  site.move("Level 3", "Level 2/Level 3")
+
+  // A third file has the name during both merges, and only goes back to its own folder after them.
+  site.add("Level 3/Electrical/")
+  site.move("Level 1/plan.pdf", "Level 3/Electrical/panel.dwg")
+  site.add("Level 1/plan.pdf")
+
+  compared = Comparison(building().tree(), site.tree())
+  planned = undo(compared, compared.moves())
+  expect planned.clashes.map(clash => clash.at.name)
+    == ["panel (put back 2).dwg", "plan (put back).pdf"]
+  var plain = copy site
+  plain.take_steps(planned.steps)
+  check_setting_aside(site, plain, planned)
 }
 
 // No name in a history is a spare one, so each that's in the tree now was given by this undo.
