@@ -2,6 +2,8 @@
 import file_details
 import io
 import unix { FileInfo }
+import ./names
+import ./tree
 
 pub type Unfit = cannot_open(io.Error) | overlaps | another_disk
 
@@ -37,4 +39,39 @@ fn disk_of(folder: io.Folder) -> (Int, Int?) {
   }
 
   (file_details.metadata_of(folder).device, mount)
+}
+
+// Returns each of these paths, or a spare one if it's taken in the folder, or by an earlier one.
+pub fn free_paths(folder: io.Folder, wanted: [Text]) -> List<Text> {
+  // A spare name mustn't take one that a later file has of its own, or needs for a folder.
+  var reserved = Set<Text>()
+  for path in wanted {
+    var part: Str = path
+    while not part.is_empty() {
+      reserved.add(part)
+      part = tree.split(part).0
+    }
+  }
+
+  var given = Set<Text>()
+  for path in wanted {
+    (parent, name) = tree.split(path)
+    var free = Text(path), attempt = 0
+    while given.has(free) or (attempt > 0 and reserved.has(free)) or is_taken(folder, free) {
+      attempt += 1
+      free = tree.join(parent, names.spare(name, attempt, is_folder: false))
+    }
+
+    given.add(free)
+  }
+
+  given.keys()
+}
+
+// If something bars the way to a path, it's left for that file's step to fail.
+fn is_taken(folder: io.Folder, path: Str) -> Bool {
+  folder.exists(path) catch e {
+    if e.reason is not (:link | :not_folder | :denied) { fail e }
+    false
+  }
 }

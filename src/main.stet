@@ -5,10 +5,11 @@ import io
 import system
 import ./apply { Worksite }
 import ./aside
-import ./comparison { Comparison }
+import ./comparison { Comparison, Move }
 import ./drags
+import ./duplicates
 import ./inventory
-import ./plan
+import ./plan { Plan }
 import ./report
 import ./scan { Scan }
 import ./tree { Tree }
@@ -147,9 +148,13 @@ fn undo(tree: Path, file: Path, codes: [Text], is_dry_run: Bool, aside_path: Pat
   now = scan_and_warn(top, was)
   compared = drags.recall(compare(was, now.tree), codes)
   approval = drags.approve(compared, codes)
-  undoing = plan.undo(compared, approval.moves()) catch blocked {
+  var undoing = plan.undo(compared, approval.moves()) catch blocked {
     warn(report.of_blocked(compared.was, blocked))
     return 1
+  }
+
+  if folder is some(opened) {
+    undoing = without_duplicates(top, opened, compared, approval.moves(), undoing)
   }
 
   // An earlier run may have been stopped between a rename and its sync.
@@ -159,7 +164,7 @@ fn undo(tree: Path, file: Path, codes: [Text], is_dry_run: Bool, aside_path: Pat
     if report.of_doubt(compared, original) is some(warning) { warn(warning) }
   }
 
-  var worksite = Worksite(top, compared.now)
+  var worksite = Worksite(top, compared.now, folder)
   for step in undoing.steps {
     if not is_dry_run {
       worksite.apply(step) catch e {
@@ -174,6 +179,19 @@ fn undo(tree: Path, file: Path, codes: [Text], is_dry_run: Bool, aside_path: Pat
 
   if folder is not none { Console.print(report.of_clashes(compared, undoing)) }
   0
+}
+
+fn without_duplicates(
+  top: io.Folder,
+  folder: io.Folder,
+  compared: Comparison,
+  approved: [Move],
+  planned: Plan,
+) -> Plan {
+  found = duplicates.find(top, compared, approved, planned.clashes)
+  for file in found.uncompared { warn(report.of_uncompared(compared.now, file)) }
+  paths = aside.free_paths(folder, found.duplicates.map(each => each.clash.wanted.path()))
+  planned.setting_aside(found.duplicates, paths)
 }
 
 // Syncing the whole tree would open its files, and so break their leases.

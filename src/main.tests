@@ -82,10 +82,12 @@ fn first_code() -> Text {
   run_command("report site monday").stdout.lines()[2].cut(' ').0
 }
 
-// Returns each of the site's files as "path=contents".
-fn site_files() -> List<Text> {
+fn site_files() -> List<Text> { files_in("site") }
+
+// Returns each file as "path=contents".
+fn files_in(folder: Path) -> List<Text> {
   io
-    .walk("site", _ => true)
+    .walk(folder, _ => true)
     .filter(entry => entry.stat.kind is :file)
     .map(entry => "{entry.name}={io.read_text(entry.path)}")
 }
@@ -696,5 +698,195 @@ test "a summary describes each clash, in byte order" with scenarios {
         "Level 3/� (put back)" (new) beside "Level 3/�"
         "Level 3/é (put back)" (new) beside "Level 3/é"
       """
+  })
+}
+
+fn restore_floor() {
+  io.make_folders("site/Level 3/Photos")
+  for (name, text) in [("a.pdf", "A"), ("b.pdf", "BB"), ("c.pdf", "CCC")] {
+    io.save("site/Level 3/{name}", text)
+  }
+}
+
+// The scene begins after an inventory of two floors, beside an empty set-aside folder.
+fn with_aside(scene: fn()) {
+  scenarios.run(main, autostart: false, () => {
+    io.make_folders("aside")
+    io.make_folders("site/Level 2")
+    restore_floor()
+    expect run_command("inventory site monday").exit_code == 0
+    scene()
+  })
+}
+
+fn drag_floor() { io.rename("site/Level 3", "site/Level 2/Level 3") }
+
+fn drag_and_restore_drawing() {
+  io.rename("site/Level 3/a.pdf", "site/Level 3/Photos/a.pdf")
+  io.save("site/Level 3/a.pdf", "A")
+}
+
+// Returns the command that approves each drag whose section of the report has these words.
+fn undo_aside(words: Str = " -> ") -> Text {
+  listed = run_command("report site monday").stdout
+  codes = listed.split_text("\n\n")
+    .list()
+    .filter(part => part.contains(words))
+    .map(part => part.cut(' ').0)
+  "undo site monday {codes.join(" ")} --set-aside aside"
+}
+
+fn expect_no_drags() {
+  expect run_command("report site monday").stdout.starts_with("No drags")
+}
+
+test "a restored floor's duplicate is set aside, and its real clashes are listed" with scenarios {
+  with_aside(() => {
+    drag_floor()
+    dragged = io.Folder.open_to_edit("site/Level 2/Level 3")
+    dragged.save("b.pdf", "BBBB")
+    dragged.save("snags.txt", "snags")
+    restore_floor()
+    io.save("site/Level 3/c.pdf", "XXX")
+    modified = dragged.open("c.pdf").stat().modified
+    file_details.set_times("site/Level 3/c.pdf", modified, modified)
+
+    name = each("a.pdf", "a (put back).pdf")
+    if name != "a.pdf" { write_file("aside/Level 3/a.pdf", "old") }
+    (command, duplicate, rival) =
+      (undo_aside(), dragged.stat("a.pdf"), io.stat("site/Level 3/a.pdf"))
+    step = "set aside \"Level 2/Level 3/a.pdf\" as \"Level 3/{name}\"\n"
+    summary = """
+
+      1 duplicate, 2 clashes to settle.
+        "Level 3/b (put back).pdf" (edited) beside "Level 3/b.pdf"
+        "Level 3/c (put back).pdf" (unchanged) beside "Level 3/c.pdf"
+
+      """
+
+    before = (site_files(), files_in("aside"), io.list_names("aside"))
+    rehearsal = run_command("{command} --dry-run")
+    expect rehearsal.stdout.contains("\nwould {step}") and rehearsal.stdout.ends_with(summary)
+    expect (site_files(), files_in("aside"), io.list_names("aside")) == before
+
+    result = run_command(command)
+    expect (result.exit_code, result.stderr) == (0, "")
+    expect result.stdout.contains("\n{step}") and result.stdout.ends_with(summary)
+    expect site_files() == [
+      "Level 3/a.pdf=A",
+      "Level 3/b (put back).pdf=BBBB",
+      "Level 3/b.pdf=BB",
+      "Level 3/c (put back).pdf=CCC",
+      "Level 3/c.pdf=XXX",
+      "Level 3/snags.txt=snags",
+    ]
+    expect io.exists("site/Level 3/Photos") and io.list_names("site/Level 2") == []
+    expect files_in("aside") == ["Level 3/{name}=A"] + before.1
+    expect io.stat("aside/Level 3/{name}") == duplicate and io.stat("site/Level 3/a.pdf") == rival
+    expect_no_drags()
+
+    again = run_command(command)
+    expect again.exit_code == 0 and again.stdout.ends_with("\n0 duplicates, 0 clashes to settle.\n")
+  })
+}
+
+test "a drawing that was dragged alone, and restored, is set aside" with scenarios {
+  with_aside(() => {
+    drag_and_restore_drawing()
+    expect run_command(undo_aside()) == CommandResult {
+      stdout: `set aside "Level 3/Photos/a.pdf" as "Level 3/a.pdf"`
+        + "\n1 duplicate, 0 clashes to settle.\n",
+    }
+
+    expect io.list_names("site/Level 3/Photos") == []
+    expect_no_drags()
+  })
+}
+
+test "new and empty files can be duplicates, but links can't" with scenarios {
+  with_aside(() => {
+    drag_floor()
+    restore_floor()
+    floors: [Path] = ["site/Level 3", "site/Level 2/Level 3"]
+    for floor in floors {
+      io.save("{floor}/notes.txt", "")
+      file_details.make_symlink("a.pdf", "{floor}/latest")
+    }
+
+    expect run_command(undo_aside()).stdout.lines().last_items(2) == [
+      "4 duplicates, 1 clash to settle.",
+      `  "Level 3/latest (put back)" (new) beside "Level 3/latest"`,
+    ]
+  })
+}
+
+test "a file in a drag that wasn't approved isn't set aside" with scenarios {
+  with_aside(() => {
+    io.rename("site/Level 3/a.pdf", "site/Level 3/Photos/a.pdf")
+    drag_floor()
+    write_file("site/Level 3/Photos/a.pdf", "A")
+    expect run_command(undo_aside(`folder "Level 3"`)).stdout.lines().last_items(2) == [
+      "0 duplicates, 1 clash to settle.",
+      `  "Level 3/Photos/a (put back).pdf" (unchanged) beside "Level 3/Photos/a.pdf"`,
+    ]
+
+    expect io.list_names("aside") == []
+    expect whole_report().contains(`file "Level 3/a.pdf" -> "Level 3/Photos/a (put back).pdf"`)
+  })
+}
+
+test "a duplicate gets the path that its rival ends up with" with scenarios {
+  with_aside(() => {
+    drag_and_restore_drawing()
+    drag_floor()
+
+    // A merge renames the rival after the two were compared.
+    if each(false, true) { io.make_folders("site/Level 3") }
+    expect run_command(undo_aside()).exit_code == 0
+    expect files_in("aside") == ["Level 3/a.pdf=A"]
+  })
+}
+
+test "a file that's open for writing, or can't be compared, goes back with a warning"
+    with scenarios {
+  with_aside(() => {
+    drag_and_restore_drawing()
+    var writers = List<io.File>()
+    hindrance = each(duplicates.Hindrance.all)
+    match hindrance {
+      :being_written => writers.push(io.open_to_write("site/Level 3/Photos/a.pdf"))
+      :unreadable => file_details.chmod("site/Level 3/Photos/a.pdf", 0)
+      :rival_unreadable => file_details.chmod("site/Level 3/a.pdf", 0)
+    }
+
+    expect run_command(undo_aside()) == CommandResult {
+      stdout: """
+        moved "Level 3/Photos/a.pdf" -> "Level 3/a (put back).pdf"
+        0 duplicates, 1 clash to settle.
+          "Level 3/a (put back).pdf" (unchanged) beside "Level 3/a.pdf"
+
+        """,
+      stderr: `undrag: "Level 3/Photos/a.pdf" isn't compared or set aside, `
+        + "since {hindrance.text}\n",
+    }
+
+    writers.clear()
+  })
+}
+
+test "an undo stops at a link or a file where the set-aside folder needs a folder" with scenarios {
+  with_aside(() => {
+    drag_and_restore_drawing()
+    drag_floor()
+    if each(true, false) {
+      file_details.make_symlink("../site/Level 2", "aside/Level 3")
+    } else {
+      io.save("aside/Level 3", "in the way")
+    }
+
+    result = run_command(undo_aside())
+    expect (result.exit_code, result.stdout) == (1, "moved \"Level 2/Level 3\" -> \"Level 3\"\n")
+    expect result.stderr.contains("stopped before finishing")
+    expect read_file("site/Level 3/Photos/a.pdf") == "A"
   })
 }

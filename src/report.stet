@@ -4,6 +4,7 @@ import system
 import ./comparison { Comparison }
 import ./draft { Step }
 import ./drags { Drag }
+import ./duplicates { Uncompared }
 import ./plan { Blocked, Clash, Plan }
 import ./ranking { Ranked }
 import ./tree { Access, Tree }
@@ -99,12 +100,19 @@ pub fn of_step(step: Step, is_done: Bool) -> Text {
 }
 
 pub fn of_clashes(compared: Comparison, planned: Plan) -> Text {
-  var text = "0 duplicates, {planned.clashes.size.with_noun("clash", "clashes")} to settle."
+  var text = counts_line(
+    planned.steps.count(step => step is :set_aside(_, _, _, _, _)),
+    planned.clashes.size,
+  )
   for clash in planned.clashes.sorted_by(each => system.raw_name_bytes(each.at.path())) {
     text.add(clash_line(compared, clash))
   }
 
   text
+}
+
+fn counts_line(set_aside: Size, left: Size) -> Text {
+  "{set_aside.with_noun("duplicate", "duplicates")}, {left.with_noun("clash", "clashes")} to settle."
 }
 
 fn clash_line(compared: Comparison, clash: Clash) -> Text {
@@ -122,6 +130,10 @@ fn state_of(compared: Comparison, entry: Size) -> Str {
   } else {
     "edited"
   }
+}
+
+pub fn of_uncompared(now: Tree, file: Uncompared) -> Text {
+  "{quoted(now.path(file.entry))} isn't compared or set aside, since {file.hindrance.text}"
 }
 
 // A merge leaves the recreated folder's rights as they are, which may let other people in.
