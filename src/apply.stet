@@ -68,8 +68,8 @@ fn Worksite.set_aside(edit self, from: Spot, rival: Spot, to: Str, compared: Sta
   @top.with_parent(from.path(), (source, _) => aside.with_parent(to, (target, name) => {
     @check_folder(source, from.folder)
     if source.is_open_for_writing(from.name) == true { fail source.error(from.name, :busy) }
-    @check_stamp(rival, stamps.rival)
-    @check_stamp(from, stamps.file)
+    if @stamp(rival) != stamps.rival { fail @top.error(rival.path(), :changed) }
+    if stamp_in(source, from.name) != stamps.file { fail source.error(from.name, :changed) }
     rename(source, from.name, target, name)
   }))
 
@@ -94,12 +94,12 @@ fn Worksite.renew(self, earlier: Stamp, at: Spot) -> Stamp {
 fn Worksite.stamp(self, at: Spot) -> Stamp {
   @top.with_parent(at.path(), (parent, name) => {
     @check_folder(parent, at.folder)
-    Stamp(file_details.metadata_in(parent, name) else fail parent.error(name, :changed))
+    stamp_in(parent, name)
   })
 }
 
-fn Worksite.check_stamp(self, at: Spot, stamp: Stamp) {
-  if @stamp(at) != stamp { fail @top.error(at.path(), :changed) }
+fn stamp_in(folder: io.Folder, name: Str) -> Stamp {
+  Stamp(file_details.metadata_in(folder, name) else fail folder.error(name, :changed))
 }
 
 fn Worksite.check_folder(self, folder: io.Folder, entry: Size) {

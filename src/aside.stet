@@ -75,3 +75,17 @@ fn is_taken(folder: io.Folder, path: Str) -> Bool {
     false
   }
 }
+
+// Syncs the folders that it has at these paths, and opens nothing else.
+pub fn sync(folder: io.Folder, paths: [Text]) {
+  folder.sync_all(paths.filter(path => path.is_empty() or has_folder(folder, path)))
+}
+
+fn has_folder(folder: io.Folder, path: Str) -> Bool {
+  _ = folder.subfolder(path) catch e {
+    if e.reason is not (:missing | :link | :not_folder | :denied) { fail e }
+    return false
+  }
+
+  true
+}

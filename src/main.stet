@@ -143,7 +143,12 @@ fn undo(tree: Path, file: Path, codes: [Text], is_dry_run: Bool, aside_path: Pat
 
   was = load_inventory(file)
   top = io.Folder.open_to_edit(tree)
-  folder: io.Folder? = if aside_path is some(path) { aside.open(path, tree, top) } else { none }
+  aside_folder: io.Folder? = if aside_path is some(path) {
+    aside.open(path, tree, top)
+  } else {
+    none
+  }
+
   _lock = top.lock()
   now = scan_and_warn(top, was)
   compared = drags.recall(compare(was, now.tree), codes)
@@ -153,18 +158,21 @@ fn undo(tree: Path, file: Path, codes: [Text], is_dry_run: Bool, aside_path: Pat
     return 1
   }
 
-  if folder is some(opened) {
-    undoing = without_duplicates(top, opened, compared, approval.moves(), undoing)
+  if aside_folder is some(folder) {
+    undoing = without_duplicates(top, folder, compared, approval.moves(), undoing)
   }
 
   // An earlier run may have been stopped between a rename and its sync.
-  if not is_dry_run and not approval.in_place.is_empty() { sync_folders(top, compared.now) }
+  if not is_dry_run and not approval.in_place.is_empty() {
+    sync_folders(top, aside_folder, compared.now)
+  }
+
   for original in approval.in_place {
     Console.print(report.of_in_place(compared, original))
     if report.of_doubt(compared, original) is some(warning) { warn(warning) }
   }
 
-  var worksite = Worksite(top, compared.now, folder)
+  var worksite = Worksite(top, compared.now, aside_folder)
   for step in undoing.steps {
     if not is_dry_run {
       worksite.apply(step) catch e {
@@ -177,7 +185,7 @@ fn undo(tree: Path, file: Path, codes: [Text], is_dry_run: Bool, aside_path: Pat
     if report.of_changed_rights(compared.now, step) is some(warning) { warn(warning) }
   }
 
-  if folder is not none { Console.print(report.of_clashes(compared, undoing)) }
+  if aside_folder is not none { Console.print(report.of_clashes(compared, undoing)) }
   0
 }
 
@@ -195,12 +203,13 @@ fn without_duplicates(
 }
 
 // Syncing the whole tree would open its files, and so break their leases.
-fn sync_folders(top: io.Folder, now: Tree) {
+fn sync_folders(top: io.Folder, aside_folder: read io.Folder?, now: Tree) {
   var paths = List<Text>()
   for at, entry in now.entries {
     if entry.kind is :folder and not entry.is_unread { paths.push(now.path(at)) }
   }
 
+  if aside_folder is some(folder) { aside.sync(folder, paths) }
   top.sync_all(paths)
 }
 

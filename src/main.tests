@@ -890,3 +890,91 @@ test "an undo stops at a link or a file where the set-aside folder needs a folde
     expect read_file("site/Level 3/Photos/a.pdf") == "A"
   })
 }
+
+test "setting aside loses nothing if it's cut short, and the same command finishes it"
+    with scenarios {
+  with_aside(() => {
+    drag_floor()
+    restore_floor()
+    io.save("site/Level 2/Level 3/c.pdf", "XXX")
+    write_file("aside/{each("Level 3", "Level 4")}/a.pdf", "old")
+    (command, before) = (undo_aside(), inodes())
+
+    result = simulate(() => run_command(command))
+    expect inodes() == before
+    if result.exit_code == 0 { expect files_in("aside").size == 3 }
+
+    // As in any merge, a power cut can leave a file under both names of its rename.
+    expect run_command(command).exit_code == 0
+    expect inodes() == before and io.list_names("site/Level 2") == []
+    expect site_files().filter(file => file != "Level 3/c (put back 2).pdf=XXX") == [
+      "Level 3/a.pdf=A",
+      "Level 3/b.pdf=BB",
+      "Level 3/c (put back).pdf=XXX",
+      "Level 3/c.pdf=CCC",
+    ]
+  })
+}
+
+// Returns the contents of each file in the site or the set-aside folder, by its inode number.
+fn inodes() -> Map<Int, Text> {
+  files = (io.walk("site", _ => true) + io.walk("aside", _ => true)).filter(
+    entry => entry.stat.kind is :file
+  )
+  Map.of(files, file => (file.stat.inode, io.read_text(file.path)))
+}
+
+test "a duplicate survives a power cut after an undo that failed, and was run again"
+    with scenarios {
+  with_aside(() => {
+    drag_and_restore_drawing()
+    (command, before) = (undo_aside(), inodes())
+    changes_made = each(0..=8)
+    main_host().edit_disk(disk => { disk.failing_changes = [changes_made] })
+    first = run_command(command)
+    if changes_made == 8 { expect first.exit_code == 0 }  // So no change was left out.
+
+    main_host().edit_disk(disk => { disk.failing_changes = [] })
+    expect run_command(command).exit_code == 0
+    loss = each(0..10)
+    main_host().edit_disk(disk => disk.restart(loss))
+    expect inodes() == before and files_in("aside") == ["Level 3/a.pdf=A"]
+  })
+}
+
+test "an edit at any time before the last check keeps a duplicate in the tree" with scenarios {
+  path: Path = if each(true, false) { "site/Level 3/a.pdf" } else { "site/Level 3/Photos/a.pdf" }
+  var outcomes = List<Text>()
+  with_aside(() => {
+    for operation in 1..1000 {
+      for made in ["site/Level 3", "aside/Level 3"] {
+        io.Folder.open_to_edit(".").remove_tree(made)
+      }
+
+      io.remove("monday")
+      restore_floor()
+      expect run_command("inventory site monday").exit_code == 0
+      drag_and_restore_drawing()
+
+      command = undo_aside()
+      (result, was_in_tree) = sim.pause_at_file_operation(
+        operation,
+        1m,
+        () => run_command(command),
+        _ => {
+          if not io.exists("site/Level 3/Photos/a.pdf") { return false }
+          io.open_to_write(path).write_at(0, "Z")
+          true
+        },
+      )
+
+      if was_in_tree != true { break }
+      outcomes.push("exit {result.exit_code}, {files_in("aside").size} aside")
+    }
+  })
+
+  // All that follows the rival's check is closing its folder, the duplicate's check and the rename.
+  expect outcomes.count(outcome => outcome.ends_with("1 aside")) <= 3
+  outcomes.dedup()
+  expect outcomes == ["exit 0, 0 aside", "exit 1, 0 aside", "exit 0, 1 aside"]
+}
