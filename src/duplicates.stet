@@ -14,7 +14,13 @@ pub table Hindrance | text: Str {
 
 pub data Uncompared { entry: Size, hindrance: Hindrance }
 
-pub data Findings { duplicates: List<Duplicate> = [], uncompared: List<Uncompared> = [] }
+pub type State = folder | new | unchanged | edited
+
+pub data Findings {
+  duplicates: List<Duplicate> = [],
+  uncompared: List<Uncompared> = [],
+  states: Map<Size, State> = Map(),
+}
 
 // It has to be called before any step is taken, since it goes by today's paths.
 pub fn find(top: io.Folder, compared: Comparison, approved: [Move], clashes: [Clash]) -> Findings {
@@ -38,7 +44,20 @@ pub fn find(top: io.Folder, compared: Comparison, approved: [Move], clashes: [Cl
     if found is some(duplicate) { findings.duplicates.push(duplicate) }
   }
 
+  findings.states = Map.of(clashes, clash => (clash.entry, state_of(top, compared, clash.entry)))
   findings
+}
+
+fn state_of(top: io.Folder, compared: Comparison, entry: Size) -> State {
+  // What isn't in today's tree is a folder that the undo makes.
+  scanned = compared.now.entries.get(entry) else return :folder
+  if scanned.kind is :folder { return :folder }
+  before = compared.was.entries[compared.pairs.original[entry] else return :new]
+
+  // The holder of a lease may have saved an edit since the scan, when it was asked for the file.
+  path = compared.now.path(entry)
+  after = top.stat(path) else fail top.error(path, :changed)
+  if before.size == after.size and before.modified == after.modified { :unchanged } else { :edited }
 }
 
 fn examine(top: io.Folder, now: Tree, clash: Clash) -> Duplicate? {

@@ -5,11 +5,11 @@ import io
 import system
 import ./apply { Worksite }
 import ./aside
-import ./comparison { Comparison, Move }
+import ./comparison { Comparison }
 import ./drags
-import ./duplicates
+import ./duplicates { Findings }
 import ./inventory
-import ./plan { Plan }
+import ./plan
 import ./report
 import ./scan { Scan }
 import ./tree { Tree }
@@ -158,8 +158,12 @@ fn undo(tree: Path, file: Path, codes: [Text], is_dry_run: Bool, aside_path: Pat
     return 1
   }
 
+  var found = Findings {}
   if aside_folder is some(folder) {
-    undoing = without_duplicates(top, folder, compared, approval.moves(), undoing)
+    found = duplicates.find(top, compared, approval.moves(), undoing.clashes)
+    for each in found.uncompared { warn(report.of_uncompared(compared.now, each)) }
+    paths = aside.free_paths(folder, found.duplicates.map(each => each.clash.wanted.path()))
+    undoing = undoing.setting_aside(found.duplicates, paths)
   }
 
   // An earlier run may have been stopped between a rename and its sync.
@@ -185,21 +189,8 @@ fn undo(tree: Path, file: Path, codes: [Text], is_dry_run: Bool, aside_path: Pat
     if report.of_changed_rights(compared.now, step) is some(warning) { warn(warning) }
   }
 
-  if aside_folder is not none { Console.print(report.of_clashes(compared, undoing)) }
+  if aside_folder is not none { Console.print(report.of_clashes(undoing, found.states)) }
   0
-}
-
-fn without_duplicates(
-  top: io.Folder,
-  folder: io.Folder,
-  compared: Comparison,
-  approved: [Move],
-  planned: Plan,
-) -> Plan {
-  found = duplicates.find(top, compared, approved, planned.clashes)
-  for file in found.uncompared { warn(report.of_uncompared(compared.now, file)) }
-  paths = aside.free_paths(folder, found.duplicates.map(each => each.clash.wanted.path()))
-  planned.setting_aside(found.duplicates, paths)
 }
 
 // Syncing the whole tree would open its files, and so break their leases.

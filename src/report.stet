@@ -4,7 +4,7 @@ import system
 import ./comparison { Comparison }
 import ./draft { Step }
 import ./drags { Drag }
-import ./duplicates { Uncompared }
+import ./duplicates { State, Uncompared }
 import ./plan { Blocked, Clash, Plan }
 import ./ranking { Ranked }
 import ./tree { Access, Tree }
@@ -99,13 +99,13 @@ pub fn of_step(step: Step, is_done: Bool) -> Text {
   if is_done { "{done} {object}" } else { "would {planned} {object}" }
 }
 
-pub fn of_clashes(compared: Comparison, planned: Plan) -> Text {
+pub fn of_clashes(planned: Plan, states: Map<Size, State>) -> Text {
   var text = counts_line(
     planned.steps.count(step => step is :set_aside(_, _, _, _, _)),
     planned.clashes.size,
   )
   for clash in planned.clashes.sorted_by(each => system.raw_name_bytes(each.at.path())) {
-    text.add(clash_line(compared, clash))
+    text.add(clash_line(clash, states))
   }
 
   text
@@ -115,21 +115,9 @@ fn counts_line(set_aside: Size, left: Size) -> Text {
   "{set_aside.with_noun("duplicate", "duplicates")}, {left.with_noun("clash", "clashes")} to settle."
 }
 
-fn clash_line(compared: Comparison, clash: Clash) -> Text {
-  state = state_of(compared, clash.entry)
+fn clash_line(clash: Clash, states: Map<Size, State>) -> Text {
+  state = states.get(clash.entry) else panic("each clash has a state")
   "\n  {quoted(clash.at.path())} ({state}) beside {quoted(clash.wanted.path())}"
-}
-
-fn state_of(compared: Comparison, entry: Size) -> Str {
-  // What isn't in today's tree is a folder that this undo made.
-  after = compared.now.entries.get(entry) else return "folder"
-  if after.kind is :folder { return "folder" }
-  before = compared.was.entries[compared.pairs.original[entry] else return "new"]
-  if before.size == after.size and before.modified == after.modified {
-    "unchanged"
-  } else {
-    "edited"
-  }
 }
 
 pub fn of_uncompared(now: Tree, file: Uncompared) -> Text {

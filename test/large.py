@@ -59,6 +59,24 @@ def large_tree():
     assert listing("site") == before
 
 
+def restored_tower():
+    """Every drawing in it is a duplicate."""
+    floors = range(max(FLOORS // 10, 1))
+    for folder in ["job/Yard", "aside"]:
+        os.makedirs(folder)
+    for floor in floors:
+        make_floor(f"job/Tower/Level {floor}")
+    before = listing("job")
+    undrag("inventory", "job", "thursday")
+
+    os.rename("job/Tower", "job/Yard/Tower")
+    for floor in floors:
+        make_floor(f"job/Tower/Level {floor}")
+    output = undrag("undo", "job", "thursday", *codes_in("job", "thursday"), "--set-aside", "aside")
+    assert output.endswith(f"\n{len(floors) * 1000:,} duplicates, 0 clashes to settle.\n")
+    assert listing("job") == before
+
+
 def many_namesakes():
     """Thousands of folders with one name are approved together."""
     flats = [f"flats/{flat}" for flat in range(4000)]
@@ -98,5 +116,6 @@ def deep_tree():
 
 
 large_tree()
+restored_tower()
 many_namesakes()
 deep_tree()
