@@ -79,8 +79,8 @@ fn whereabouts(compared: Comparison, entry: Size) -> Text {
 
 // A copy may no longer be recognized once it has been recreated, or an undo of it was cut short,
 // and nor may a saved file once its backup has left it. Its code still says which entry it is, so
-// this compares again if a code names such a one.
-pub fn recall(take compared: Comparison, codes: [Text]) -> Comparison {
+// this compares again if a code names such a one, or a file that may have been set aside.
+pub fn recall(take compared: Comparison, codes: [Text], sets_aside: Bool = false) -> Comparison {
   var places = Map<Text, List<Text>>()
   for given in codes {
     (first, some(second)) = given.cut('-') else continue
@@ -111,8 +111,38 @@ pub fn recall(take compared: Comparison, codes: [Text]) -> Comparison {
     if compared.is_in_place(original) and approved.has(code(compared, [move])) { known.push(move) }
   }
 
+  recalled = knowing(compared, known)
+  if not sets_aside { return recalled }
+  rivals = former_rivals(recalled, sought.map(each => each.0))
+  knowing(recalled, known + rivals)
+}
+
+fn knowing(take compared: Comparison, known: [Move]) -> Comparison {
   if known.all(move => compared.pairs.current[move.original] == move.entry) { return compared }
   Comparison(compared.was, compared.now, known)
+}
+
+// Until a merge has removed the dragged folder, a file that it has set aside seems to be gone. This
+// takes the new file that has its name in the recreation for it, as a comparison will afterward.
+fn former_rivals(compared: Comparison, originals: [Size]) -> List<Move> {
+  var gone = Map<(Size, Text), Size>()
+  for original in originals {
+    before = compared.was.entries[original]
+    if before.kind is :file and compared.pairs.current[original] is none {
+      gone[(before.parent, before.name)] = original
+    }
+  }
+
+  var rivals = List<Move>()
+  for entry, after in compared.now.entries {
+    if after.kind is not :file or compared.pairs.original[entry] is not none { continue }
+    home = compared.roles[after.parent] else continue
+    if gone.swap_remove((home, after.name)) is some(original) {
+      rivals.push(Move { original, entry })
+    }
+  }
+
+  rivals
 }
 
 // A file that has another name now may be a backup.

@@ -978,3 +978,22 @@ test "an edit at any time before the last check keeps a duplicate in the tree" w
   outcomes.dedup()
   expect outcomes == ["exit 0, 0 aside", "exit 1, 0 aside", "exit 0, 1 aside"]
 }
+
+test "a drawing's code is still good if it was set aside in a merge that was cut short"
+    with scenarios {
+  with_aside(() => {
+    io.rename("site/Level 3/a.pdf", "site/Level 3/Photos/a.pdf")
+    drag_floor()
+    restore_floor()
+    command = undo_aside()
+    changes_made = each(0..=25)
+    main_host().edit_disk(disk => { disk.failing_changes = [changes_made] })
+    first = run_command(command)
+    if changes_made == 25 { expect first.exit_code == 0 }  // So no change was left out.
+
+    main_host().edit_disk(disk => { disk.failing_changes = [] })
+    expect run_command(command).exit_code == 0
+    expect site_files() == ["Level 3/a.pdf=A", "Level 3/b.pdf=BB", "Level 3/c.pdf=CCC"]
+    expect files_in("aside") == site_files() and io.list_names("site/Level 2") == []
+  })
+}
