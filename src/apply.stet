@@ -50,6 +50,13 @@ fn Worksite.move(edit self, entry: Size, from: Spot, to: Spot) {
 }
 
 fn Worksite.set_aside(edit self, from: Spot, rival: Spot, to: Str, compared: Stamps) {
+  // A file only leaves the tree once it has been found to have the same bytes as its rival.
+  claim before rename(_, _, _, _) {
+    last contents.are_same(first, second) returned true
+      and first.name == (old @top).name_of(from.path())
+      and second.name == (old @top).name_of(rival.path())
+  }
+
   aside = @aside else panic("only an undo with a set-aside folder plans this step")
   stamps = Stamps { file: @renew(compared.file, from), rival: @renew(compared.rival, rival) }
 

@@ -42,6 +42,7 @@ pub type Draft {
     if is_bystander(@compared.now, @approved, at) { @nodes[at].parent == entry.parent }
   }
   claim every step in @steps { spares_bystanders(@compared.now, @approved, step) }
+  claim every step in @steps { step is not :set_aside(_, _, _, _, _) }
   claim every node in @nodes { node.parent < @nodes.size }
   // The nodes are just what the steps make of today's tree.
   claim agree(@nodes, outcome.places_after(@compared, @steps))

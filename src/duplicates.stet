@@ -3,6 +3,7 @@ import file_details
 import io
 import ./comparison { Comparison, Move }
 import ./contents { Stamp, Stamps }
+import ./outcome
 import ./plan { Clash, Duplicate }
 import ./tree { Tree }
 
@@ -26,7 +27,26 @@ pub data Findings {
 pub fn find(top: io.Folder, compared: Comparison, approved: [Move], clashes: [Clash]) -> Findings {
   claim never uses files except [files.read]
 
-  // Setting one of these aside would take its drag off the report.
+  claim if succeeds {
+    every duplicate in result.duplicates { clashes.has(duplicate.clash) }
+  }
+
+  // A drag that wasn't approved is never taken off the report by setting its file aside.
+  claim if succeeds {
+    every duplicate in result.duplicates {
+      every move in compared.moves() {
+        move.entry != duplicate.clash.entry or outcome.is_approved(approved, move.entry)
+      }
+    }
+  }
+
+  // No rival is set aside, so two files can't both leave because of each other.
+  claim if succeeds {
+    every duplicate in result.duplicates {
+      every clash in clashes { clash.rival != duplicate.clash.entry }
+    }
+  }
+
   unapproved = Set.of(compared.moves().map(move => move.entry))
     .difference(Set.of(approved.map(move => move.entry)))
 

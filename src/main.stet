@@ -9,7 +9,7 @@ import ./comparison { Comparison }
 import ./drags
 import ./duplicates { Findings }
 import ./inventory
-import ./plan
+import ./plan { Plan }
 import ./report
 import ./scan { Scan }
 import ./tree { Tree }
@@ -123,13 +123,28 @@ fn undo(tree: Path, file: Path, codes: [Text], is_dry_run: Bool, aside_path: Pat
     last drags.approve(_, codes) returned accepted and moves == accepted.moves()
   }
 
+  // That plan is only amended with --set-aside, and then by the duplicates among its own clashes.
+  claim before duplicates.find(_, _, moves, clashes) {
+    last plan.undo(_, moves) returned planned and clashes == planned.clashes
+  }
+
+  claim before Plan.setting_aside(planned, chosen, _) {
+    last plan.undo returned planned
+      and if aside_path is none {
+        chosen.is_empty()
+      } else {
+        last duplicates.find returned findings and chosen == findings.duplicates
+      }
+  }
+
   claim before Worksite.apply(_, taken) {
-    last plan.undo returned planned and planned.steps.has(taken)
+    last Plan.setting_aside returned planned and planned.steps.has(taken)
   }
 
   // The steps are taken in order, each once, and none follows one that failed.
   claim before Worksite.apply(_, taken) {
-    last plan.undo returned planned and planned.steps.get(Worksite.apply.calls.size) == taken
+    last Plan.setting_aside returned planned
+      and planned.steps.get(Worksite.apply.calls.size) == taken
   }
 
   claim before Worksite.apply(_, _) { Worksite.apply never failed }
@@ -137,8 +152,15 @@ fn undo(tree: Path, file: Path, codes: [Text], is_dry_run: Bool, aside_path: Pat
   // An undo that reports success has taken them all.
   claim if succeeds and result == 0 and not is_dry_run {
     Worksite.apply never failed
-      and last plan.undo returned planned
+      and last Plan.setting_aside returned planned
       and Worksite.apply.calls.size == planned.steps.size
+  }
+
+  // With --set-aside, it has also printed that plan's summary.
+  claim if succeeds and result == 0 and aside_path is not none {
+    last Plan.setting_aside returned planned
+      and last report.of_clashes(planned, _) returned summary
+      and Console.print(summary) called
   }
 
   was = load_inventory(file)
@@ -153,18 +175,19 @@ fn undo(tree: Path, file: Path, codes: [Text], is_dry_run: Bool, aside_path: Pat
   now = scan_and_warn(top, was)
   compared = drags.recall(compare(was, now.tree), codes, sets_aside: aside_folder is not none)
   approval = drags.approve(compared, codes)
-  var undoing = plan.undo(compared, approval.moves()) catch blocked {
+  plain = plan.undo(compared, approval.moves()) catch blocked {
     warn(report.of_blocked(compared.was, blocked))
     return 1
   }
 
-  var found = Findings {}
+  var found = Findings {}, paths = List<Text>()
   if aside_folder is some(folder) {
-    found = duplicates.find(top, compared, approval.moves(), undoing.clashes)
+    found = duplicates.find(top, compared, approval.moves(), plain.clashes)
     for each in found.uncompared { warn(report.of_uncompared(compared.now, each)) }
     paths = aside.free_paths(folder, found.duplicates.map(each => each.clash.wanted.path()))
-    undoing = undoing.setting_aside(found.duplicates, paths)
   }
+
+  undoing = plain.setting_aside(found.duplicates, paths)
 
   // An earlier run may have been stopped between a rename and its sync.
   if not is_dry_run and not approval.in_place.is_empty() {
@@ -177,7 +200,9 @@ fn undo(tree: Path, file: Path, codes: [Text], is_dry_run: Bool, aside_path: Pat
   }
 
   var worksite = Worksite(top, compared.now, aside_folder)
-  for step in undoing.steps {
+  for at, step in undoing.steps {
+    invariant is_dry_run or Worksite.apply.calls.size == at
+
     if not is_dry_run {
       worksite.apply(step) catch e {
         warn("stopped before finishing: {e}")

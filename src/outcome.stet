@@ -86,3 +86,17 @@ spec fn is_home_as(was: Tree, places: [Place], entry: Size, original: Size) -> B
     and role_of(places, entry) == original
     and role_of_folder(places, entry) == before.parent
 }
+
+pub spec fn sets_aside(step: Step, entry: Size) -> Bool {
+  step is :set_aside(duplicate, _, _, _, _) and duplicate == entry
+}
+
+// Whether a step sets a file aside, where the planned one would have moved it to its rival's
+// folder.
+pub spec fn diverts(step: Step, planned: Step) -> Bool {
+  step is :set_aside(duplicate, source, rival, _, _)
+    and planned is :move(entry, from, to)
+    and duplicate == entry
+    and source == from
+    and rival.folder == to.folder
+}

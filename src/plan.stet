@@ -4,7 +4,7 @@ import ./comparison { Comparison, Move }
 import ./contents { Stamps }
 import ./draft { Draft, Spot, Step }
 import ./names
-import ./outcome { spares_bystanders }
+import ./outcome { diverts, is_bystander, sets_aside, spares_bystanders }
 import ./tree { Tree, root }
 
 pub table Obstacle | text: Str {
@@ -63,6 +63,15 @@ pub fn undo(compared: Comparison, approved: [Move]) -> Plan {
     }
   }
 
+  // Nothing leaves the tree, and only what's returning can be a clash.
+  claim if succeeds {
+    every step in result.steps { step is not :set_aside(_, _, _, _, _) }
+  }
+
+  claim if succeeds {
+    every clash in result.clashes { not is_bystander(compared.now, approved, clash.entry) }
+  }
+
   var planner = Planner { draft: Draft(compared, approved), current: compared.pairs.current }
 
   var waiting = approved.sorted_by(move => move.original)
@@ -80,14 +89,20 @@ pub fn undo(compared: Comparison, approved: [Move]) -> Plan {
 }
 
 fn Planner.clashes(self) -> List<Clash> {
+  claim every clash in result { @draft.may_move(clash.entry) }
+
   // An approved entry wants its old name, whatever it was called when a merge moved it.
   var wanted = copy @lost_names
   for move in @draft.approved {
+    invariant every entry, _ in wanted { @draft.may_move(entry) }
+
     wanted[move.entry] = @draft.compared.was.entries[move.original].name
   }
 
   var clashes = List<Clash>()
   for entry, name in wanted {
+    invariant every clash in clashes { @draft.may_move(clash.entry) }
+
     node = @draft.nodes[entry]
     if node.successor is not none or node.name == name { continue }
     at = @draft.spot(node.parent, node.name)
@@ -103,13 +118,43 @@ fn Planner.clashes(self) -> List<Clash> {
 pub fn Plan.setting_aside(self, duplicates: [Duplicate], paths: [Text]) -> Plan {
   require paths.size == duplicates.size
 
+  claim if duplicates.is_empty() { result == self }
+
+  // Each step keeps its place, and any that differs or is added sets one of the duplicates aside.
+  claim result.steps.size >= @steps.size
+    and every at, step in @steps { result.steps[at] == step or diverts(result.steps[at], step) }
+
+  claim every at, step in result.steps {
+    @steps.get(at) == step
+      or any duplicate in duplicates { sets_aside(step, duplicate.clash.entry) }
+  }
+
+  // Every clash is either still listed, or set aside.
+  claim every clash in @clashes {
+    result.clashes.has(clash) or any step in result.steps { sets_aside(step, clash.entry) }
+  }
+
   var last_moves = Map<Size, Size>()
   for at, step in @steps {
+    invariant every entry, last in last_moves {
+      @steps.get(last) is some(:move(moved, _, _)) and moved == entry
+    }
+
     if step is :move(entry, _, _) { last_moves[entry] = at }
   }
 
   var steps = copy @steps
   for index, duplicate in duplicates {
+    invariant steps.size >= @steps.size
+      and every at, step in @steps { steps[at] == step or diverts(steps[at], step) }
+    invariant every at, step in steps {
+      @steps.get(at) == step or any each in duplicates { sets_aside(step, each.clash.entry) }
+    }
+
+    invariant every done in duplicates[..index] {
+      any step in steps { sets_aside(step, done.clash.entry) }
+    }
+
     (clash, stamps, path) = (duplicate.clash, duplicate.stamps, paths[index])
     at = last_moves.get(clash.entry) else panic("a move gave it its spare name")
     :move(_, from, to) = @steps[at] else panic("it's a move")

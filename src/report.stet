@@ -100,18 +100,25 @@ pub fn of_step(step: Step, is_done: Bool) -> Text {
 }
 
 pub fn of_clashes(planned: Plan, states: Map<Size, State>) -> Text {
-  var text = counts_line(
-    planned.steps.count(step => step is :set_aside(_, _, _, _, _)),
-    planned.clashes.size,
-  )
-  for clash in planned.clashes.sorted_by(each => system.raw_name_bytes(each.at.path())) {
-    text.add(clash_line(clash, states))
-  }
+  // After the counts, the summary has a line for each clash.
+  claim result.bytes
+    == counts_line(planned).bytes
+      + in_byte_order(planned.clashes).flat_map(clash => clash_line(clash, states).bytes)
 
+  var text = counts_line(planned)
+  for clash in in_byte_order(planned.clashes) { text.add(clash_line(clash, states)) }
   text
 }
 
-fn counts_line(set_aside: Size, left: Size) -> Text {
+fn in_byte_order(clashes: [Clash]) -> List<Clash> {
+  claim is_permutation(result, clashes)
+
+  clashes.sorted_by(clash => system.raw_name_bytes(clash.at.path()))
+}
+
+fn counts_line(planned: Plan) -> Text {
+  set_aside = planned.steps.count(step => step is :set_aside(_, _, _, _, _))
+  left = planned.clashes.size
   "{set_aside.with_noun("duplicate", "duplicates")}, {left.with_noun("clash", "clashes")} to settle."
 }
 
