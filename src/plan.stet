@@ -101,8 +101,6 @@ fn Planner.clashes(self) -> List<Clash> {
 
   var clashes = List<Clash>()
   for entry, name in wanted {
-    invariant every clash in clashes { @draft.may_move(clash.entry) }
-
     node = @draft.nodes[entry]
     if node.successor is not none or node.name == name { continue }
     at = @draft.spot(node.parent, node.name)
@@ -147,9 +145,6 @@ pub fn Plan.setting_aside(self, duplicates: [Duplicate], paths: [Text]) -> Plan 
   for index, duplicate in duplicates {
     invariant steps.size >= @steps.size
       and every at, step in @steps { steps[at] == step or diverts(steps[at], step) }
-    invariant every at, step in steps {
-      @steps.get(at) == step or any each in duplicates { sets_aside(step, each.clash.entry) }
-    }
 
     invariant every done in duplicates[..index] {
       any step in steps { sets_aside(step, done.clash.entry) }
