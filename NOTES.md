@@ -1,7 +1,11 @@
 # Notes
 
 ## Open questions
-None.
+- Should a duplicate be set aside if it's also a rival? That happens when its spare name, such as
+  "a (put back).pdf", is the name that a later entry returns to. Here it stays, since a rival isn't
+  touched, and both are in the summary.
+- Should that later entry get its name if the undo's last renames free it? It keeps its spare name,
+  as it did before --set-aside, so the summary lists it beside a path that nothing has.
 
 ## Rules that must always hold
 1. Undoing a drag never overwrites or deletes anyone's file, even if it's cut short.
@@ -113,11 +117,18 @@ Setting aside (only with --set-aside FOLDER)
   one that's open for writing, where Linux can tell, or if it or its rival may not be read.
 - Only pairs of equal size are opened, and memory doesn't grow with a file's size.
 - If either file is changed, replaced or removed between the comparison and the check just before
-  the move, the undo stops.
-- FOLDER has to be an existing folder on the tree's file system, and not the tree, inside it or
-  above it, even through a link. Otherwise the undo refuses before it looks at any code.
+  the move, the undo stops. A new mode or owner counts as a change. It also stops if someone has
+  opened the duplicate for writing since.
+- All pairs are compared before the first step, so a file that's missing or replaced by then, or a
+  failed read, refuses the whole command. A pair of two sizes gets no warning.
+- What isn't set aside gets the name that it would without the option, so "(put back 2)" may stand
+  alone. A duplicate whose rival only gets the name later waits under its spare name until the end.
+- With --set-aside, a file that's gone also counts as back if a new one has its name in its folder's
+  recreation. The code of a duplicate whose rival is another inventoried file lapses.
+- FOLDER has to be an existing folder on the tree's file system and mount, and not the tree, inside
+  it or above it, even through a link. Otherwise the undo refuses before it looks at any code.
 - A duplicate's path in FOLDER is its rival's final path in the tree, with the usual spare name if
   that's taken. Folders are made there only as needed, silently, with mode 700. If a link or a file
-  is where a folder is needed, the step fails.
+  is where a folder is needed, the step fails, which a dry run doesn't foresee.
 - A successful undo or dry run ends with the counts of duplicates and of other clashes, even if both
   are 0. It lists the latter by their final paths, in byte order. They don't change the exit code.

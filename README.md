@@ -8,6 +8,7 @@ Build it with `stet release -o out/undrag`, and put out/ on your PATH.
     undrag inventory TREE INVENTORY                 # record where everything is, in a new file
     undrag report TREE INVENTORY [--all]            # list the drags since, most suspicious first
     undrag undo TREE INVENTORY CODE... [--dry-run]  # reverse the drags with these codes
+    undrag undo ... --set-aside FOLDER              # and move duplicates out of the tree
 
 Take an inventory each night, with the date in its name. The exit code is 0 for success, 1 for a
 failure, 2 for a wrong command line, and 3 if an inventory or a report had to leave out a folder
@@ -16,6 +17,7 @@ through an undo. An inventory or an undo whose output can't be written otherwise
 
 A report or an undo refuses what seems to be another tree, such as another site's folder or an empty
 mount point. A restored backup works, and so does the inventoried folder, however much it has lost.
+A file's path is enough to count, so a site made from the same template of files isn't refused.
 
 ## An example
 
@@ -59,22 +61,44 @@ Tender stays in the archive.
 If an undo is cut short, run it again, with codes from a new report if it asks for them.
 Then take a last report, since the first run may have changed what a copy is recognized by.
 
+## Setting duplicates aside
+
+If the missing floor was restored from a backup, most of what goes back is there already. With
+`--set-aside FOLDER`, a file that would get a spare name is moved into FOLDER instead, if the one
+that has its name has the same bytes. The undo then ends with the clashes that are left for you.
+
+    set aside "Level 2/Level 3/a.pdf" as "Level 3/a.pdf"
+    moved "Level 2/Level 3/b.pdf" -> "Level 3/b (put back).pdf"
+    removed the emptied folder "Level 2/Level 3"
+    1 duplicate, 1 clash to settle.
+      "Level 3/b (put back).pdf" (edited) beside "Level 3/b.pdf"
+
+The word says whether the returning entry is a `folder`, is `new` since the inventory, or is
+`unchanged` or `edited`, going by its size and modification time. FOLDER has to exist, on the tree's
+file system and mount, and can't be the tree, inside it or above it. Nothing in it is replaced.
+
+A file stays in the tree if it's in a drag that you didn't approve. So does one that's open for
+writing, or a pair that you may not read, with a warning. Linux only tells of a writer on a local
+disk, and only to root or the file's owner.
+
 ## How it works
 
 An entry is known by its inode number and birth time, which a rename keeps. One that was moved by
 copying and deleting is recognized by names and sizes, and the report says so. An undo is rehearsed
-in memory, and then made by renames that refuse to replace anything. No link is followed, and no
-file's contents are read. NOTES.md has the finer rules.
+in memory, and then made by renames that refuse to replace anything. No link is followed. Only
+--set-aside reads what's in a file: each pair of equal size before the first step, and a duplicate
+and its rival again just before the move. NOTES.md has the finer rules.
 
 Some editors save by renaming plan.dwg to plan.bak, plan.dwg.bak or plan.dwg~, and writing a new
 plan.dwg. The new file is then the one that goes back, and the backup stays where it is. A second
-save that deletes the backup hides the drag.
+save that deletes the backup hides the drag. A backup that was left behind may be reported again, if
+its drawing is later renamed, moved or deleted.
 
 A birth time is read by opening the file, which breaks a write lease, such as Samba's, and waits for
 its holder. A report, a dry run or an undo never opens a file that's still in its inventoried folder
-under its name, edited or not, wherever that folder has gone. Other files may be waited for, and so
-may any file during an inventory. Linux itself recalls an NFS delegation when a merge renames
-its file.
+under its name, edited or not, wherever that folder has gone. The one exception is a pair that
+--set-aside compares, even in a dry run. Other files may be waited for, and so may any file during
+an inventory. Linux itself recalls an NFS delegation when a merge renames its file.
 
 Careful: a scan enters other disks and snapshots inside the tree. Their inode numbers can repeat the
 tree's, which may hide a drag or get the inventory refused.
@@ -111,6 +135,12 @@ Proved, or checked by the compiler:
   the planner could refuse, or never finish.
 - An undo takes its plan's steps in order, each once, and stops at the first that fails. If it
   succeeds, and isn't a dry run, it has taken them all.
+- --set-aside amends that plan, and nothing else does. Each step that it changes or adds sets aside
+  a returning file that was found to be a duplicate, so that file doesn't end in its folder. It's
+  never one in a drag that you didn't approve, or another clash's rival.
+- Each clash in the plan is set aside, or has a line in the summary that a successful run prints.
+  That the plan lists every clash with the right rival, and what a line says, are only tested.
+- Two files compare as the same just if they have the same bytes, unless they change meanwhile.
 
 These proofs start from the program's view of which entry is which, and which folder recreates
 which. Recognizing those is only tested. They end at steps that name entries by number, so the paths
@@ -118,7 +148,10 @@ in a step, and what it does on the disk, are only tested too.
 
 Checked on every undo: the rehearsal never uses a name that's taken, puts a folder inside itself,
 merges one with itself or removes one that isn't empty. Just before each move, the entry and both
-folders have to have the inode numbers that were planned for.
+folders have to have the inode numbers that were planned for. A duplicate is never moved until it and
+its rival have compared as the same once more, which is proved, and both have to have the sizes and
+times that they had before. A write in the instant between that check and the rename isn't noticed,
+but the duplicate is then still in FOLDER.
 
 Tested on generated histories of drags, by renaming or by copying, mixed with other work:
 - The moves and drags are those that the history made. Where an entry has a new inode, the program's
@@ -137,3 +170,7 @@ Without birth times, the generated histories only have drags by renaming, and re
 The rest is tested there on examples. An undo is also tested against kills, power cuts, disk errors,
 a second undo, and files and folders that are made meanwhile. That a report or an undo leaves the
 leases of files that stayed alone is tested on a real disk, with generated drags by renaming.
+
+Setting aside is tested on generated histories, in memory and on a real disk, to leave the tree that
+a plain undo does, less the duplicates. It's also tested against kills, power cuts, disk errors, and
+an edit of either file before each file operation.
