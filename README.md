@@ -148,10 +148,10 @@ in a step, and what it does on the disk, are only tested too.
 
 Checked on every undo: the rehearsal never uses a name that's taken, puts a folder inside itself,
 merges one with itself or removes one that isn't empty. Just before each move, the entry and both
-folders have to have the inode numbers that were planned for. A duplicate is never moved until it and
-its rival have compared as the same once more, which is proved, and both have to have the sizes and
-times that they had before. A write in the instant between that check and the rename isn't noticed,
-but the duplicate is then still in FOLDER.
+folders have to have the inode numbers that were planned for. A duplicate is never moved until it
+and its rival have compared as the same once more, which is proved, and both have to have the sizes
+and times that they had before. A write in the instant between that check and the rename isn't
+noticed, but the duplicate is then still in FOLDER.
 
 Tested on generated histories of drags, by renaming or by copying, mixed with other work:
 - The moves and drags are those that the history made. Where an entry has a new inode, the program's
