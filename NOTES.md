@@ -1,11 +1,11 @@
 # Notes
 
 ## Open questions
-- Should a duplicate be set aside if it's also a rival? That happens when its spare name, such as
-  "a (put back).pdf", is the name that a later entry returns to. Here it stays, since a rival isn't
-  touched, and both are in the summary.
-- Should that later entry get its name if the undo's last renames free it? It keeps its spare name,
-  as it did before --set-aside, so the summary lists it beside a path that nothing has.
+- May a report break a lease that it couldn't see coming? Asking Linux whether a file has a writer
+  means opening it, even one that stayed in its folder, so a report first looks the file up in
+  /proc/locks, and leaves it shut if it has a write lease. A lease that's taken in between, or from
+  outside the report's container, is asked for, though never waited for. Ruling that out would mean
+  no warning for most files of a dragged folder.
 
 ## Rules that must always hold
 1. Undoing a drag never overwrites or deletes anyone's file, even if it's cut short.
@@ -26,6 +26,8 @@
 11. Setting aside never overwrites or deletes anything, in the tree or in the set-aside folder, even
     if it's cut short.
 12. With --set-aside, every clash of a finished run is either set aside or in the summary.
+13. A section of a report only names files that its drag holds.
+14. An open file never changes a drag's code, its verdict or its place in the list.
 
 ## Other rules
 Inventories
@@ -75,6 +77,17 @@ Reports
   is later renamed, moved or deleted, or went back under a spare name beside another inventoried
   file. And a newer file of the old name beside it is taken for the drawing.
 
+Open files
+- A drag's section ends with a line for each of its regular files that someone has open for writing,
+  under any of its names. A folder's files are all that it holds today, even those of another drag.
+  The paths are in byte order, and without --all the first five are followed by a count of the rest.
+- A file that can't be checked, or has gone or been replaced since the scan, gets no line and no
+  warning, and doesn't change the exit code.
+- Rule 9 outranks the warning. A file with a write lease isn't opened for it, and only gets a line
+  if /proc shows that the holder has it open for writing. If /proc/locks can't be read, no file is
+  checked.
+- An undo still moves an open file, and says nothing of it, unless it's a clash for --set-aside.
+
 Undoing
 - A code lapses if its entry is moved or renamed again, replaced or deleted. A code for several
   files also lapses if its drag gains or loses one. One lapsed code, or one drag that can't go back,
@@ -100,7 +113,8 @@ Undoing
   meets another recreation, it's merged into that one, whose entries keep their names.
 - A returning entry whose name is taken becomes "NAME (put back)", then "NAME (put back 2)", with a
   file's extension last. It gets its own name after all if the same run frees that, but not
-  if the undo was cut short in between.
+  if the undo was cut short in between, or if only the undo's last renames free it. Those are the
+  ones that give other entries their own names back.
 - A folder is merged only with its recreation. It goes beside an inventoried folder that was moved
   or renamed to its name, and beside a recreation if either can't be listed.
 - After a merge, the recreated folder's owner, mode and ACL apply. An undo warns if the mode or the
@@ -115,6 +129,8 @@ Setting aside (only with --set-aside FOLDER)
   returning one is a duplicate, and is renamed into FOLDER. The rival isn't touched.
 - A file in an unapproved drag of its own gets its spare name all the same. So, with a warning, does
   one that's open for writing, where Linux can tell, or if it or its rival may not be read.
+- A duplicate that's also a rival stays in the tree, and both clashes are in the summary. That
+  happens when its spare name, such as "a (put back).pdf", is the name that a later entry returns to.
 - Only pairs of equal size are opened, and memory doesn't grow with a file's size.
 - If either file is changed, replaced or removed between the comparison and the check just before
   the move, the undo stops. A new mode or owner counts as a change. It also stops if someone has
