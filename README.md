@@ -79,7 +79,11 @@ file system and mount, and can't be the tree, inside it or above it. Nothing in 
 
 A file stays in the tree if it's in a drag that you didn't approve. So does one that's open for
 writing, or a pair that you may not read, with a warning. Linux only tells of a writer on a local
-disk, and only to root or the file's owner.
+disk, and only to root or the file's owner. A duplicate also stays if its spare name is the name
+that another entry returns to.
+
+An entry keeps its spare name if only the undo's last renames free its own, which can happen to one
+that was already called "x (put back)". The summary then lists it beside a path that nothing has.
 
 ## How it works
 

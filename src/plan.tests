@@ -233,6 +233,28 @@ test "a file that two merges renamed gets its own name back" {
     == "Tower (put back)/Level 3/Electrical/panel.dwg"
 }
 
+test "an entry keeps its spare name if only the last renames free its own" {
+  own = "Level 3/Electrical/panel (put back).dwg"
+  before = site_of([own, "Level 1/a", "Level 1/b", "Level 2/"])
+  var site = copy before
+  site.move(own, "panel (put back).dwg")
+
+  // These two are in the way until the merges are over, since their own names are taken.
+  site.move("Level 1/a", own)
+  site.move("Level 3/Electrical", "Electrical")
+  site.add("Level 3/Electrical/panel.dwg")
+  site.move("Level 3", "Level 2/Level 3")
+  site.add("Level 3/Electrical/")
+  site.move("Level 1/b", "Level 3/Electrical/panel.dwg")
+  for path in ["Level 1/a", "Level 1/b"] { site.add(path) }
+
+  compared = Comparison(before.tree(), site.tree())
+  planned = undo(compared, compared.moves())
+  site.take_steps(planned.steps)
+  expect site.path_of(before.item(own)) == "Level 3/Electrical/panel (put back) (put back).dwg"
+  expect planned.clashes.any(clash => clash.wanted.path() == own) and not site.items.has(own)
+}
+
 test "a merge can clear the way to a deleted folder's recreation" {
   var site = building()
   site.move("Level 3/Electrical/panel.dwg", "panel.dwg")
