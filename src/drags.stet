@@ -47,6 +47,17 @@ pub fn find(compared: Comparison) -> List<Drag> {
   drags
 }
 
+// Returns the regular files that moved, and those at any depth in a folder that did.
+pub fn files_in(now: Tree, moves: [Move]) -> List<Size> {
+  var held = List<Size>()
+  for move in moves {
+    held.push(move.entry)
+    held.extend(now.below(move.entry))
+  }
+
+  held.filter(at => now.entries[at].kind is :file)
+}
+
 // A code's first half says what moved, and its second where that is now. So an approval lapses if
 // someone moves the entry again, and can't slip to another drag as a number in a list would.
 pub fn code(compared: Comparison, moves: [Move]) -> Text {

@@ -11,16 +11,24 @@ import ./tree { Access, Tree }
 
 const files_shown = 5
 
-pub fn of_drags(compared: Comparison, shows_all: Bool) -> Text {
-  // After its heading, the report has a section for each drag, in the ranking's order.
+// `being_written` has those of today's entries that someone has open for writing.
+pub fn of_drags(compared: Comparison, shows_all: Bool, being_written: Set<Size> = Set()) -> Text {
+  // After its heading, the report has a section for each drag, in the ranking's order. All that an
+  // open file can do is add to the end of one.
   claim result.bytes
     == heading(drags.find(compared).size).bytes
-      + ranking.rank(compared, drags.find(compared))
-        .flat_map(ranked => section(compared, ranked, shows_all).bytes)
+      + ranking.rank(compared, drags.find(compared)).flat_map(
+        ranked => section(compared, ranked, shows_all).bytes
+          + warnings(compared.now, ranked.drag, being_written, shows_all).bytes
+      )
 
   found = drags.find(compared)
   var report = heading(found.size)
-  for ranked in ranking.rank(compared, found) { report.add(section(compared, ranked, shows_all)) }
+  for ranked in ranking.rank(compared, found) {
+    report.add(section(compared, ranked, shows_all))
+    report.add(warnings(compared.now, ranked.drag, being_written, shows_all))
+  }
+
   report
 }
 
@@ -46,6 +54,21 @@ fn section(compared: Comparison, ranked: Ranked, shows_all: Bool) -> Text {
 
   for clue in ranked.clues {
     text.add("  {if clue.points > 0 { "+" } else { "-" }} {clue.text}\n")
+  }
+
+  text
+}
+
+fn warnings(now: Tree, drag: Drag, being_written: Set<Size>, shows_all: Bool) -> Text {
+  files = drags.files_in(now, drag)
+    .filter(at => being_written.has(at))
+    .sorted_by(at => system.raw_name_bytes(now.path(at)))
+  shown = files.first_items(if shows_all { files.size } else { files_shown })
+
+  var text = ""
+  for at in shown { text.add("  ! open for writing: {quoted(now.path(at))}\n") }
+  if shown.size < files.size {
+    text.add("  ! and {files.size - shown.size} more, which --all lists\n")
   }
 
   text

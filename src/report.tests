@@ -98,3 +98,59 @@ test "only the very entry is said to be back, and another's lost files are count
     expect said.contains("has lost {lost} file") == (not is_same and lost > 0)
   }
 }
+
+fn entries_at(tree: Tree, paths: [Text]) -> Set<Size> {
+  Set.of(paths.filter_map(path => {
+    var at = 0
+    for name in path.split('/') { at = try tree.child(at, name) }
+    some(at)
+  }))
+}
+
+test "open files are named in byte order, and a name can't forge a line" {
+  var site = building()
+  site.move("Level 3", "Level 2/Level 3")
+
+  // As text, a byte that isn't UTF-8 would come after every letter.
+  odd = system.decode_file_name([0xb0])
+  names: List<Text> = ["é", odd, "x\nforged", "a/b", "a b"]
+  paths: List<Text> = names.map(name => "Level 2/Level 3/{name}")
+  for path in paths { site.add(path) }
+  compared = Comparison(building().tree(), site.tree())
+  expect of_drags(compared, shows_all: false, being_written: entries_at(compared.now, paths))
+    == of_drags(compared, shows_all: false)
+      + ["a b", "a/b", "x\u{fffd}forged", "\u{fffd}", "é"]
+        .map(name => "  ! open for writing: \"Level 2/Level 3/{name}\"\n")
+        .join("")
+}
+
+test "each section of a history's report only gains the open files that its drag holds" (
+  history: History,
+  closed: List<u8>,
+  shows_all: Bool,
+) {
+  today = site_after(history)
+  compared = Comparison(crowded().tree(), today.tree())
+  paths = today.paths()
+  open = paths.filter(path => closed.all(pick => paths[Int(pick) % paths.size] != path))
+
+  parts = of_drags(compared, shows_all).trim_suffix("\n").split_text("\n\n").list()
+  var expected = "{parts[0]}\n"
+  for part in parts[1..] {
+    codes: List<Text> = [part.cut(' ').0]
+    tops = drags.approve(compared, codes).moves().map(move => compared.now.path(move.entry))
+    held =
+      open.filter(path => not today.item(path).is_folder and tops.any(top => is_within(path, top)))
+
+    expected.add("\n{part}\n")
+    for at, path in held {
+      if at < 5 or shows_all { expected.add("  ! open for writing: \"{path}\"\n") }
+    }
+
+    if held.size > 5 and not shows_all {
+      expected.add("  ! and {held.size - 5} more, which --all lists\n")
+    }
+  }
+
+  expect of_drags(compared, shows_all, entries_at(compared.now, open)) == expected
+}
