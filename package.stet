@@ -3,4 +3,5 @@ stet 55 sha384:26ddffcae810c9e652173bd82c143449b901fbec22662ef3d37be99e9c436ea6b
 // All that this program may access. If its code needs more, stet check says what to add.
 limits src/main.stet
   may edit args
-  only src/main, src/scan, src/apply, src/aside, src/contents, src/duplicates may use files
+  may read /proc/locks, /proc/*/fdinfo
+  only src/main, src/scan, src/apply, src/aside, src/contents, src/duplicates, src/leases may use files
