@@ -13,6 +13,7 @@ import ./plan { Plan }
 import ./report
 import ./scan { Scan }
 import ./tree { Tree }
+import ./writers
 
 // No call that can overwrite or delete a file is ever made.
 claim never uses files except [
@@ -81,7 +82,9 @@ fn run(command: Command) -> u8 {
 }
 
 fn take_inventory(tree: Path, file: Path) -> u8 {
-  now = look_at(tree, none)
+  (top, lock) = open_to_look(tree)
+  now = scan_and_warn(top, none)
+  drop(lock)
 
   // It's private because it names what's in folders that not everyone may open.
   io.save_new_private(file, inventory.encode(now.tree))
@@ -93,13 +96,17 @@ fn report_drags(tree: Path, file: Path, shows_all: Bool) -> u8 {
   claim never uses files except [files.read, io.Folder.lock]
 
   // The wrong tree never gets a report.
-  claim before report.of_drags(reported, _) { not reported.seems_another_tree() }
+  claim before report.of_drags(reported, _, _) { not reported.seems_another_tree() }
 
   was = load_inventory(file)
-  now = look_at(tree, was)
+  (top, lock) = open_to_look(tree)
+  now = scan_and_warn(top, was)
   code = exit_code(now)
   compared = compare(was, now.tree)
-  text = report.of_drags(compared, shows_all) + report.of_other_changes(compared)
+  being_written = writers.find(top, compared.now, drags.files_in(compared.now, compared.moves()))
+  drop(lock)  // A slow reader of the report mustn't hold up an undo.
+
+  text = report.of_drags(compared, shows_all, being_written) + report.of_other_changes(compared)
   io.with_stdout(add => add(text))
   code
 }
@@ -242,10 +249,10 @@ fn compare(take was: Tree, take now: Tree) -> Comparison {
 }
 
 // Waits for any undo to finish, so that it doesn't see half of one.
-fn look_at(tree: Path, was: read Tree?) -> Scan {
+fn open_to_look(tree: Path) -> (io.Folder, io.Lock) {
   top = io.Folder.open_to_read(tree)
-  _lock = top.lock(shared: true)
-  scan_and_warn(top, was)
+  lock = top.lock(shared: true)
+  (top, lock)
 }
 
 fn scan_and_warn(top: io.Folder, was: read Tree?) -> Scan {
