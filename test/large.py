@@ -3,6 +3,7 @@
 
 An argument sets the number of floors, each of which has 1,000 drawings.
 """
+import contextlib
 import os
 import re
 import subprocess
@@ -21,6 +22,10 @@ def undrag(*arguments):
 
 def codes_in(tree, inventory):
     return re.findall(r"^\w{8}-\w{6}", undrag("report", tree, inventory), re.MULTILINE)
+
+
+def warnings_in(tree, inventory):
+    return re.findall(r'! open for writing: "(.*)"', undrag("report", tree, inventory, "--all"))
 
 
 def undo_all(tree, inventory, drag_count):
@@ -57,6 +62,21 @@ def large_tree():
 
     undo_all("site", "monday", 3)
     assert listing("site") == before
+
+
+def open_tower():
+    """A whole site is dragged, while one drawing is open on each floor."""
+    os.mkdir("site/Tower")
+    for floor in range(FLOORS):
+        os.rename(f"site/Level {floor}", f"site/Tower/Level {floor}")
+    undrag("inventory", "site", "friday")
+
+    os.renames("site/Tower", "site/Yard/Tower")
+    paths = sorted(f"Yard/Tower/Level {floor}/Trade 9/sheet 7.pdf" for floor in range(FLOORS))
+    with contextlib.ExitStack() as stack:
+        for path in paths:
+            stack.enter_context(open(f"site/{path}", "a"))
+        assert warnings_in("site", "friday") == paths
 
 
 def restored_tower():
@@ -112,10 +132,16 @@ def deep_tree():
     os.rename("Level 3", "deep/Level 3", src_dir_fd=folder)
     undo_all("deep", "tuesday", 1)
     assert os.listdir(folder) == ["Level 3"]
+
+    os.renames(f"deep/{'x' * 100}", f"deep/Yard/{'x' * 100}")
+    drawing = os.open("plan.pdf", os.O_WRONLY | os.O_CREAT, dir_fd=folder)
+    assert warnings_in("deep", "tuesday") == ["/".join(["Yard", *["x" * 100] * 100, "plan.pdf"])]
+    os.close(drawing)
     subprocess.check_call(["rm", "-r", "deep"])
 
 
 large_tree()
+open_tower()
 restored_tower()
 many_namesakes()
 deep_tree()
