@@ -959,7 +959,7 @@ test "an edit at any time before the last check keeps a duplicate in the tree" w
       command = undo_aside()
       (result, was_in_tree) = sim.pause_at_file_operation(
         operation,
-        1m,
+        10s,  // A minute would time out the read of /proc/locks, and then no file can be checked.
         () => run_command(command),
         _ => {
           if not io.exists("site/Level 3/Photos/a.pdf") { return false }
@@ -1147,11 +1147,33 @@ test "an open file that can't be checked gets no line, warning or exit code" wit
   })
 }
 
-test "an undo that begins during a report doesn't cost it its warning" with scenarios {
+test "a report and an undo at once act as if one ran after the other, with a file open"
+    with scenarios {
   with_floors(() => {
     drag_floor()
     holding(["Level 2/Level 3/b.pdf"], () => {
       check_concurrent("report site monday", "undo site monday {first_code()}")
+    })
+  })
+}
+
+test "an undo that begins during a report doesn't cost it its warning" with scenarios {
+  with_floors(() => {
+    drag_floor()
+    holding(["Level 2/Level 3/b.pdf"], () => {
+      (undoing, whole) = ("undo site monday {first_code()}", run_command("report site monday"))
+      operation = each(1..=last_operation)
+      (reported, undone) = sim.pause_at_file_operation(
+        operation,
+        10s,  // A minute would time out the read of /proc/locks, and then no file can be checked.
+        () => run_command("report site monday"),
+        _ => run_command(undoing),
+      )
+
+      if operation == last_operation { expect undone is none }  // So no operation was left out.
+      expect undone is none or undone?.exit_code == 0
+      expect reported == whole
+        or reported == CommandResult { stdout: "No drags since the inventory.\n" }
     })
   })
 }
