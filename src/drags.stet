@@ -47,10 +47,18 @@ pub fn find(compared: Comparison) -> List<Drag> {
   drags
 }
 
+pub spec fn holds(now: Tree, moves: [Move], entry: Size) -> Bool {
+  any move in moves { now.is_within(entry, move.entry) }
+}
+
 // Returns the regular files that moved, and those at any depth in a folder that did.
 pub fn files_in(now: Tree, moves: [Move]) -> List<Size> {
+  claim every at in result { holds(now, moves, at) and now.entries.get(at)?.kind == :file }
+
   var held = List<Size>()
   for move in moves {
+    invariant every at in held { holds(now, moves, at) }
+
     held.push(move.entry)
     held.extend(now.below(move.entry))
   }

@@ -60,18 +60,40 @@ fn section(compared: Comparison, ranked: Ranked, shows_all: Bool) -> Text {
 }
 
 fn warnings(now: Tree, drag: Drag, being_written: Set<Size>, shows_all: Bool) -> Text {
-  files = drags.files_in(now, drag)
-    .filter(at => being_written.has(at))
-    .sorted_by(at => system.raw_name_bytes(now.path(at)))
-  shown = files.first_items(if shows_all { files.size } else { files_shown })
+  // There's a line for each file that's shown, and then only the count of the rest.
+  claim result.bytes
+    == first_shown(open_files(now, drag, being_written), shows_all)
+        .flat_map(at => warning(now, at).bytes)
+      + rest_line(open_files(now, drag, being_written), shows_all).bytes
 
+  files = open_files(now, drag, being_written)
   var text = ""
-  for at in shown { text.add("  ! open for writing: {quoted(now.path(at))}\n") }
-  if shown.size < files.size {
-    text.add("  ! and {files.size - shown.size} more, which --all lists\n")
+  for at in first_shown(files, shows_all) { text.add(warning(now, at)) }
+  text + rest_line(files, shows_all)
+}
+
+fn open_files(now: Tree, drag: Drag, being_written: Set<Size>) -> List<Size> {
+  // A section only names regular files that its drag holds, and that were found to be open.
+  claim every at in result {
+    drags.holds(now, drag, at) and now.entries.get(at)?.kind == :file and being_written.has(at)
   }
 
-  text
+  drags.files_in(now, drag)
+    .filter(at => being_written.has(at))
+    .sorted_by(at => system.raw_name_bytes(now.path(at)))
+}
+
+fn first_shown(files: [Size], shows_all: Bool) -> [Size] {
+  claim result == if shows_all { files } else { files[..min(files.size, 5)] }
+
+  files.first_items(if shows_all { files.size } else { files_shown })
+}
+
+fn warning(now: Tree, file: Size) -> Text { "  ! open for writing: {quoted(now.path(file))}\n" }
+
+fn rest_line(files: [Size], shows_all: Bool) -> Text {
+  rest = files.size - first_shown(files, shows_all).size
+  if rest == 0 { "" } else { "  ! and {rest} more, which --all lists\n" }
 }
 
 // Counts what no drag explains, so that a move that wasn't recognized doesn't go unnoticed.

@@ -82,10 +82,23 @@ pub fn Tree.path(self, entry: Size) -> Text {
   names.reversed().join("/")
 }
 
+// Whether `entry` is `top`, or is at any level below it.
+pub spec fn Tree.is_within(self, entry: Int, top: Int) -> Bool {
+  decreases max(entry, 0)
+
+  if entry == top { return true }
+  inner = @entries.get(entry) else return false
+  inner.parent < entry and @is_within(inner.parent, top)
+}
+
 // Returns the entries at every level below a folder.
 pub fn Tree.below(self, folder: Size) -> List<Size> {
+  claim every at in result { @is_within(at, folder) }
+
   var found = copy @children[folder], next = 0
   while next < found.size {
+    invariant every at in found { @is_within(at, folder) }
+
     found.extend(@children[found[next]])
     next += 1
   }

@@ -26,6 +26,9 @@ pub fn find(top: io.Folder, now: Tree, files: [Size]) -> Set<Size> {
 }
 
 fn has_writer(top: io.Folder, path: Str, inode: Int, leased: Leases) -> Bool {
+  // A file that's known to have a lease is never opened.
+  claim if leased.may_cover(inode) { io.Folder.is_open_for_writing never called }
+
   // Asking Linux opens the file. A lease that /proc didn't show then fails the call at once.
   is_leased = leased.may_cover(inode)
   if not is_leased and tasks.limit_waits(0s, () => top.is_open_for_writing(path)) != true {
