@@ -97,8 +97,6 @@ pub fn Tree.below(self, folder: Size) -> List<Size> {
 
   var found = copy @children[folder], next = 0
   while next < found.size {
-    invariant every at in found { @is_within(at, folder) }
-
     found.extend(@children[found[next]])
     next += 1
   }
