@@ -1,9 +1,11 @@
 #!/usr/bin/env python3
 """Reports on drawings that are open, with the built program. It starts in an empty folder."""
 import contextlib
+import ctypes
 import fcntl
 import os
 import re
+import select
 import signal
 import subprocess
 from pathlib import Path
@@ -31,13 +33,13 @@ def warned_of(report):
 
 
 @contextlib.contextmanager
-def dragged_floor(name):
+def dragged_floor(name, more_files=()):
     """Gives a function that keeps a file open until the scene ends."""
     for folder in ["site/Level 2", HOME / "Photos"]:
         os.makedirs(Path(name, folder))
     os.chdir(name)
     Path("site/Level 2/d.pdf").write_text("D")
-    for path in ["a.pdf", "b.pdf", "c.pdf", "Photos/p.jpg"]:
+    for path in ["a.pdf", "b.pdf", "c.pdf", "Photos/p.jpg", *more_files]:
         (HOME / path).write_text(path)
     finish(start("inventory"))
     HOME.rename(ASTRAY)
@@ -111,7 +113,24 @@ def late_lease():
         assert signal.SIGIO not in signal.sigpending()
 
 
+def unseen_lease():
+    """One that's taken after the report has read /proc/locks isn't waited for."""
+    with dragged_floor("unseen", [f"sheet {number}" for number in range(4000)]) as hold:
+        last = hold(ASTRAY / "Photos/p.jpg", "rb")
+        libc, in_open = ctypes.CDLL(None), 0x20
+        watch = libc.inotify_init()
+        assert libc.inotify_add_watch(watch, bytes(ASTRAY / "a.pdf"), in_open) > 0
+
+        run = start("report")
+        assert select.select([watch], [], [], 20)[0], "the first file was never checked"
+        with contextlib.suppress(BlockingIOError):  # The report may have it open just now.
+            lease(last)
+        assert "!" not in finish(run)
+        os.close(watch)
+
+
 writers()
 bystanders()
 leases()
 late_lease()
+unseen_lease()
