@@ -61,6 +61,28 @@ Tender stays in the archive.
 If an undo is cut short, run it again, with codes from a new report if it asks for them.
 Then take a last report, since the first run may have changed what a copy is recognized by.
 
+## Drawings that are open
+
+An editor's next save can fail if its file is moved. So a drag's section ends with those of its
+files that someone has open for writing: the first five, or all of them with `--all`. An undo moves
+them all the same.
+
+      ! open for writing: "Level 2/Level 3/plan.pdf"
+
+No such line doesn't mean that nobody is at work. These get no line, and no warning:
+- A file that isn't on a local disk, that you may not read, or that isn't yours unless you're root.
+  So run the report as root on the file server.
+- One that's opened after it was checked, or whose editor only opens it to load and to save.
+- One with a write lease, unless /proc shows that its holder has it open for writing. That takes
+  root or the holder's user, and doesn't work on btrfs, or for an NFS delegation. Rarely, a file is
+  also passed over because one on another disk has a lease and the same inode number.
+- Every file, if /proc/locks can't be read.
+
+To check a file, a report opens it and takes a read lease for an instant, which makes a writer wait
+that long, or refuses one that won't wait. It leaves a file shut if /proc/locks shows a write lease.
+Careful: a lease that was taken in the last moment, or from outside the report's container, isn't
+seen there. The check then breaks it, though it doesn't wait.
+
 ## Setting duplicates aside
 
 If the missing floor was restored from a backup, most of what goes back is there already. With
@@ -99,15 +121,17 @@ save that deletes the backup hides the drag. A backup that was left behind may b
 its drawing is later renamed, moved or deleted.
 
 A birth time is read by opening the file, which breaks a write lease, such as Samba's, and waits for
-its holder. A report, a dry run or an undo never opens a file that's still in its inventoried folder
-under its name, edited or not, wherever that folder has gone. The one exception is a pair that
---set-aside compares, even in a dry run. Other files may be waited for, and so may any file during
-an inventory. Linux itself recalls an NFS delegation when a merge renames its file.
+its holder. A report, a dry run or an undo never does that to a file that's still in its inventoried
+folder under its name, edited or not, wherever that folder has gone. Such a file is only opened by
+a report's check for writers, as above, and as one of a pair that --set-aside compares, even in a
+dry run. That pair and other files may be waited for, and so may any file during an inventory. Linux
+itself recalls an NFS delegation when a merge renames its file.
 
 Careful: a scan enters other disks and snapshots inside the tree. Their inode numbers can repeat the
 tree's, which may hide a drag or get the inventory refused.
 
 A report on a million files took about 3 seconds and 450 MB, with the tree in the system's cache.
+With all of them in a drag, and so checked for writers, it took 9 seconds.
 
 ## What's proved, and what isn't
 
@@ -124,6 +148,11 @@ Proved, or checked by the compiler:
 - Each move is in exactly one drag, and the report's text has one section for each drag, in order of
   score. Which files share a drag, and what a section says, are only tested. The scores are a rule
   of thumb.
+- Open files only add lines to the end of a section, so they change no code, verdict or order. Each
+  file that's named there is a regular one that the drag held when the tree was scanned. Finding
+  which are open, leaving none out, their order and how a path is written are only tested.
+- The check for writers doesn't ask Linux about a file that it knows to have a lease. Reading the
+  leases from /proc, and never waiting for one that it missed, are only tested.
 - An undo plans only for drags whose codes you gave. If it counts an entry as already back, then
   that entry, or a newer one that's taken for it, exists and hasn't left a folder that still does.
   Telling you which of the two is only tested. So is working out the codes, and with that accepting
