@@ -130,7 +130,7 @@ Setting aside (only with --set-aside FOLDER)
 - A file in an unapproved drag of its own gets its spare name all the same. So, with a warning, does
   one that's open for writing, where Linux can tell, or if it or its rival may not be read.
 - A duplicate that's also a rival stays in the tree, and both clashes are in the summary. That
-  happens when its spare name, such as "a (put back).pdf", is the name that a later entry returns to.
+  happens when its spare name, such as "a (put back).pdf", is the one that another entry returns to.
 - Only pairs of equal size are opened, and memory doesn't grow with a file's size.
 - If either file is changed, replaced or removed between the comparison and the check just before
   the move, the undo stops. A new mode or owner counts as a change. It also stops if someone has
