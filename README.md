@@ -99,10 +99,10 @@ The word says whether the returning entry is a `folder`, is `new` since the inve
 `unchanged` or `edited`, going by its size and modification time. FOLDER has to exist, on the tree's
 file system and mount, and can't be the tree, inside it or above it. Nothing in it is replaced.
 
-A file stays in the tree if it's in a drag that you didn't approve. So does one that's open for
-writing, or a pair that you may not read, with a warning. Linux only tells of a writer on a local
-disk, and only to root or the file's owner. A duplicate also stays if its spare name is the name
-that another entry returns to.
+A file stays in the tree if it's in a drag of its own that you didn't approve. So does one that's
+open for writing, or a pair that you may not read, with a warning. Linux only tells of a writer on a
+local disk, and only to root or the file's owner. A duplicate also stays if its spare name is the
+name that another entry returns to.
 
 An entry keeps its spare name if only the undo's last renames free its own, which can happen to one
 that was already called "x (put back)". The summary then lists it beside a path that nothing has.
@@ -135,7 +135,13 @@ With all of them in a drag, and so checked for writers, it took 9 seconds.
 
 ## What's proved, and what isn't
 
-Proved, or checked by the compiler:
+The proofs cover the middle of the job. They start from the program's view of which of today's files
+and folders is which in the inventory, and which folder recreates which. Reading the tree and forming
+that view are only tested, and a wrong view can hide a drag or make one up. The proofs end at a
+report's text, and at an undo's plan, which is its list of steps. The paths in a step, the name that
+it gives an entry, and what it does on the disk are only tested too.
+
+Proved, or checked by the compiler, about your files:
 - The program has no call that overwrites or deletes a file. It can only save a new file (the
   inventory), rename to a free name, make a folder, set an owner or a mode, and remove an empty
   folder. This trusts Linux to refuse a taken name. NFS can't do that in one step, so run undrag on
@@ -143,48 +149,51 @@ Proved, or checked by the compiler:
 - A report and a dry run change nothing.
 - A tree that's judged to be another one gets no list of drags, and an undo changes nothing in it.
   Judging that is only tested.
+
+Proved about a report:
 - An entry that's still in its own folder is never counted as a move, wherever that folder went. One
-  that has left a folder that still exists always is, unless it's in that folder's recreation.
-- Each move is in exactly one drag, and the report's text has one section for each drag, in order of
-  score. Which files share a drag, and what a section says, are only tested. The scores are a rule
-  of thumb.
-- Open files only add lines to the end of a section, so they change no code, verdict or order. Each
-  file that's named there is a regular one that the drag held when the tree was scanned. Finding
-  which are open, leaving none out, their order and how a path is written are only tested.
-- The check for writers doesn't ask Linux about a file that it knows to have a lease. Reading the
-  leases from /proc, and never waiting for one that it missed, are only tested.
-- An undo plans only for drags whose codes you gave. If it counts an entry as already back, then
-  that entry, or a newer one that's taken for it, exists and hasn't left a folder that still does.
-  Telling you which of the two is only tested. So is working out the codes, and with that accepting
-  a good one and refusing one that has lapsed.
-- No step of a plan moves, renames or removes anything but an approved entry, or what was inside
-  one. So what's in a recreated folder stays put, unless it's part of an approved drag itself.
-- After every step of a plan, each entry that you didn't approve is in the folder that it was in, or
-  in one that stands for the same folder of the inventory. So its move isn't undone, and work that
-  was added to a dragged folder comes along. Of an entry in a wholly new folder, this only says that
-  it's still in a new folder.
-- A plan ends with each approved entry, or the folder that it was merged into, in the folder that it
-  left or a recreation of that. The proof doesn't cover its name, or say that there will be a plan:
-  the planner could refuse, or never finish.
-- An undo takes its plan's steps in order, each once, and stops at the first that fails. If it
-  succeeds, and isn't a dry run, it has taken them all.
-- --set-aside amends that plan, and nothing else does. Each step that it changes or adds sets aside
-  a returning file that was found to be a duplicate, so that file doesn't end in its folder. It's
-  never one in a drag that you didn't approve, or another clash's rival.
+  that's recognized elsewhere always is, if its folder still exists and it isn't in a recreation of
+  that folder.
+- Each move is in exactly one drag, and the report has one section for each drag, in order of score.
+  Which files share a drag, and what a section says, are only tested. The scores are a rule of thumb.
+- Finding that a file is open only adds to the end of a section, and changes no code, verdict or
+  order. Each file that's named there is a regular one that the drag held when the tree was scanned.
+  Finding which are open, leaving none out, their order and how a path is written are only tested.
+- The check for writers leaves a file shut if it has seen that the file has a write lease. Seeing
+  the leases, and not waiting for one that it missed, are only tested. The scan before that check
+  may still open a leased file and wait for it, as "How it works" says.
+
+Proved about an undo:
+- It plans only for drags whose codes you gave. An entry that it counts as already back, or a newer
+  one that's taken for it, exists and hasn't left a folder that still does. That this is the entry
+  that your code was for is only tested, as are accepting a good code and refusing a lapsed one.
+- It moves, renames or removes only what you approved, and what's inside that. So what's in a
+  recreated folder stays put, unless you approved it or a folder around it.
+- After each step, an entry that you didn't approve is still in its folder, or has only passed
+  between a folder and its recreation. So its move isn't undone. Of an entry in a wholly new folder,
+  this only says that it's still in a new folder.
+- Each approved entry, or the folder that it's merged into, ends in the folder that it left or a
+  recreation of that. It isn't proved that there will be a plan: an undo could refuse, or never
+  finish planning.
+- It takes its plan's steps in order, each once, and stops at the first that fails. If it succeeds,
+  and isn't a dry run, it has taken them all.
+
+Proved about --set-aside, where a returning entry's rival is the one that has its name:
+- All that it changes in a plan is to set aside returning files that were found to be duplicates.
+  None of those is another clash's rival, or was itself dragged without your approval. One may still
+  be inside a dragged folder that you didn't approve.
 - Each clash in the plan is set aside, or has a line in the summary that a successful run prints.
   That the plan lists every clash with the right rival, and what a line says, are only tested.
-- Two files compare as the same just if they have the same bytes, unless they change meanwhile.
+- Two files compare as the same just if they have the same bytes, unless they change meanwhile. A
+  duplicate is never moved until it and its rival have compared as the same a second time.
 
-These proofs start from the program's view of which entry is which, and which folder recreates
-which. Recognizing those is only tested. They end at steps that name entries by number, so the paths
-in a step, and what it does on the disk, are only tested too.
-
-Checked on every undo: the rehearsal never uses a name that's taken, puts a folder inside itself,
-merges one with itself or removes one that isn't empty. Just before each move, the entry and both
-folders have to have the inode numbers that were planned for. A duplicate is never moved until it
-and its rival have compared as the same once more, which is proved, and both have to have the sizes
-and times that they had before. A write in the instant between that check and the rename isn't
-noticed, but the duplicate is then still in FOLDER.
+Checked on every undo:
+- The plan never uses a name that's taken, puts a folder inside itself, merges one with itself or
+  removes one that isn't empty. That last check is what keeps a merge from leaving work behind.
+- Just before each move, the entry and both folders have the inode numbers that were planned for.
+- A duplicate and its rival still have the sizes and times that they had when they were compared. A
+  write in the instant between that check and the rename isn't noticed, but the duplicate is then
+  still in FOLDER.
 
 Tested on generated histories of drags, by renaming or by copying, mixed with other work:
 - The moves and drags are those that the history made. Where an entry has a new inode, the program's
