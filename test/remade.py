@@ -1,0 +1,70 @@
+#!/usr/bin/env python3
+"""Races the built program while it makes a deleted folder again. It starts in an empty folder."""
+import os
+import subprocess
+from pathlib import Path
+
+UNFINISHED = "site/.undrag-unfinished"
+
+
+def start(command, *arguments):
+    line = [os.environ["PROGRAM"], command, "site", "monday", *arguments]
+    return subprocess.Popen(line, stdout=subprocess.PIPE, stderr=subprocess.PIPE, text=True)
+
+
+def give(path, user):
+    """Only root may, so for anyone else all the folders are their own."""
+    if os.geteuid() == 0:
+        os.chown(path, user, user)
+
+
+def state_of(folder):
+    found = os.stat(folder)
+    return found.st_uid, found.st_gid, found.st_mode, found.st_nlink, os.listdir(folder)
+
+
+def payroll():
+    os.mkdir("site/Payroll", 0o700)
+    Path("site/Payroll/wages").write_text("private")
+    give("site/Payroll", 2000)
+    return "site/Payroll"
+
+
+def rename_onto_unfinished(path, undo):
+    while undo.poll() is None:
+        if os.path.exists(UNFINISHED):
+            os.rename(path, UNFINISHED)
+            return
+
+
+def race(make_intruder):
+    os.makedirs("site/Mine/Scans")
+    for path in ["site/Mine", "site/Mine/Scans"]:
+        give(path, 1234)
+    path = make_intruder()
+    intruder = os.open(path, os.O_RDONLY)
+    before = state_of(intruder)
+    start("inventory").communicate()
+    os.rename("site/Mine/Scans", "site/Scans")
+    os.rmdir("site/Mine")
+
+    undo = start("undo", start("report").communicate()[0].splitlines()[2].split()[0])
+    rename_onto_unfinished(path, undo)
+    output, errors = undo.communicate(timeout=20)
+    assert state_of(intruder) == before, (before, state_of(intruder), output, errors)
+
+    # The rename may have come too late to replace the undo's own folder.
+    if os.path.exists("site/Mine") and not os.path.samefile("site/Mine", intruder):
+        assert undo.returncode == 0 and os.listdir("site/Mine") == ["Scans"], errors
+    else:
+        assert (undo.returncode, output) == (1, "") and os.path.isdir("site/Scans"), output
+    os.close(intruder)
+
+
+for make_intruder in [payroll]:
+    for attempt in range(20):
+        folder = f"{make_intruder.__name__} {attempt}"
+        os.mkdir(folder)
+        os.chdir(folder)
+        race(make_intruder)
+        os.chdir("..")
