@@ -230,6 +230,53 @@ test "a folder that someone makes during an undo keeps its own rights" with scen
   })
 }
 
+fn state_of(folder: io.Folder) -> (Int, Int, Int, List<Text>) {
+  found = file_details.metadata_of(folder)
+  (found.user, found.group, found.mode, folder.list_names())
+}
+
+test "a folder that takes the unfinished one's place, at any time, is left as it is"
+    with scenarios {
+  after_a_deletion(() => {
+    // Each of the first four differs from the undo's own folder in just one way.
+    (user, mode, has_file, is_older) = each(
+      (2000, 0o700, false, false),
+      (0, 0o750, false, false),
+      (0, 0o700, true, false),
+      (0, 0o700, false, true),
+      (2000, 0o700, true, true),
+    )
+
+    path: Path = if is_older { "site/Payroll" } else { "Payroll" }
+    payroll = io.Folder.open_or_create(path)
+    if has_file { payroll.save("wages", "private") }
+    file_details.set_metadata(payroll, mode: mode, user: user)
+    (command, before) = ("undo site monday {first_code()}", state_of(payroll))
+
+    operation = each(1..=last_operation)
+    (result, was_swapped) = sim.pause_at_file_operation(
+      operation,
+      10s,
+      () => run_command(command),
+      _ => {
+        if not io.exists("site/.undrag-unfinished") { return false }
+        io.rename(path, "site/.undrag-unfinished")
+        true
+      },
+    )
+
+    if operation == last_operation { expect was_swapped is none }  // So no operation was left out.
+    expect state_of(payroll) == before
+    if was_swapped == true {
+      expect (result.exit_code, result.stdout) == (1, "") and io.exists("site/Electrical")
+      expect io.list("site")
+        .any(entry => entry.stat.inode == file_details.metadata_of(payroll).inode)
+    } else {
+      expect result.exit_code == 0
+    }
+  })
+}
+
 test "whatever fails, a folder is either back or where it was dropped" with scenarios {
   after_a_drag(() => check_all_or_nothing("undo site monday {first_code()}"))
 }
