@@ -28,6 +28,7 @@
 12. With --set-aside, every clash of a finished run is either set aside or in the summary.
 13. A section of a report only names files that its drag holds.
 14. An open file never changes a drag's code, its verdict or its place in the list.
+15. An undo never changes the owner, group or mode of anyone's existing folder or file.
 
 ## Other rules
 Inventories
@@ -105,6 +106,9 @@ Undoing
 - An entry returns to the folder that it left, wherever that is now. If the folder was deleted, it's
   made again with its old mode, and its old owner and group if this user may set them. Until it has
   them it's called .undrag-unfinished, and running the undo again clears one that was left.
+- An undo stops with exit code 1 if it finds another folder under that name, and leaves its rights
+  and contents alone. One that was there already is only cleared if it's empty, and belongs to this
+  user or to the owner of the folder that's being made.
 - A drag can't go back if its old folder is now inside it, or is gone and something else has its
   name, unless another approved drag clears the way. If an approved entry has that name itself, it
   first steps aside to a spare one.

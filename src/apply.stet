@@ -2,36 +2,42 @@
 // that it has the entries that were planned for, and fails with :changed if it hasn't.
 import file_details
 import io
+import system { FileTime }
+import unix { Process }
 import ./contents { Stamp, Stamps }
 import ./draft { Spot, Step }
-import ./tree { Access, Tree }
+import ./scan
+import ./tree { Access, Identity, Tree }
 
 pub type Worksite {
   top: read io.Folder,
   aside: read io.Folder?,
-  inodes: List<Int>,              // indexed as the steps' entries are
+  identities: List<Identity>,     // indexed as the steps' entries are
+  folders: Set<Identity>,         // those that were scanned or made, and that no step has removed
   renamed: Set<Int> = Set(),      // the inodes that the steps so far have renamed
   made_aside: Set<Text> = Set(),  // the folders that they have needed in `aside`
 }
 
 pub fn Worksite.new(top: io.Folder, now: Tree, aside: read io.Folder? = none) -> Worksite {
-  Worksite { top, aside, inodes: now.entries.map(entry => entry.identity.inode) }
+  var folders = Set<Identity>()
+  for entry in now.entries {
+    if entry.kind is :folder { folders.add(entry.identity) }
+  }
+
+  Worksite { top, aside, identities: now.entries.map(entry => entry.identity), folders }
 }
 
 pub fn Worksite.apply(edit self, step: Step) {
   match step {
     :move(entry, from, to) => @move(entry, from, to)
-    :make_folder(at, _, access) => {
-      made = @top.with_parent(at.path(), (parent, name) => {
-        @check_folder(parent, at.folder)
-        make_folder(parent, name, access)
-      })
-
-      @inodes.push(file_details.metadata_of(made).inode)
-    }
+    :make_folder(at, _, access) => @top.with_parent(at.path(), (parent, name) => {
+      @check_folder(parent, at.folder)
+      @make_folder(parent, name, access)
+    })
     :remove_folder(entry, at, _) => @top.with_parent(at.path(), (parent, name) => {
       @check_entry(parent, name, entry)
       if not parent.remove_folder_if_empty(name) { fail parent.error(name, :not_empty) }
+      _ = @folders.swap_remove(@identities[entry])
     })
     :set_aside(_, from, rival, to, stamps) => @set_aside(from, rival, to, stamps)
   }
@@ -46,7 +52,7 @@ fn Worksite.move(edit self, entry: Size, from: Spot, to: Spot) {
     rename(source, from.name, target, to.name)
   }))
 
-  @renamed.add(@inodes[entry])
+  @renamed.add(@identities[entry].inode)
 }
 
 fn Worksite.set_aside(edit self, from: Spot, rival: Spot, to: Str, compared: Stamps) {
@@ -110,36 +116,83 @@ fn stamp_in(folder: io.Folder, name: Str) -> Stamp {
 }
 
 fn Worksite.check_folder(self, folder: io.Folder, entry: Size) {
-  if file_details.metadata_of(folder).inode != @inodes[entry] { fail folder.error("", :changed) }
+  if file_details.metadata_of(folder).inode != @identities[entry].inode {
+    fail folder.error("", :changed)
+  }
 }
 
 fn Worksite.check_entry(self, folder: io.Folder, name: Str, entry: Size) {
-  if file_details.metadata_in(folder, name)?.inode != @inodes[entry] {
-    fail folder.error(name, :changed)
-  }
+  if not holds(folder, name, @identities[entry]) { fail folder.error(name, :changed) }
+}
+
+fn holds(folder: io.Folder, name: Str, identity: Identity) -> Bool {
+  file_details.metadata_in(folder, name)?.inode == identity.inode
 }
 
 const unfinished = ".undrag-unfinished"
 
 // The folder only gets its name once it has its rights. If a run stopped between the two, the next
 // would take it for someone's recreation, and leave it as it was.
-fn make_folder(parent: io.Folder, name: Str, access: Access) -> io.Folder {
-  _ = parent.remove_folder_if_empty(unfinished)  // An earlier run may have left one.
-  if parent.exists(unfinished) { fail parent.error(unfinished, :exists) }
-  parent.make_folders(unfinished, mode: 0o700)
-  made = parent.subfolder(unfinished)
+fn Worksite.make_folder(edit self, parent: io.Folder, name: Str, access: Access) {
+  (made, identity) = @make_unfinished(parent, access)
   set_access(made, access)
   made.sync_tree()
-  parent.rename_new(unfinished, name) catch e {
-    _ = parent.remove_folder_if_empty(unfinished)
+
+  // A rename goes by name, so only the check after it can tell which folder it moved.
+  if not holds(parent, unfinished, identity) { fail parent.error(unfinished, :changed) }
+  parent.rename_new(unfinished, name, durable: false) catch e {
+    if holds(parent, unfinished, identity) { _ = parent.remove_folder_if_empty(unfinished) }
     fail e
   }
 
-  made
+  if not holds(parent, name, identity) { fail parent.error(name, :changed) }
+  @identities.push(identity)
+  @folders.add(identity)
+  parent.sync()
 }
 
-// Only root may give a folder away, and others may only choose among their own groups.
+// Linux can't make a folder and open it in one call, and anyone who may write to its parent can
+// rename another onto it in between. So this fails unless the one that it opens is new and empty.
+fn Worksite.make_unfinished(edit self, parent: io.Folder, access: Access) -> (io.Folder, Identity) {
+  last_change = file_details.metadata_of(parent).changed
+  @clear_unfinished(parent, access)
+  parent.make_folders(unfinished, mode: 0o700)
+  opened = parent.subfolder(unfinished)
+  identity = scan.identity_of(opened)
+  is_older = @folders.has(identity)
+    or (identity.born is some(born) and FileTime.from_nanos(born) < last_change)
+  if is_older or not opened.list_names().is_empty() { fail opened.error("", :changed) }
+  (opened, identity)
+}
+
+// An earlier run may have left one, before or after giving it to its owner.
+fn Worksite.clear_unfinished(edit self, parent: io.Folder, access: Access) {
+  left = file_details.metadata_in(parent, unfinished) else return
+  may_be_ours = left.user == Process.user() or left.user == access.user
+  if not may_be_ours or not parent.remove_folder_if_empty(unfinished) {
+    fail parent.error(unfinished, :exists)
+  }
+
+  @folders.retain(folder => folder.inode != left.inode)
+}
+
 fn set_access(folder: io.Folder, access: Access) {
+  // Rights are only set on an open folder that was found to be this user's, and closed to others.
+  claim before file_details.set_metadata<io.Folder>(changed, path) {
+    path == ""
+      and last file_details.metadata_of<io.Folder>(examined) returned found
+      and identical(examined, changed)
+      and last Process.user returned user
+      and found.user == user
+      and found.mode % 0o100 == 0
+  }
+
+  // A disk such as exFAT gives all folders the same rights.
+  given = file_details.metadata_of(folder)
+  if (given.user, given.group, given.mode) == (access.user, access.group, access.mode) { return }
+  if given.user != Process.user() or (given.mode & 0o077) != 0 { fail folder.error("", :changed) }
+
+  // Only root may give a folder away, and others may only choose among their own groups.
   file_details.set_metadata(folder, group: access.group) catch io.Error { reason: :denied, .. } {}
   file_details.set_metadata(folder, user: access.user) catch io.Error { reason: :denied, .. } {}
   file_details.set_metadata(folder, mode: access.mode)

@@ -1,10 +1,11 @@
 import system { FakeDisk }
+import unix { FakeProcess }
 import ./comparison { Comparison }
 import ./plan
-import ./scan
 
-test "a step is refused if its entry, or either folder, has been replaced since the plan"
-    with Fs, Disk, FileInfo, FileControl = FakeDisk.new() {
+with Fs, Disk, FileInfo, FileControl = FakeDisk.new(), Process = FakeProcess.new()
+
+test "a step is refused if its entry, or either folder, has been replaced since the plan" {
   top = io.Folder.open_to_edit(".")
   for folder in ["home/dragged", "astray"] { top.make_folders(folder) }
   was = scan.read(top).tree
@@ -22,8 +23,7 @@ test "a step is refused if its entry, or either folder, has been replaced since 
   expect top.exists("astray/dragged")
 }
 
-test "a folder isn't made if its name has been taken, or its parent replaced, since the plan"
-    with Fs, Disk, FileInfo, FileControl = FakeDisk.new() {
+test "a folder isn't made if its name has been taken, or its parent replaced, since the plan" {
   top = io.Folder.open_to_edit(".")
   top.make_folders("tower/home/dragged")
   was = scan.read(top).tree
@@ -43,8 +43,7 @@ test "a folder isn't made if its name has been taken, or its parent replaced, si
   expect not top.exists("tower/home")
 }
 
-test "a merged folder isn't removed if it has been added to, or replaced, since the plan"
-    with Fs, Disk, FileInfo, FileControl = FakeDisk.new() {
+test "a merged folder isn't removed if it has been added to, or replaced, since the plan" {
   top = io.Folder.open_to_edit(".")
   top.make_folders("home/dragged")
   was = scan.read(top).tree
@@ -84,8 +83,7 @@ fn step_aside(top: io.Folder) -> Step {
   :set_aside(now.child(from.folder, "a") else panic("it was saved"), from, rival, "x/y/a", stamps)
 }
 
-test "a duplicate is renamed into private folders, and an existing one keeps its mode"
-    with Fs, Disk, FileInfo, FileControl = FakeDisk.new() {
+test "a duplicate is renamed into private folders, and an existing one keeps its mode" {
   (top, aside) = (io.Folder.open_or_create("site"), io.Folder.open_or_create("aside"))
   step = step_aside(top)
   outer_mode = each(0o700, 0o755)
@@ -99,8 +97,7 @@ test "a duplicate is renamed into private folders, and an existing one keeps its
   expect file_details.metadata_in(aside, "x/y")?.mode == 0o700
 }
 
-test "a duplicate stays if it or its rival has been changed, replaced or removed"
-    with Fs, Disk, FileInfo, FileControl = FakeDisk.new() {
+test "a duplicate stays if it or its rival has been changed, replaced or removed" {
   (top, aside) = (io.Folder.open_or_create("site"), io.Folder.open_or_create("aside"))
   step = step_aside(top)
   var worksite = Worksite(top, scan.read(top).tree, aside)
@@ -121,8 +118,7 @@ test "a duplicate stays if it or its rival has been changed, replaced or removed
   expect aside.list_names() == []
 }
 
-test "a duplicate stays if something is in its way, or someone has begun to write to it"
-    with Fs, Disk, FileInfo, FileControl = FakeDisk.new() {
+test "a duplicate stays if something is in its way, or someone has begun to write to it" {
   (top, aside) = (io.Folder.open_or_create("site"), io.Folder.open_or_create("aside"))
   step = step_aside(top)
   var worksite = Worksite(top, scan.read(top).tree, aside)

@@ -30,6 +30,9 @@ claim never uses files except [
   file_details.set_metadata,
 ]
 
+// Only one function sets an owner, a group or a mode.
+claim never uses file_details.set_metadata except [apply.set_access]
+
 // Finds what was dragged astray in a shared tree since an inventory, and puts it back.
 type Command =
   | inventory(tree: cli.File, inventory: cli.File)  // record where everything is, in a new file

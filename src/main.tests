@@ -277,6 +277,55 @@ test "a folder that takes the unfinished one's place, at any time, is left as it
   })
 }
 
+test "an unfinished folder is only cleared if an earlier run could have left it" with scenarios {
+  after_a_deletion(() => {
+    (user, has_file) = (each(0, 7, 2000), each(false, true))
+    left = io.Folder.open_or_create("site/.undrag-unfinished")
+    if has_file { left.save("wages", "private") }
+    file_details.set_metadata(left, mode: 0o700, user: user)
+    before = state_of(left)
+
+    result = run_command("undo site monday {first_code()}")
+    if user == 2000 or has_file {
+      expect result.exit_code == 1
+      expect state_of(io.Folder.open_to_read("site/.undrag-unfinished")) == before
+    } else {
+      expect result.exit_code == 0
+      expect_level_3_remade()
+    }
+  })
+}
+
+test "a folder is made again with the inode number of one that a merge has removed" with scenarios {
+  with_site(() => {
+    write_file("site/Level 3/Electrical/Old/panel.dwg", "old")
+    expect run_command("inventory site monday").exit_code == 0
+    io.make_folders("recreation/Electrical")
+    io.rename("site/Level 3/Electrical/Old/panel.dwg", "site/panel.dwg")
+    io.remove_tree("site/Level 3/Electrical")
+    io.save("site/Level 3/Electrical", "in the way until the merge")
+    drag_floor()
+    io.rename("recreation", "site/Level 3")
+
+    // These use up the numbers that are free already.
+    for filler in 0..5 { io.make_folders("aside/{filler}") }
+
+    removed = io.stat("site/Level 2/Level 3")?.inode
+    expect run_command(undo_aside()).exit_code == 0
+    expect io.stat("site/Level 3/Electrical/Old")?.inode == removed
+  })
+}
+
+test "a folder is made again on a disk that gives all folders one mode" with scenarios {
+  with_one_drawing(() => {
+    io.rename("site/Level 3/plan.dwg", "site/plan.dwg")
+    io.remove_tree("site/Level 3")
+    main_host().edit_disk(disk => { disk.fixed_mode = 0o755 })
+    expect run_command("undo site monday {first_code()}").exit_code == 0
+    expect site_files() == ["Level 3/plan.dwg=A"]
+  })
+}
+
 test "whatever fails, a folder is either back or where it was dropped" with scenarios {
   after_a_drag(() => check_all_or_nothing("undo site monday {first_code()}"))
 }

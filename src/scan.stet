@@ -109,6 +109,11 @@ fn Births.finish(self, top: io.Folder, edit entries: [Entry]) {
   }
 }
 
+pub fn identity_of(folder: io.Folder) -> Identity {
+  born = birth_time(folder.handle) catch reason { fail folder.error("", reason) }
+  Identity { inode: file_details.metadata_of(folder).inode, born }
+}
+
 fn birth_time(file: OpenFile) -> Int? {
   match FileInfo.id_of(file) {
     :ok(id) => id.created

@@ -2,6 +2,7 @@
 """Races the built program while it makes a deleted folder again. It starts in an empty folder."""
 import os
 import subprocess
+import time
 from pathlib import Path
 
 UNFINISHED = "site/.undrag-unfinished"
@@ -28,6 +29,18 @@ def payroll():
     Path("site/Payroll/wages").write_text("private")
     give("site/Payroll", 2000)
     return "site/Payroll"
+
+
+def lookalike_in_tree():
+    os.mkdir("site/Empty", 0o700)
+    return "site/Empty"
+
+
+def lookalike_outside():
+    """No scan has seen it, so only its birth time tells it from the undo's own."""
+    os.mkdir("Empty", 0o700)
+    time.sleep(0.02)
+    return "Empty"
 
 
 def rename_onto_unfinished(path, undo):
@@ -61,7 +74,8 @@ def race(make_intruder):
     os.close(intruder)
 
 
-for make_intruder in [payroll]:
+has_birth_times = subprocess.check_output(["stat", "-c", "%W", "."]).strip() != b"0"
+for make_intruder in [payroll, lookalike_in_tree] + [lookalike_outside] * has_birth_times:
     for attempt in range(20):
         folder = f"{make_intruder.__name__} {attempt}"
         os.mkdir(folder)
