@@ -1273,3 +1273,135 @@ test "an undo that begins during a report doesn't cost it its warning" with scen
     })
   })
 }
+
+// Saves files that are given as "path=contents".
+fn save_in(folder: Path, files: [Text]) {
+  top = io.Folder.open_or_create(folder)
+  for file in files {
+    (path, some(text)) = file.cut('=') else panic("it has no contents")
+    if path.has('/') { top.make_folders(sites.folder_of(path)) }
+    top.save(path, text)
+  }
+}
+
+const floor_files: List<Text> = ["Photos/p.jpg=PPPPP", "a.pdf=A", "b.pdf=BB", "c.pdf=CCC"]
+
+test "a restored floor isn't taken to have gone where some of its files were issued"
+    with scenarios {
+  scenarios.run(main, autostart: false, () => {
+    trees: [Path] = ["site", "issued", "archived", "thinned", "tied"]
+    for top in trees {
+      save_in(top, ["Issued/keep.txt=KKKKKK", "Level 2/d.pdf=DDDD"])
+      save_in("{top}/Level 3", floor_files)
+    }
+
+    save_in("archived", ["Level 3/Photos/p.jpg=PPPPP marked up", "Issued/Photos/p.jpg=PPPPP"])
+    marked_up: [Path] = ["issued", "thinned", "tied"]
+    for top in marked_up {
+      save_in(top, ["Level 3/a.pdf=A marked up", "Issued/Level 3/a.pdf=A"])
+    }
+
+    save_in("thinned", ["Issued/Level 3/c.pdf=CCC marked up"])
+    save_in("tied", ["Level 3/b.pdf=BB marked up", "Issued/Level 3/b.pdf=BB"])
+    io.remove("thinned/Level 3/c.pdf")
+    io.remove("tied/Level 3/c.pdf")
+
+    expect run_command("inventory site inv") == CommandResult { stdout: "Recorded 10 entries.\n" }
+    (top, added, gone) =
+      each(("issued", 2, 0), ("archived", 2, 0), ("thinned", 3, 1), ("tied", 3, 1))
+    expect run_command("report {top} inv") == CommandResult {
+      stdout: "No drags since the inventory.\n\nOther changes: {added} entries new, {gone} gone.\n",
+    }
+  })
+}
+
+// The scene begins after an inventory of two floors, an empty Issued and whatever `prepare` adds.
+fn with_issued(prepare: fn(), scene: fn()) {
+  scenarios.run(main, autostart: false, () => {
+    io.make_folders("site/Issued")
+    save_in("site/Level 2", ["d.pdf=DDDD"])
+    save_in("site/Level 3", floor_files)
+    prepare()
+    expect run_command("inventory site monday").exit_code == 0
+    scene()
+  })
+}
+
+fn routes() -> List<Text> {
+  run_command("report site monday").stdout
+    .lines()
+    .filter(line => line.contains(" -> "))
+    .map(line => Text(line.trim()))
+}
+
+test "a merged floor isn't taken to have gone where one of its drawings was issued" with scenarios {
+  with_issued(
+    () => {},
+    () => {
+      save_in("site/Issued/Level 3", ["transmittal.txt=sent"])
+      io.rename("site/Level 3/a.pdf", "site/Issued/Level 3/a.pdf")
+      drag_floor()
+      io.make_folders("site/Level 3")
+      listed = run_command("report site monday").stdout
+      expect run_command("undo site monday {first_code()}").exit_code == 0
+      expect whole_report().starts_with("1 drag since the inventory.\n\nCODE  likely deliberate\n")
+      expect routes() == [`file "Level 3/a.pdf" -> "Issued/Level 3/a.pdf"`]
+
+      code = listed.split_text("\n\n").list()[2].cut(' ').0
+      expect run_command("undo site monday {code}").exit_code == 0
+      expect files_in("site/Level 3") == floor_files
+      expect files_in("site/Issued") == ["Level 3/transmittal.txt=sent"]
+    },
+  )
+}
+
+fn drag_floor_by_copying() {
+  save_in("site/Level 2/Level 3", floor_files)
+
+  // This disk has no birth times, so the old inode numbers are kept from being used again.
+  io.rename("site/Level 3", "deleted")
+}
+
+test "a copied floor's folder isn't taken to have gone to an archived copy" with scenarios {
+  with_issued(
+    () => {},
+    () => {
+      drag_floor_by_copying()
+      save_in("site", ["Issued/Photos/p.jpg=PPPPP", "Level 2/Level 3/Photos/p.jpg=PPPPP marked up"])
+      expect routes() == [`folder "Level 3" -> "Level 2/Level 3" (4 files)`]
+      expect run_command("undo site monday {first_code()}").exit_code == 0
+      expect_no_drags()
+      expect files_in("site/Issued") == ["Photos/p.jpg=PPPPP"]
+    },
+  )
+}
+
+test "a copied floor's code finishes its undo, though most of the floor is back" with scenarios {
+  with_issued(
+    () => {},
+    () => {
+      drag_floor_by_copying()
+      save_in("site/Level 3", ["a.pdf=A redrawn", "b.pdf=BB"])
+      expect whole_report().starts_with("1 drag since the inventory.\n\nCODE  likely accidental\n")
+      expect routes() == [`folder "Level 3" -> "Level 2/Level 3" (4 files)`]
+
+      command = "undo site monday {first_code()}"
+      changes_made = each(0..=20)
+      main_host().edit_disk(disk => { disk.failing_changes = [changes_made] })
+      first = run_command(command)
+      if changes_made == 20 { expect first.exit_code == 0 }  // So no change was left out.
+
+      main_host().edit_disk(disk => { disk.failing_changes = [] })
+      expect run_command(command).exit_code == 0
+      expect io.list_names("site/Level 2") == ["d.pdf"]
+      expect files_in("site/Level 3") == [
+        "Photos/p.jpg=PPPPP",
+        "a (put back).pdf=A",
+        "a.pdf=A redrawn",
+        "b (put back).pdf=BB",
+        "b.pdf=BB",
+        "c.pdf=CCC",
+      ]
+    },
+  )
+}
