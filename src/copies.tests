@@ -1,4 +1,4 @@
-import ./sites { building, moves_between, site_of }
+import ./sites { Site, building, moves_between, site_of }
 
 test "a folder that was copied and deleted is one move, even if it's edited and recreated" {
   var site = building()
@@ -116,4 +116,49 @@ test "a file that many new folders have, such as Thumbs.db, doesn't count agains
   }
 
   expect moves_between(before, site) == ["{home}Photos > {away}/Photos"]
+}
+
+table Sheet | halves: Int {
+  absent    | 0
+  edited    | 1
+  intact    | 2
+}
+
+const sheet_paths: [Str] = ["a.pdf", "b.pdf", "Photos/p.jpg"]
+
+fn tower() -> Site {
+  var site = site_of(["Issued/", "Yard/"])
+  for path in sheet_paths { site.add("Tower/Floor/{path}") }
+  for permit in 0..4 { site.add("Tower/permit {permit}.pdf") }
+  site
+}
+
+// Makes a new folder with copies of the floor's files.
+fn Site.add_floor(edit self, folder: Str, sheets: [Sheet]) {
+  @add("{folder}/")
+  for at, path in sheet_paths {
+    if sheets[at] is :absent { continue }
+    @add("{folder}/{path}")
+    if sheets[at] is :intact {
+      @item("{folder}/{path}").size = tower().item("Tower/Floor/{path}").size
+    }
+  }
+}
+
+test "a copy is taken for a folder just if it holds more than the old place, and most of what's missing" {
+  kept = List.filled_by(3, _ => each(Sheet.all))
+  issued = List.filled_by(3, _ => each(Sheet.all))
+  (parent, is_copied) = (each("Tower", "Yard/Tower"), each(false, true))
+  var site = tower()
+  site.remove("Tower/Floor")
+  if parent != "Tower" { site.move("Tower", parent) }
+  if is_copied { site.replace_with_copy(parent, keeps_times: true) }
+  site.add_floor("{parent}/Floor", kept)
+  site.add_floor("Issued/Floor", issued)
+
+  missing = [0, 1, 2].filter(at => kept[at] is not :intact or (is_copied and parent != "Tower"))
+  is_dragged = issued.sum(sheet => sheet.halves) > kept.sum(sheet => sheet.halves)
+    and (kept.has(:absent) or not is_copied)
+    and missing.sum(at => issued[at].halves) > missing.size
+  expect moves_between(tower(), site).has("Tower/Floor > Issued/Floor") == is_dragged
 }

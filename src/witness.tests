@@ -25,6 +25,7 @@ pub fn Witness.new(yesterday: Site, today: Site, compared: Comparison) -> Witnes
     witness.old_paths[path] = old_path
   }
 
+  for path, old_path in witness.old_paths { expect not witness.loses_to_old_place(path, old_path) }
   for path, _ in today.items {
     for old_path in old_paths { witness.expect_recognized_if_plain(path, old_path) }
   }
@@ -97,9 +98,47 @@ fn Witness.expect_recognized_if_plain(self, path: Str, old_path: Str) {
       and item.is_folder
       and @is_whole(path, old_path)
       and @is_somewhere_new(path)
-      and not @has_rival(path, old_path) {
+      and not @has_rival(path, old_path)
+      and not @loses_to_old_place(path, old_path) {
     expect @old_paths.get(path) == old_path
   }
+}
+
+// Whether this is a copy that has no better claim to be the old folder than what's in its place.
+fn Witness.loses_to_old_place(self, path: Str, old_path: Str) -> Bool {
+  if not @has_lost_its_inode(old_path) { return false }
+  home = path_in(@new_path(folder_of(old_path)) else return false, name_of(old_path))
+  if home == path or @today.items.get(home)?.is_folder != true { return false }
+  files = @yesterday.paths().filter(inner => is_within(folder_of(inner), old_path) and not @yesterday.item(inner).is_folder)
+  if files.is_empty() { return false }
+
+  has_every_path = files.all(file => @today.items.get("{home}{file[old_path.size..]}")?.is_folder == false)
+  if has_every_path and @has_lost_its_inode(folder_of(old_path)) { return true }
+
+  var lead = 0
+  for file in files {
+    (at_home, is_itself) = @share_of(file, home, file[old_path.size..], path)
+    lead -= at_home
+    if not is_itself { lead += @share_of(file, path, file[old_path.size..], home).0 }
+  }
+
+  lead <= 0
+}
+
+// Returns how many halves of yesterday's file a folder holds, and whether it has the file itself.
+// If `other` is inside the folder, it's left out.
+fn Witness.share_of(self, file: Str, folder: Str, way_down: Str, other: Str) -> (Int, Bool) {
+  before = @yesterday.item(file)
+  var halves = 0, has_itself = false
+  for path, item in @today.items {
+    if item.is_folder or not is_within(path, folder) { continue }
+    is_itself = item.inode == before.inode and not (is_within(other, folder) and is_within(path, other))
+    is_namesake = path == "{folder}{way_down}" and @yesterday.items.all((_, old_item) => old_item.inode != item.inode)
+    if is_itself or is_namesake { halves = max(halves, if item.size == before.size { 2 } else { 1 }) }
+    has_itself = has_itself or is_itself
+  }
+
+  (halves, has_itself)
 }
 
 fn Witness.are_namesakes(self, path: Str, old_path: Str) -> Bool {
