@@ -29,6 +29,7 @@
 13. A section of a report only names files that its drag holds.
 14. An open file never changes a drag's code, its verdict or its place in the list.
 15. An undo never changes the owner, group or mode of anyone's existing folder or file.
+16. No folder is reported as dragged to a copy that holds less of it than its old place.
 
 ## Other rules
 Inventories
@@ -65,6 +66,14 @@ Reports
   that went missing, with an edited file counting half. A tie isn't guessed at, and a file with over
   64 lookalikes may not count. Once an undo gives such a folder a spare name, a report may list its
   files as drags.
+- If there's a folder in the old place, a copy also has to hold more of the inventoried files, at
+  any depth, than that one does. The old place is under the old name in the parent, wherever that
+  has gone. If that parent, even the top, isn't the very one inventoried, the old place also wins if
+  it has all of those files' paths, whatever their sizes. None of this applies to a folder that's
+  known by its inode, or that had no files.
+- A folder holds a file if it has the very file anywhere, or has one at that file's path that isn't
+  known by its inode to be another. One of another size counts half. While the very file is in the
+  old place, a copy of it counts for nothing.
 - A lone file with a new inode is recognized only by a unique name, size and modification time, and
   only if its old name is free. So one that was dragged alone, and then saved by an editor that
   replaces files and keeps no backup, counts as one gone and one new.

@@ -50,7 +50,7 @@ pub fn Comparison.new(take was: Tree, take now: Tree, known: [Move] = []) -> Com
     survives[move.original] = false
   }
 
-  copies.add_folders(edit found, was, now, tally)
+  copies.add_folders(edit found, was, now, tally, survives)
   found.add_by_place(was, now, root)
   copies.add_files(edit found, was, now)
 

@@ -1,6 +1,7 @@
 // Recognizes what was moved by copying it and deleting the original, as some tablet apps and sync
 // clients do. Such an entry has a new inode, so only its names and sizes can tell.
 import system { FileTime }
+import ./old_places { OldPlaces }
 import ./pairs { Pairs }
 import ./tree { Tree, root }
 
@@ -10,8 +11,9 @@ const max_lookalikes = 64
 
 // Pairs a folder with a new one of the same name that holds what has gone missing from it. Each
 // missing entry gives two votes to a folder that has it, or one if it has been edited there, and a
-// folder needs more votes than there are missing entries.
-pub fn add_folders(edit pairs: Pairs, was: Tree, now: Tree, tally: Tally) {
+// folder needs more votes than there are missing entries. It also has to hold more than the folder
+// in the old place does. `survives` says which originals are known by their inodes.
+pub fn add_folders(edit pairs: Pairs, was: Tree, now: Tree, tally: Tally, survives: [Bool]) {
   var candidates = List<Candidate>()
   for (original, entry), votes in tally.votes {
     if tally.is_enough(original, entry) {
@@ -21,6 +23,33 @@ pub fn add_folders(edit pairs: Pairs, was: Tree, now: Tree, tally: Tally) {
 
   // An outer folder goes first, and settles the folders inside it.
   candidates.sort_by(each => (-each.votes, each.depth))
+
+  // An old place depends on where its parent has gone, which may be to a copy too. So this tries
+  // the candidates out, and drops the outermost that lose, until none does.
+  while not candidates.is_empty() {
+    var trial = copy pairs
+    choose(edit trial, was, now, tally, candidates)
+    trial.add_by_place(was, now, root)
+    losers = outermost_losers(OldPlaces { was, now, pairs: trial, survives }, candidates)
+    if losers.is_empty() { break }
+    candidates.retain(each => not losers.has(each))
+  }
+
+  choose(edit pairs, was, now, tally, candidates)
+}
+
+fn outermost_losers(places: OldPlaces, candidates: [Candidate]) -> Set<Candidate> {
+  by_depth = candidates.sorted_by(each => each.depth)
+  for level in by_depth.chunks_by(each => each.depth) {
+    losers = level.filter(each => places.outweigh(each.original, each.entry))
+    if not losers.is_empty() { return Set.of(losers) }
+  }
+
+  Set()
+}
+
+// Pairs the candidates in order. A tie isn't guessed at.
+fn choose(edit pairs: Pairs, was: Tree, now: Tree, tally: Tally, candidates: [Candidate]) {
   var contested_originals = Set<Size>(), contested_entries = Set<Size>()
   for equals in candidates.chunks_by(each => (each.votes, each.depth)) {
     open = equals.filter(each => pairs.are_free(each.original, each.entry))

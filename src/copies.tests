@@ -145,7 +145,7 @@ fn Site.add_floor(edit self, folder: Str, sheets: [Sheet]) {
   }
 }
 
-test "a copy is taken for a folder just if it holds more than the old place, and most of what's missing" {
+test "a copy needs more of a folder than its old place has, and most of what's missing" {
   kept = List.filled_by(3, _ => each(Sheet.all))
   issued = List.filled_by(3, _ => each(Sheet.all))
   (parent, is_copied) = (each("Tower", "Yard/Tower"), each(false, true))
@@ -156,9 +156,69 @@ test "a copy is taken for a folder just if it holds more than the old place, and
   site.add_floor("{parent}/Floor", kept)
   site.add_floor("Issued/Floor", issued)
 
-  missing = [0, 1, 2].filter(at => kept[at] is not :intact or (is_copied and parent != "Tower"))
+  // A tower that was dragged by copying is recognized with any floor that has most of its files.
+  has_tower_left = is_copied and parent != "Tower"
+  goes_with_tower = has_tower_left and kept.sum(sheet => sheet.halves) > 3
+  missing = [0, 1, 2].filter(at => kept[at] is not :intact or has_tower_left)
   is_dragged = issued.sum(sheet => sheet.halves) > kept.sum(sheet => sheet.halves)
     and (kept.has(:absent) or not is_copied)
     and missing.sum(at => issued[at].halves) > missing.size
+    and not goes_with_tower
   expect moves_between(tower(), site).has("Tower/Floor > Issued/Floor") == is_dragged
+}
+
+test "a merged floor holds its own files under any name, and a copy of those counts for nothing" {
+  var site = tower()
+  site.create("Tower/Floor", is_folder: true)
+  site.add_floor("Issued/Floor", [:intact, :intact, :intact])
+  site.add("Tower/Floor/a.pdf")
+  if each(false, true) {
+    site.move("Tower/Floor/b.pdf", "Tower/Floor/{each("b (put back).pdf", "Photos/b.pdf")}")
+    site.move("Tower/Floor/Photos", "Tower/Floor/Pictures")
+  }
+
+  expect not moves_between(tower(), site).any(move => move.contains("Issued"))
+}
+
+test "a floor that was moved a file at a time into its own recreation is one move" {
+  var site = tower()
+  site.move("Tower/Floor", "Floor")
+  site.create("Floor", is_folder: true)
+  site.add("Tower/Floor/")
+  site.move("Floor", "Tower/Floor/Floor")
+  expect moves_between(tower(), site) == ["Tower/Floor > Tower/Floor/Floor"]
+}
+
+test "another floor's drawing of the same name and size doesn't hide a drag by copying" {
+  var before = building()
+  before.item("Level 2/plan.pdf").size = before.item("Level 1/plan.pdf").size
+  var site = copy before
+  site.move("Level 1", "Archive/Level 1")
+  site.replace_with_copy("Archive/Level 1", keeps_times: false)
+  site.move("Level 2", "Level 1")
+  expect moves_between(before, site) == ["Level 1 > Archive/Level 1"]
+}
+
+test "a folder that had no files is followed by its folders, though it was recreated" {
+  before = site_of(["Floor/Photos/", "Yard/"])
+  var site = copy before
+  site.move("Floor", "Yard/Floor")
+  site.create("Yard/Floor", is_folder: true)
+  site.add("Floor/")
+  if each(false, true) { site.create("", is_folder: true) }
+  expect moves_between(before, site) == ["Floor > Yard/Floor"]
+}
+
+test "an old place is found in a copied parent that has fewer votes than the folder's copy" {
+  before = site_of(["Floor/Photos/p.jpg", "Floor/Photos/q.jpg", "Issued/", "Yard/"])
+  var site = copy before
+  site.move("Floor", "Yard/Floor")
+  site.replace_with_copy("Yard/Floor", keeps_times: true)
+  for path in ["Photos/p.jpg", "Photos/q.jpg"] {
+    site.add("Issued/{path}")
+    site.item("Issued/{path}").size = before.item("Floor/{path}").size
+  }
+
+  site.add("Yard/Floor/Photos/p.jpg")
+  expect moves_between(before, site) == ["Floor > Yard/Floor"]
 }

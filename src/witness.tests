@@ -109,10 +109,12 @@ fn Witness.loses_to_old_place(self, path: Str, old_path: Str) -> Bool {
   if not @has_lost_its_inode(old_path) { return false }
   home = path_in(@new_path(folder_of(old_path)) else return false, name_of(old_path))
   if home == path or @today.items.get(home)?.is_folder != true { return false }
-  files = @yesterday.paths().filter(inner => is_within(folder_of(inner), old_path) and not @yesterday.item(inner).is_folder)
+  files = @yesterday.paths()
+    .filter(inner => is_within(folder_of(inner), old_path) and not @yesterday.item(inner).is_folder)
   if files.is_empty() { return false }
 
-  has_every_path = files.all(file => @today.items.get("{home}{file[old_path.size..]}")?.is_folder == false)
+  has_every_path =
+    files.all(file => @today.items.get("{home}{file[old_path.size..]}")?.is_folder == false)
   if has_every_path and @has_lost_its_inode(folder_of(old_path)) { return true }
 
   var lead = 0
@@ -132,9 +134,14 @@ fn Witness.share_of(self, file: Str, folder: Str, way_down: Str, other: Str) -> 
   var halves = 0, has_itself = false
   for path, item in @today.items {
     if item.is_folder or not is_within(path, folder) { continue }
-    is_itself = item.inode == before.inode and not (is_within(other, folder) and is_within(path, other))
-    is_namesake = path == "{folder}{way_down}" and @yesterday.items.all((_, old_item) => old_item.inode != item.inode)
-    if is_itself or is_namesake { halves = max(halves, if item.size == before.size { 2 } else { 1 }) }
+    is_itself =
+      item.inode == before.inode and not (is_within(other, folder) and is_within(path, other))
+    is_namesake = path == "{folder}{way_down}"
+      and @yesterday.items.all((_, old_item) => old_item.inode != item.inode)
+    if is_itself or is_namesake {
+      halves = max(halves, if item.size == before.size { 2 } else { 1 })
+    }
+
     has_itself = has_itself or is_itself
   }
 
