@@ -1405,3 +1405,29 @@ test "a copied floor's code finishes its undo, though most of the floor is back"
     },
   )
 }
+
+fn acl_warning(path: Str) -> Text {
+  "undrag: \"{path}\": check who may open it, since its ACL may differ from before\n"
+}
+
+test "a folder that's made again comes with a warning, even in a dry run" with scenarios {
+  with_issued(
+    () => io.make_folders("site/Tender/Bids"),
+    () => {
+      io.rename("site/Tender/Bids", "site/Level 2/Bids")
+      io.remove("site/Tender")
+      command = "undo site monday {first_code()}"
+      expect run_command("{command} --dry-run") == CommandResult {
+        stdout: "would make the folder \"Tender\"\nwould move \"Level 2/Bids\" -> \"Tender/Bids\"\n",
+        stderr: acl_warning("Tender"),
+      }
+
+      expect run_command(command) == CommandResult {
+        stdout: "made the folder \"Tender\"\nmoved \"Level 2/Bids\" -> \"Tender/Bids\"\n",
+        stderr: acl_warning("Tender"),
+      }
+
+      expect run_command(command).stderr == ""
+    },
+  )
+}
