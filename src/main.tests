@@ -1431,3 +1431,25 @@ test "a folder that's made again comes with a warning, even in a dry run" with s
     },
   )
 }
+
+test "an undo warns of just the folders that it has made, wherever it stops" with scenarios {
+  with_issued(
+    () => save_in("site/Tender", ["bid.pdf=bidding"]),
+    () => {
+      io.rename("site/Level 3/Photos/p.jpg", "site/p.jpg")
+      io.rename("site/Tender/bid.pdf", "site/bid.pdf")
+      top = io.Folder.open_to_edit("site")
+      deleted = ["Level 3", "Level 3/Photos", "Tender"][each(0..=3)..]
+      for path in reverse deleted { top.remove_tree(path) }
+      io.make_folders("aside")
+      command = undo_aside()
+
+      changes_made = each(0..=40)
+      main_host().edit_disk(disk => { disk.failing_changes = [changes_made] })
+      result = run_command(command)
+      if changes_made == 40 { expect result.exit_code == 0 }  // So no change was left out.
+      expect result.stderr.cut_text("undrag: stopped").0
+        == deleted.filter(path => top.exists(path)).map(path => acl_warning(path)).join("")
+    },
+  )
+}
