@@ -118,6 +118,8 @@ Undoing
 - An undo stops with exit code 1 if it finds another folder under that name, and leaves its rights
   and contents alone. One that was there already is only cleared if it's empty, and belongs to this
   user or to the owner of the folder that's being made.
+- Each folder that an undo makes again in the tree, or that a dry run would, gets a warning that its
+  ACL may differ, whether or not it had one. That changes neither the steps nor the exit code.
 - A drag can't go back if its old folder is now inside it, or is gone and something else has its
   name, unless another approved drag clears the way. If an approved entry has that name itself, it
   first steps aside to a spare one.

@@ -16,6 +16,8 @@ pub type Worksite {
   folders: Set<Identity>,         // those that were scanned or made, and that no step has removed
   renamed: Set<Int> = Set(),      // the inodes that the steps so far have renamed
   made_aside: Set<Text> = Set(),  // the folders that they have needed in `aside`
+  // The latest folder to get its name, even if its step then failed.
+  pub readonly last_made: Spot? = none,
 }
 
 pub fn Worksite.new(top: io.Folder, now: Tree, aside: read io.Folder? = none) -> Worksite {
@@ -30,9 +32,9 @@ pub fn Worksite.new(top: io.Folder, now: Tree, aside: read io.Folder? = none) ->
 pub fn Worksite.apply(edit self, step: Step) {
   match step {
     :move(entry, from, to) => @move(entry, from, to)
-    :make_folder(at, _, access) => @top.with_parent(at.path(), (parent, name) => {
+    :make_folder(at, _, access) => @top.with_parent(at.path(), (parent, _) => {
       @check_folder(parent, at.folder)
-      @make_folder(parent, name, access)
+      @make_folder(parent, at, access)
     })
     :remove_folder(entry, at, _) => @top.with_parent(at.path(), (parent, name) => {
       @check_entry(parent, name, entry)
@@ -133,19 +135,20 @@ const unfinished = ".undrag-unfinished"
 
 // The folder only gets its name once it has its rights. If a run stopped between the two, the next
 // would take it for someone's recreation, and leave it as it was.
-fn Worksite.make_folder(edit self, parent: io.Folder, name: Str, access: Access) {
+fn Worksite.make_folder(edit self, parent: io.Folder, at: Spot, access: Access) {
   (made, identity) = @make_unfinished(parent, access)
   set_access(made, access)
   made.sync_tree()
 
   // A rename goes by name, so only the check after it can tell which folder it moved.
   if not holds(parent, unfinished, identity) { fail parent.error(unfinished, :changed) }
-  parent.rename_new(unfinished, name, durable: false) catch e {
+  parent.rename_new(unfinished, at.name, durable: false) catch e {
     if holds(parent, unfinished, identity) { _ = parent.remove_folder_if_empty(unfinished) }
     fail e
   }
 
-  if not holds(parent, name, identity) { fail parent.error(name, :changed) }
+  if not holds(parent, at.name, identity) { fail parent.error(at.name, :changed) }
+  @last_made = at
   @identities.push(identity)
   @folders.add(identity)
   parent.sync()

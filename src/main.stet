@@ -166,6 +166,13 @@ fn undo(tree: Path, file: Path, codes: [Text], is_dry_run: Bool, aside_path: Pat
       and Worksite.apply.calls.size == planned.steps.size
   }
 
+  // It has warned of each folder that its plan makes, and so has a dry run.
+  claim if succeeds and result == 0 {
+    last Plan.setting_aside returned planned and every step in planned.steps {
+      if step is :make_folder(spot, _, _) { warn(report.of_remade_folder(spot)) called }
+    }
+  }
+
   // With --set-aside, it has also printed that plan's summary.
   claim if succeeds and result == 0 and aside_path is not none {
     last Plan.setting_aside returned planned
@@ -212,15 +219,23 @@ fn undo(tree: Path, file: Path, codes: [Text], is_dry_run: Bool, aside_path: Pat
   var worksite = Worksite(top, compared.now, aside_folder)
   for at, step in undoing.steps {
     invariant is_dry_run or Worksite.apply.calls.size == at
+    invariant every done in undoing.steps[..at] {
+      if done is :make_folder(spot, _, _) { warn(report.of_remade_folder(spot)) called }
+    }
 
     if not is_dry_run {
       worksite.apply(step) catch e {
+        if step is :make_folder(spot, _, _) and worksite.last_made == spot {
+          warn(report.of_remade_folder(spot))
+        }
+
         warn("stopped before finishing: {e}")
         return 1
       }
     }
 
     Console.print(report.of_step(step, is_done: not is_dry_run))
+    if step is :make_folder(spot, _, _) { warn(report.of_remade_folder(spot)) }
     if report.of_changed_rights(compared.now, step) is some(warning) { warn(warning) }
   }
 

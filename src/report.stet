@@ -2,7 +2,7 @@
 import printf
 import system
 import ./comparison { Comparison }
-import ./draft { Step }
+import ./draft { Spot, Step }
 import ./drags { Drag }
 import ./duplicates { State, Uncompared }
 import ./plan { Blocked, Clash, Plan }
@@ -185,6 +185,11 @@ pub fn of_changed_rights(now: Tree, step: Step) -> Text? {
   after = (try now.entries.get(successor)).access
   if before.mode == after.mode and before.group == after.group { return none }
   "{quoted(now.path(successor))} has {rights(after)}, but {quoted(now.path(entry))} had {rights(before)}"
+}
+
+// An inventory doesn't record ACLs, and a new folder inherits its parent's default one.
+pub fn of_remade_folder(at: Spot) -> Text {
+  "{quoted(at.path())}: check who may open it, since its ACL may differ from before"
 }
 
 fn rights(access: Access) -> Text { "mode {access.mode.to_radix(8, 3)} and group {access.group}" }
