@@ -1453,3 +1453,29 @@ test "an undo warns of just the folders that it has made, wherever it stops" wit
     },
   )
 }
+
+test "a file isn't set aside for a twin that was dragged there from another floor" with scenarios {
+  with_issued(
+    () => save_in("site", ["Level 2/spec.pdf=the spec", "Level 3/spec.pdf=the spec"]),
+    () => {
+      drag_floor()
+      io.make_folders("site/Level 3")
+      io.rename("site/Level 2/spec.pdf", "site/Level 3/spec.pdf")
+      io.make_folders("aside")
+
+      is_in_turn = each(true, false)
+      if is_in_turn {
+        expect run_command(undo_aside(`folder "Level 3"`)).stdout.lines().last_items(2) == [
+          "0 duplicates, 1 clash to settle.",
+          `  "Level 3/spec (put back).pdf" (unchanged) beside "Level 3/spec.pdf"`,
+        ]
+      }
+
+      expect run_command(undo_aside()).exit_code == 0 and io.list_names("aside") == []
+      expect site_files().filter(file => file.contains("spec")) == [
+        "Level 2/spec.pdf=the spec",
+        "Level 3/spec{if is_in_turn { " (put back)" } else { "" }}.pdf=the spec",
+      ]
+    },
+  )
+}
