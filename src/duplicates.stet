@@ -40,6 +40,15 @@ pub fn find(top: io.Folder, compared: Comparison, approved: [Move], clashes: [Cl
     }
   }
 
+  // Each rival is at home, or is going there in this undo, so that no later one takes it away.
+  claim if succeeds {
+    every duplicate in result.duplicates {
+      every move in compared.moves() {
+        duplicate.clash.rival != move.entry or outcome.is_approved(approved, move.entry)
+      }
+    }
+  }
+
   // No rival is set aside, so two files can't both leave because of each other.
   claim if succeeds {
     every duplicate in result.duplicates {

@@ -182,8 +182,33 @@ def generated_history(seed):
     return len(duplicates)
 
 
+def undos_in_turn(seed):
+    """Whatever their order, each folder ends up with its drawings, if only under spare names."""
+    rng = random.Random(seed)
+    with inventoried(f"in turn {seed}"):
+        before = set(files_in("site"))
+        for _ in range(8):
+            entries = sorted(Path("site").rglob("*"))
+            entry = rng.choice(entries)
+            target = rng.choice([path for path in entries if path.is_dir()]) / entry.name
+            if not target.exists() and entry not in target.parents:
+                entry.rename(target)
+                if target.is_dir():
+                    entry.mkdir()
+
+        # A drag may be refused until another has been undone.
+        for _ in range(50):
+            waiting = codes()
+            if not waiting:
+                break
+            start_undo([rng.choice(waiting)]).communicate(timeout=40)
+        assert {re.sub(r" \(put back[ \d]*\)", "", path) for path in files_in("site")} == before, seed
+
+
 large_files()
 open_files()
 late_changes()
 hard_links()
 assert sum(generated_history(number) for number in range(60)) > 30
+for number in range(100):
+    undos_in_turn(number)
