@@ -30,6 +30,7 @@
 14. An open file never changes a drag's code, its verdict or its place in the list.
 15. An undo never changes the owner, group or mode of anyone's existing folder or file.
 16. No folder is reported as dragged to a copy that holds less of it than its old place.
+17. No file is set aside in favor of one that's itself astray.
 
 ## Other rules
 Inventories
@@ -142,8 +143,9 @@ Setting aside (only with --set-aside FOLDER)
 - A clash is an entry that the undo would leave under a spare name, and its rival is the entry that
   ends up with its name. If both are regular files with the same bytes, whatever their times, the
   returning one is a duplicate, and is renamed into FOLDER. The rival isn't touched.
-- A file in an unapproved drag of its own gets its spare name all the same. So, with a warning, does
-  one that's open for writing, where Linux can tell, or if it or its rival may not be read.
+- A file gets its spare name all the same, and is in the summary, if it or its rival is in an
+  unapproved drag of its own. So, with a warning, does one that's open for writing, where Linux can
+  tell, or if it or its rival may not be read.
 - A duplicate that's also a rival stays in the tree, and both clashes are in the summary. That
   happens when its spare name, such as "a (put back).pdf", is the one that another entry returns to.
 - Only pairs of equal size are opened, and memory doesn't grow with a file's size.

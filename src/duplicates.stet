@@ -65,6 +65,7 @@ pub fn find(top: io.Folder, compared: Comparison, approved: [Move], clashes: [Cl
   var findings = Findings {}
   for clash in clashes {
     if unapproved.has(clash.entry) or rivals.has(clash.entry) { continue }
+    if clash.rival is some(rival) and unapproved.has(rival) { continue }
     found = examine(top, compared.now, clash) catch Hindrance(hindrance) {
       findings.uncompared.push(Uncompared { entry: clash.entry, hindrance })
       continue
