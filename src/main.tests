@@ -2,6 +2,7 @@
 import file_details
 import io
 import sim
+import tasks
 import server/scenarios {
   CommandResult, check_all_or_nothing, check_concurrent, main_host, read_file, run_command,
   write_file,
@@ -1476,6 +1477,54 @@ test "a file isn't set aside for a twin that was dragged there from another floo
         "Level 2/spec.pdf=the spec",
         "Level 3/spec{if is_in_turn { " (put back)" } else { "" }}.pdf=the spec",
       ]
+    },
+  )
+}
+
+fn link_floors() {
+  file_details.make_symlink("d.pdf", "site/Level 2/latest.pdf")
+  file_details.make_symlink("a.pdf", "site/Level 3/latest.pdf")
+}
+
+test "links that are replaced where they stand aren't drags" with scenarios {
+  with_issued(
+    () => link_floors(),
+    () => {
+      _ = tasks.sleep(1s)
+      first = file_details.metadata("site/Level 2/latest.pdf", follow: false)?.inode
+      for floor in 2..=3 {
+        file_details.make_symlink("e.pdf", "site/Level {floor}/new")
+        io.rename("site/Level {floor}/new", "site/Level {floor}/latest.pdf")
+      }
+
+      expect file_details.metadata("site/Level 3/latest.pdf", follow: false)?.inode == first
+      expect run_command("report site monday")
+        == CommandResult { stdout: "No drags since the inventory.\n" }
+    },
+  )
+}
+
+test "a dragged link goes back, but not a newer one that has its place and inode number"
+    with scenarios {
+  with_issued(
+    () => link_floors(),
+    () => {
+      astray: Path = "site/Level 3/Photos/latest.pdf"
+      io.rename("site/Level 3/latest.pdf", astray)
+      expect routes() == [`file "Level 3/latest.pdf" -> "Level 3/Photos/latest.pdf"`]
+      command = "undo site monday {first_code()}"
+
+      is_replaced = each(false, true)
+      if is_replaced {
+        _ = tasks.sleep(1s)
+        inode = file_details.metadata(astray, follow: false)?.inode
+        io.remove(astray)
+        file_details.make_symlink("p.jpg", astray)
+        expect file_details.metadata(astray, follow: false)?.inode == inode
+      }
+
+      expect run_command(command).exit_code == Int(is_replaced)
+      expect io.list_names("site/Level 3").has("latest.pdf") != is_replaced
     },
   )
 }
