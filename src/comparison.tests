@@ -1,6 +1,6 @@
 import random
 import ./histories { Change, History, Means, crowded, site_after }
-import ./sites { Site, building, moves_between, name_of }
+import ./sites { Item, Site, building, moves_between, name_of }
 import ./witness { Witness }
 
 test "a folder that moved whole is one move, whatever was done in it since" {
@@ -163,4 +163,42 @@ test "a history of drags has the same moves on a disk without birth times" (pick
   }
 
   expect moves_between(Site { ..crowded(), has_birth_times: false }, site) == expected
+}
+
+test "replacing links where they stand changes no move, whichever inode numbers they get" (
+  picks: List<(u8, u8)>,
+  shift: u8,
+  keeps_time: Bool,
+) {
+  var yesterday = crowded()
+  var today = site_after(picks.map(((entry, folder)) => Change.drag(entry, folder, :rename)))
+  for _, edit item in yesterday.items { item.is_special = not item.is_folder }
+  for _, edit item in today.items { item.is_special = not item.is_folder }
+  expected = moves_between(yesterday, today)
+
+  standing = today.paths().filter(
+    path => today.item(path).is_special and not expected.any(move => move.ends_with("> {path}"))
+  )
+  removed = standing.map(path => copy today.item(path))
+  for at, path in standing {
+    earlier = removed[(at + Int(shift)) % removed.size]
+    today.item(path) = if keeps_time {
+      Item { ..earlier, size: 100 }
+    } else {
+      Item { ..earlier, modified: 100 }
+    }
+  }
+
+  expect moves_between(yesterday, today) == expected
+}
+
+test "a dragged pipe is still found once it has been written to" {
+  var before = building()
+  before.add("Level 1/pipe")
+  before.item("Level 1/pipe").is_special = true
+  before.item("Level 1/pipe").size = 0
+  var site = copy before
+  site.move("Level 1/pipe", "Archive/pipe")
+  site.item("Archive/pipe").modified += 100
+  expect moves_between(before, site) == ["Level 1/pipe > Archive/pipe"]
 }

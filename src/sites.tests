@@ -4,8 +4,9 @@ import system { FileTime }
 import ./comparison { Comparison }
 import ./tree { Access, Entry, Identity, Tree }
 
-// `serial` says which entry this really is. A copy keeps it, and the program never sees it.
-pub data Item { serial: Int, inode: Int, born: Int?, is_folder: Bool, size: Int, modified: Int }
+// `serial` says which entry this really is. A copy keeps it, and the program never sees it. A special
+// entry is a symbolic link or a pipe.
+pub data Item { serial: Int, inode: Int, born: Int?, is_folder: Bool, size: Int, modified: Int, is_special: Bool = false }
 pub data Site { items: Map<Text, Item> = Map(), clock: Int = 0, has_birth_times: Bool = true }
 
 // A path that ends in a slash is a folder.
@@ -111,10 +112,10 @@ pub fn Site.tree(self) -> Tree {
     Entry {
       parent: paths.find_where(other => other == folder_of(path)) else panic("no parent"),
       name: name_of(path),
-      kind: if item.is_folder { :folder } else { :file },
+      kind: if item.is_folder { :folder } else if item.is_special { :other } else { :file },
       identity: Identity {
         inode: item.inode,
-        born: if @has_birth_times { item.born } else { none },
+        born: if @has_birth_times and not item.is_special { item.born } else { none },
       },
       size: item.size,
       modified: FileTime.from_seconds(item.modified),
