@@ -58,6 +58,8 @@ Reports
 - Where a birth time is missing, as it is for an entry that this user may not open, an inode number
   only counts if the entry has its old size and time, an unchanged entry of its own, or its old name
   at a new path.
+- A symbolic link never has a birth time, and its inode number only counts if it has its old size
+  and modification time. One that's replaced where it stood isn't a drag.
 - A file with its old name and inode number, in its very folder, is taken for the inventoried one
   without being opened, and so are its other hard links. In a recreated folder, as after a merge, it
   needs its old size and time too.

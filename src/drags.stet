@@ -3,6 +3,7 @@ import codec
 import sha256
 import ./comparison { Comparison, Move }
 import ./names
+import ./pairs
 import ./tree { Entry, Kind, Tree }
 
 // One gesture: a folder, or all the files that went from one folder to one other.
@@ -118,9 +119,10 @@ pub fn recall(take compared: Comparison, codes: [Text], sets_aside: Bool = false
   for (original, sighting) in sought {
     // Two namesakes may share a code's second half by chance, and then neither is chosen.
     some([entry]) = seen.get(sighting) else continue
-    is_second_link = compared.survives[original]
-      and compared.now.entries[entry].identity == compared.was.entries[original].identity
-    if not is_second_link { known.push(Move { original, entry }) }
+    (before, after) = (compared.was.entries[original], compared.now.entries[entry])
+    is_second_link = compared.survives[original] and after.identity == before.identity
+    if is_second_link or pairs.is_newer_symlink(before, after) { continue }
+    known.push(Move { original, entry })
   }
 
   // A file that was approved under a backup's name still goes back once it has been recreated.

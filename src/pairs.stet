@@ -88,6 +88,7 @@ fn Pairs.add_unmoved_links(edit self, was: Tree, now: Tree) {
 
 fn is_same_object(was: Tree, original: Size, now: Tree, entry: Size) -> Bool {
   if was.entries[original].kind != now.entries[entry].kind { return false }
+  if is_newer_symlink(was.entries[original], now.entries[entry]) { return false }
   (before, after) = (was.entries[original].identity, now.entries[entry].identity)
   if before.born is not none and after.born is not none { return before == after }
   before.inode == after.inode and is_corroborated(was, original, now, entry)
@@ -103,6 +104,13 @@ fn is_corroborated(was: Tree, original: Size, now: Tree, entry: Size) -> Bool {
 
   // At its old path a name shows nothing, since a recreation would have it too.
   was.entries[original].name == now.entries[entry].name and was.path(original) != now.path(entry)
+}
+
+// A symbolic link can't be edited, so one that differs has only been given the old inode number.
+pub fn is_newer_symlink(before: Entry, after: Entry) -> Bool {
+  (before.is_symlink() or after.is_symlink())
+    and before.identity.inode == after.identity.inode
+    and not is_untouched(before, after)
 }
 
 pub fn is_untouched(before: Entry, after: Entry) -> Bool {

@@ -4,9 +4,18 @@ import system { FileTime }
 import ./comparison { Comparison }
 import ./tree { Access, Entry, Identity, Tree }
 
-// `serial` says which entry this really is. A copy keeps it, and the program never sees it. A special
-// entry is a symbolic link or a pipe.
-pub data Item { serial: Int, inode: Int, born: Int?, is_folder: Bool, size: Int, modified: Int, is_special: Bool = false }
+// `serial` says which entry this really is. A copy keeps it, and the program never sees it. A
+// special entry is a symbolic link or a pipe.
+pub data Item {
+  serial: Int,
+  inode: Int,
+  born: Int?,
+  is_folder: Bool,
+  size: Int,
+  modified: Int,
+  is_special: Bool = false,
+}
+
 pub data Site { items: Map<Text, Item> = Map(), clock: Int = 0, has_birth_times: Bool = true }
 
 // A path that ends in a slash is a folder.

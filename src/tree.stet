@@ -30,6 +30,9 @@ pub data Entry {
   is_unread: Bool = false,  // True of a folder whose entries couldn't all be read.
 }
 
+// A symbolic link's size is that of its target's path, while pipes, sockets and devices have none.
+pub fn Entry.is_symlink(self) -> Bool { @kind is :other and @size > 0 }
+
 // A folder comes before its entries, and each list of children is sorted by name.
 pub type Tree { pub readonly entries: List<Entry>, pub readonly children: List<List<Size>> }
   claim @entries.size > 0
