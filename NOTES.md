@@ -75,8 +75,7 @@ Reports
   it has all of those files' paths, whatever their sizes. None of this applies to a folder that's
   known by its inode, or that had no files.
 - A folder holds a file if it has the very file anywhere, or has one at that file's path that isn't
-  known by its inode to be another. One of another size counts half. While the very file is in the
-  old place, a copy of it counts for nothing.
+  known by its inode to be another. One of another size counts half.
 - A lone file with a new inode is recognized only by a unique name, size and modification time, and
   only if its old name is free. So one that was dragged alone, and then saved by an editor that
   replaces files and keeps no backup, counts as one gone and one new.

@@ -167,17 +167,25 @@ test "a copy needs more of a folder than its old place has, and most of what's m
   expect moves_between(tower(), site).has("Tower/Floor > Issued/Floor") == is_dragged
 }
 
-test "a merged floor holds its own files under any name, and a copy of those counts for nothing" {
+test "a merged floor holds its own files under any name, and at any depth" {
   var site = tower()
   site.create("Tower/Floor", is_folder: true)
-  site.add_floor("Issued/Floor", [:intact, :intact, :intact])
+  site.add_floor("Issued/Floor", [:intact, :intact, :edited])
   site.add("Tower/Floor/a.pdf")
-  if each(false, true) {
-    site.move("Tower/Floor/b.pdf", "Tower/Floor/{each("b (put back).pdf", "Photos/b.pdf")}")
-    site.move("Tower/Floor/Photos", "Tower/Floor/Pictures")
-  }
-
+  site.move("Tower/Floor/b.pdf", "Tower/Floor/{each("b (put back).pdf", "Photos/b.pdf")}")
+  site.move("Tower/Floor/Photos", "Tower/Floor/Pictures")
   expect not moves_between(tower(), site).any(move => move.contains("Issued"))
+}
+
+test "a copy is found though the files that were restored have their old inode numbers" {
+  var site = tower()
+  site.move("Tower/Floor", "Yard/Floor")
+  site.replace_with_copy("Yard/Floor", keeps_times: true)
+  site.add("Tower/Floor/")
+
+  // They have their old times too, so a scan takes their birth times from the inventory.
+  for path in ["Tower/Floor/a.pdf", "Tower/Floor/b.pdf"] { site.items[path] = tower().item(path) }
+  expect moves_between(tower(), site) == ["Tower/Floor > Yard/Floor"]
 }
 
 test "a floor that was moved a file at a time into its own recreation is one move" {

@@ -23,16 +23,12 @@ pub fn OldPlaces.outweigh(self, original: Size, away: Size) -> Bool {
     has_files = true
     if in_home is none { has_every_path = false }
 
-    // The very file counts under any name, and while it's at home, no copy of it counts.
+    // The very file counts wherever it is in a folder, and under any name.
     itself: Size? = if @survives[inner] { @pairs.current[inner] } else { none }
     holder = @holder(itself, home, away)
-    if holder == home {
-      copy_lead -= max(@halves(inner, itself), @halves(inner, in_home))
-    } else if holder == away {
-      copy_lead += max(@halves(inner, itself), @halves(inner, in_copy)) - @halves(inner, in_home)
-    } else {
-      copy_lead += @halves(inner, in_copy) - @halves(inner, in_home)
-    }
+    worth = @halves(inner, itself)
+    copy_lead += max(@halves(inner, in_copy), if holder == away { worth } else { 0 })
+    copy_lead -= max(@halves(inner, in_home), if holder == home { worth } else { 0 })
   }
 
   has_files and (copy_lead <= 0 or (has_every_path and not @is_very_folder(parent)))

@@ -117,21 +117,14 @@ fn Witness.loses_to_old_place(self, path: Str, old_path: Str) -> Bool {
     files.all(file => @today.items.get("{home}{file[old_path.size..]}")?.is_folder == false)
   if has_every_path and @has_lost_its_inode(folder_of(old_path)) { return true }
 
-  var lead = 0
-  for file in files {
-    (at_home, is_itself) = @share_of(file, home, file[old_path.size..], path)
-    lead -= at_home
-    if not is_itself { lead += @share_of(file, path, file[old_path.size..], home).0 }
-  }
-
-  lead <= 0
+  files.sum(file => @share_of(file, path, file[old_path.size..], home))
+    <= files.sum(file => @share_of(file, home, file[old_path.size..], path))
 }
 
-// Returns how many halves of yesterday's file a folder holds, and whether it has the file itself.
-// If `other` is inside the folder, it's left out.
-fn Witness.share_of(self, file: Str, folder: Str, way_down: Str, other: Str) -> (Int, Bool) {
+// Returns how many halves of yesterday's file a folder holds, leaving out `other` if that's inside.
+fn Witness.share_of(self, file: Str, folder: Str, way_down: Str, other: Str) -> Int {
   before = @yesterday.item(file)
-  var halves = 0, has_itself = false
+  var halves = 0
   for path, item in @today.items {
     if item.is_folder or not is_within(path, folder) { continue }
     is_itself =
@@ -141,11 +134,9 @@ fn Witness.share_of(self, file: Str, folder: Str, way_down: Str, other: Str) -> 
     if is_itself or is_namesake {
       halves = max(halves, if item.size == before.size { 2 } else { 1 })
     }
-
-    has_itself = has_itself or is_itself
   }
 
-  (halves, has_itself)
+  halves
 }
 
 fn Witness.are_namesakes(self, path: Str, old_path: Str) -> Bool {
