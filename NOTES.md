@@ -6,6 +6,12 @@
   /proc/locks, and leaves it shut if it has a write lease. A lease that's taken in between, or from
   outside the report's container, is asked for, though never waited for. Ruling that out would mean
   no warning for most files of a dragged folder.
+- Should a merged floor that has all of its paths always win over a copy? It only does if its parent
+  isn't the very one inventoried. So once one of its drawings is edited, a complete issued copy holds
+  more, and is reported as a drag. Ruling that out would hide a floor that was dragged by copying
+  and then wholly redrawn.
+- Does an undo have to make folders on NFS with root_squash, or on a disk that ignores a new
+  folder's mode? Its own folder looks like someone else's there, so it stops, to keep rule 15.
 
 ## Rules that must always hold
 1. Undoing a drag never overwrites or deletes anyone's file, even if it's cut short.

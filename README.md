@@ -61,6 +61,29 @@ Tender stays in the archive.
 If an undo is cut short, run it again, with codes from a new report if it asks for them.
 Then take a last report, since the first run may have changed what a copy is recognized by.
 
+## Folders that are made again
+
+If the folder that an entry left has been deleted, an undo makes it again, with its old owner, group
+and mode where it may set them. An inventory has no ACLs, so the folder loses any that it had, and
+inherits its parent's default one. Each gets this warning on standard error, even in a dry run:
+
+    undrag: "Tender": check who may open it, since its ACL may differ from before
+
+Until it has its rights, the folder is called .undrag-unfinished. If someone renames another folder
+onto it, the undo stops with exit code 1, and leaves that one's rights and contents alone. It stays
+under that name, or under the final one if it came in the last instant. These can't be told apart:
+- An empty folder that's swapped in before the undo opens its own, if it's so new that the undo's
+  scan didn't see it, and no older than its parent's last change (where the disk keeps birth times).
+  It's given the rights if it belongs to the user who runs the undo, and is closed to everyone else.
+  It's used as it is if it has exactly those rights already.
+- An empty .undrag-unfinished that's there already, and belongs to that user or to the deleted
+  folder's owner. It's removed as an earlier run's. So is any empty folder that takes the name in
+  the instant before a removal.
+
+Some disks give a new folder another owner or a wider mode, as NFS with root_squash does. Unless
+those are the rights that it needs, the undo stops there too. Remove .undrag-unfinished, make the
+folder by hand, and run the undo again.
+
 ## Drawings that are open
 
 An editor's next save can fail if its file is moved. So a drag's section ends with those of its
@@ -99,10 +122,10 @@ The word says whether the returning entry is a `folder`, is `new` since the inve
 `unchanged` or `edited`, going by its size and modification time. FOLDER has to exist, on the tree's
 file system and mount, and can't be the tree, inside it or above it. Nothing in it is replaced.
 
-A file stays in the tree if it's in a drag of its own that you didn't approve. So does one that's
-open for writing, or a pair that you may not read, with a warning. Linux only tells of a writer on a
-local disk, and only to root or the file's owner. A duplicate also stays if its spare name is the
-name that another entry returns to.
+A file stays in the tree if it, or the one that has its name, is in a drag of its own that you
+didn't approve. So does one that's open for writing, or a pair that you may not read, with a
+warning. Linux only tells of a writer on a local disk, and only to root or the file's owner. A
+duplicate also stays if its spare name is the name that another entry returns to.
 
 An entry keeps its spare name if only the undo's last renames free its own, which can happen to one
 that was already called "x (put back)". The summary then lists it beside a path that nothing has.
@@ -114,6 +137,16 @@ copying and deleting is recognized by names and sizes, and the report says so. A
 in memory, and then made by renames that refuse to replace anything. No link is followed. Only
 --set-aside reads what's in a file: each pair of equal size before the first step, and a duplicate
 and its rival again just before the move. NOTES.md has the finer rules.
+
+A copy is only taken for a folder if it holds more of that folder's files than the folder in the old
+place does, with a file of another size counting half. If the parent isn't the very one inventoried,
+as in a restored tree, the old place also wins just by having all of their paths. This can hide a
+drag by copying: once the floor has been restored, the report says "No drags", and work in the stray
+copy only counts as new. Under the very parent, a complete issued copy still wins over a merged or
+restored floor in which a drawing has been edited.
+
+A symbolic link has no birth time here, so its inode number only counts along with its old size and
+modification time. A new link that gets all three from another is still taken for that one.
 
 Some editors save by renaming plan.dwg to plan.bak, plan.dwg.bak or plan.dwg~, and writing a new
 plan.dwg. The new file is then the one that goes back, and the backup stays where it is. A second
@@ -146,6 +179,8 @@ Proved, or checked by the compiler, about your files:
   inventory), rename to a free name, make a folder, set an owner or a mode, and remove an empty
   folder. This trusts Linux to refuse a taken name. NFS can't do that in one step, so run undrag on
   the file server.
+- An owner, a group or a mode is only set on an open folder that was found to belong to the user who
+  runs the undo, and to be closed to everyone else. That it's also new and empty is only tested.
 - A report and a dry run change nothing.
 - A tree that's judged to be another one gets no list of drags, and an undo changes nothing in it.
   Judging that is only tested.
@@ -177,11 +212,13 @@ Proved about an undo:
   finish planning.
 - It takes its plan's steps in order, each once, and stops at the first that fails. If it succeeds,
   and isn't a dry run, it has taken them all.
+- If it succeeds, even as a dry run, it has warned of each folder that its plan makes. The warning's
+  words, and that it reaches standard error, are only tested.
 
 Proved about --set-aside, where a returning entry's rival is the one that has its name:
 - All that it changes in a plan is to set aside returning files that were found to be duplicates.
-  None of those is another clash's rival, or was itself dragged without your approval. One may still
-  be inside a dragged folder that you didn't approve.
+  None of those is another clash's rival, and neither it nor its rival is in a drag of its own that
+  you didn't approve. They may still be inside a dragged folder that you didn't approve.
 - Each clash in the plan is set aside, or has a line in the summary that a successful run prints.
   That the plan lists every clash with the right rival, and what a line says, are only tested.
 - Two files compare as the same just if they have the same bytes, unless they change meanwhile. A
@@ -197,7 +234,9 @@ Checked on every undo:
 
 Tested on generated histories of drags, by renaming or by copying, mixed with other work:
 - The moves and drags are those that the history made. Where an entry has a new inode, the program's
-  guess has to be one that the history supports, and a whole copy with no rival has to be found.
+  guess has to be one that the history supports. A copy has to win over its old place, and a whole
+  one that does, and has no rival, has to be found.
+- Replacing symbolic links where they stand changes no move, whichever inode numbers they get.
 - Undoing every drag brings back the latest revision of a file that was saved beside its backup, and
   keeps both.
 - A refusal names an obstacle that's really there, and that the other approved drags don't take
@@ -208,11 +247,13 @@ Tested on generated histories of drags, by renaming or by copying, mixed with ot
 - An undo of one entry that's cut short is finished by the same code, though a spare name may stay.
   That leaves out a first run that changed which other folders are taken for copies.
 
-Without birth times, the generated histories only have drags by renaming, and reuse no inode number.
-The rest is tested there on examples. An undo is also tested against kills, power cuts, disk errors,
-a second undo, and files and folders that are made meanwhile. That a report or an undo leaves the
-leases of files that stayed alone is tested on a real disk, with generated drags by renaming.
+Without birth times, the generated histories only have drags by renaming, and only links reuse inode
+numbers. The rest is tested there on examples. An undo is also tested against kills, power cuts, disk
+errors, a second undo, files and folders that are made meanwhile, and a folder that's swapped for
+its unfinished one before each file operation. That a report or an undo leaves the leases of files
+that stayed alone is tested on a real disk, with generated drags by renaming.
 
 Setting aside is tested on generated histories, in memory and on a real disk, to leave the tree that
 a plain undo does, less the duplicates. It's also tested against kills, power cuts, disk errors, and
-an edit of either file before each file operation.
+an edit of either file before each file operation. Undoing drags one at a time, in any order, is
+tested to leave each folder with its files.
