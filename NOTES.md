@@ -1,11 +1,6 @@
 # Notes
 
 ## Open questions
-- May a report break a lease that it couldn't see coming? Asking Linux whether a file has a writer
-  means opening it, even one that stayed in its folder, so a report first looks the file up in
-  /proc/locks, and leaves it shut if it has a write lease. A lease that's taken in between, or from
-  outside the report's container, is asked for, though never waited for. Ruling that out would mean
-  no warning for most files of a dragged folder.
 - Should a merged floor that has all of its paths always win over a copy? It only does if its parent
   isn't the very one inventoried. So once one of its drawings is edited, a complete issued copy holds
   more, and is reported as a drag. Ruling that out would hide a floor that was dragged by copying
@@ -25,8 +20,9 @@
 7. When I approve a drawing that was saved anew beside its backup, the saved one goes back, and
    neither is lost.
 8. A refusal changes nothing.
-9. A file that stayed in its folder never holds up a report or an undo. The one exception is a clash
-   and its rival of equal size, which --set-aside opens, even in a dry run.
+9. The very file that was inventoried never holds up a report or an undo, if it stayed in its folder
+   under its old name. The one exception is a clash and its rival of equal size, which --set-aside
+   opens, even in a dry run.
 10. A file leaves the tree only if one with the very same bytes stays in it, under the name that it
     was returning to.
 11. Setting aside never overwrites or deletes anything, in the tree or in the set-aside folder, even
@@ -101,9 +97,12 @@ Open files
   The paths are in byte order, and without --all the first five are followed by a count of the rest.
 - A file that can't be checked, or has gone or been replaced since the scan, gets no line and no
   warning, and doesn't change the exit code.
-- Rule 9 outranks the warning. A file with a write lease isn't opened for it, and only gets a line
-  if /proc shows that the holder has it open for writing. If /proc/locks can't be read, no file is
-  checked.
+- Rule 9 outranks the warning. A file whose write lease /proc/locks shows isn't opened for it, and
+  only gets a line if /proc shows that the holder has it open for writing. If /proc/locks can't be
+  read, no file is checked.
+- The check for writers may break a lease that /proc/locks didn't show, but never waits for it. That
+  can be one that was just taken, one from outside the report's container, or an old one that was
+  missed while other locks came and went.
 - An undo still moves an open file, and says nothing of it, unless it's a clash for --set-aside.
 
 Undoing

@@ -104,7 +104,8 @@ No such line doesn't mean that nobody is at work. These get no line, and no warn
 To check a file, a report opens it and takes a read lease for an instant, which makes a writer wait
 that long, or refuses one that won't wait. It leaves a file shut if /proc/locks shows a write lease.
 Careful: a lease that was taken in the last moment, or from outside the report's container, isn't
-seen there. The check then breaks it, though it doesn't wait.
+seen there, and an old one can be missed too while other locks come and go. The check then breaks
+it, though it never waits, and the file gets no line.
 
 ## Setting duplicates aside
 
@@ -154,11 +155,13 @@ save that deletes the backup hides the drag. A backup that was left behind may b
 its drawing is later renamed, moved or deleted.
 
 A birth time is read by opening the file, which breaks a write lease, such as Samba's, and waits for
-its holder. A report, a dry run or an undo never does that to a file that's still in its inventoried
-folder under its name, edited or not, wherever that folder has gone. Such a file is only opened by
-a report's check for writers, as above, and as one of a pair that --set-aside compares, even in a
-dry run. That pair and other files may be waited for, and so may any file during an inventory. Linux
-itself recalls an NFS delegation when a merge renames its file.
+its holder. A report, a dry run or an undo never does that to the very file that was inventoried,
+edited in place or not, if it has its old name in its very folder, wherever that has gone. Such a
+file is only opened by a report's check for writers, as above, and as one of a pair that --set-aside
+compares, even in a dry run. That pair and other files may be waited for, 45 seconds each by
+default. Those include a file that an editor replaced when it saved, one that was only renamed, an
+edited one that a merge has put back, and any file during an inventory. Linux itself recalls an NFS
+delegation when a merge renames its file.
 
 Careful: a scan enters other disks and snapshots inside the tree. Their inode numbers can repeat the
 tree's, which may hide a drag or get the inventory refused.
