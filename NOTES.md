@@ -44,14 +44,18 @@ Inventories
   its old path counts as recognized, whatever its size, so another site that was made from the same
   template of files isn't refused. Without a birth time, the top is known by its inode number alone.
 - A scan enters other disks and snapshots inside the tree.
+- A scan isn't a snapshot. What's dragged during one may be left out or recorded twice, silently.
 
 Reports
 - Each folder is a drag of its own. Files that went from one folder to one other are one drag, and
   each also has its own code.
 - A rename within one folder isn't a drag, and is never undone. An entry that was both moved and
-  renamed is one move, and gets its old name back.
-- Adjacent means next to it in the inventory, sorted as a file browser does, with or without folders
-  first. The words that mark a folder for old things, such as "archive", are English.
+  renamed is one move, and gets its old name back. But a renamed folder that isn't known by its
+  inode, as in a restored tree, counts as new, and what it holds as dragged.
+- Adjacent means next to it in the inventory, with or without folders first. Names sort without
+  regard to case, numbers by value, and accented letters after Z.
+- The words that mark a folder for old things, such as "archive", are English. They count if more of
+  today's path has them than the old one did, even if a folder around the drag was only renamed.
 - A new folder counts against a drag, unless it's of the entry's numbered series, and in the folder
   that the entry left or a recreation of that. It then gives the clues that it would if it alone had
   been added to the inventory.
@@ -66,9 +70,11 @@ Reports
   without being opened, and so are its other hard links. In a recreated folder, as after a merge, it
   needs its old size and time too.
 - What's in a folder that can't be listed today counts as gone.
-- Of a file's hard links, one that moved is known by its inode if all the others stayed put.
-- A copied folder is recognized if it keeps its name, is somewhere new, and holds most of the files
-  that went missing, with an edited file counting half. A tie isn't guessed at, and a file with over
+- Of a file's hard links, one that moved is known by its inode if all the others stayed put, and
+  none has been added.
+- A copied folder is recognized if its original is gone, and it keeps its name, is somewhere new, and
+  holds most of the files that went missing, even those that were moved elsewhere. An edited file
+  counts half, so of two copies the less edited wins. A tie isn't guessed at, and a file with over
   64 lookalikes may not count. Once an undo gives such a folder a spare name, a report may list its
   files as drags.
 - If there's a folder in the old place, a copy also has to hold more of the inventoried files, at
@@ -109,6 +115,8 @@ Undoing
 - A code lapses if its entry is moved or renamed again, replaced or deleted. A code for several
   files also lapses if its drag gains or loses one. One lapsed code, or one drag that can't go back,
   refuses the whole command before anything changes.
+- A lapsed code is still accepted, and does nothing, if its first half is that of an entry that
+  counts as back. In a large tree, that can be another entry's by chance.
 - A code lasts through a spare name, unless that had to be shortened. It also goes on approving a
   copy or a saved file that a new report would no longer recognize, and a file with a backup's name
   that has been recreated since the report.
@@ -117,6 +125,8 @@ Undoing
   counts as back if a new one of its kind has its old name and place, as after a merge. An undo
   then only says that it may be back, and how many of its files are gone. It still exits with 0, so
   that a finished merge can be run again.
+- The code of a saved file that's back does move a hard link to it, if that's under its spare name
+  where the file was dropped.
 - A new file that has a deleted one's name, place and inode number can't be told from an edit. For
   both, an undo says "already back", and warns that it may be a newer file.
 - An entry returns to the folder that it left, wherever that is now. If the folder was deleted, it's
@@ -170,4 +180,5 @@ Setting aside (only with --set-aside FOLDER)
   that's taken. Folders are made there only as needed, silently, with mode 700. If a link or a file
   is where a folder is needed, the step fails, which a dry run doesn't foresee.
 - A successful undo or dry run ends with the counts of duplicates and of other clashes, even if both
-  are 0. It lists the latter by their final paths, in byte order. They don't change the exit code.
+  are 0. It lists the latter by their final paths, in byte order. They don't change the exit code,
+  and leave out what an earlier run put under a spare name.

@@ -111,7 +111,7 @@ it, though it never waits, and the file gets no line.
 
 If the missing floor was restored from a backup, most of what goes back is there already. With
 `--set-aside FOLDER`, a file that would get a spare name is moved into FOLDER instead, if the one
-that has its name has the same bytes. The undo then ends with the clashes that are left for you.
+that has its name has the same bytes. The undo then ends with the clashes that it has left for you.
 
     set aside "Level 2/Level 3/a.pdf" as "Level 3/a.pdf"
     moved "Level 2/Level 3/b.pdf" -> "Level 3/b (put back).pdf"
@@ -168,6 +168,49 @@ tree's, which may hide a drag or get the inventory refused.
 
 A report on a million files took about 3 seconds and 450 MB, with the tree in the system's cache.
 With all of them in a drag, and so checked for writers, it took 9 seconds.
+
+## Known limits
+
+REVIEWS.md has an example of most of these.
+
+Inventories
+- A folder that's dragged during an inventory can be left out or recorded twice, with no warning.
+  That inventory then misses its later drags, so take it when nobody is at work.
+- A report doesn't say that its inventory left out a folder, and misses drags out of that one.
+- A chain of some 70 nested folders can make every inventory fail as busy, if files come and go near
+  its top. A merge with --set-aside becomes very slow at about 900 levels.
+
+Drags that are missed, split or made up
+- Of two copies of a floor, the one that nobody worked in is taken for the drag.
+- A drag by copying is reported as drags of files if it leaves the emptied folders behind, or if half
+  of its files were moved elsewhere. Undoing those leaves the added work astray.
+- In a restored tree, a folder that's only renamed is reported as drags of what it holds.
+- A floor that was empty in the inventory, and has been merged, isn't found when it slips again.
+- A drawing that's dragged alone is missed if it has gained a hard link, or was saved beside a backup
+  before the drag. So are two hard links that are dragged together and edited.
+- Files of one name that the report may not read can seem to be dragged, if an editor replaces them.
+
+Verdicts
+- A name that starts with an accented letter sorts after Z, and so gets the wrong neighbors.
+- Renaming a folder around a drag, as to "Block A (done)", makes the drag look like filing.
+
+Undoing
+- Among some 100,000 entries or more, two codes may share a first half. A lapsed one can then be
+  accepted, with word that another file is already back. Check the path that's printed.
+- If a floor was dragged by copying and restored, and the copy is dragged again, its earlier code
+  says that it may already be back.
+- Running an undo again can move a hard link of a drawing that was saved anew, if that link is where
+  the drawing was dropped, and has its spare name.
+- A merge doesn't warn that the recreated folder has another owner. A duplicate is set aside whatever
+  its rival's rights, even if only root may read the one that stays.
+- A symbolic link that stands in for the missing floor keeps its name, and then leads nowhere.
+- A summary only has its own run's clashes, so a second run can say "0 clashes to settle" while one
+  from the first remains. Look for "(put back" in the names.
+- A killed undo can leave out its last warning, and its last steps too if its output is a pipe.
+
+Waiting
+- Another program's `flock` on the tree's top holds up a report for as long as it's held, perhaps
+  with no message. A dry run whose output is waiting in a pager holds up inventories and reports.
 
 ## What's proved, and what isn't
 
