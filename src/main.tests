@@ -625,6 +625,69 @@ test "another site and an empty folder are refused, but a restored backup isn't"
   })
 }
 
+const lookalike_trees: [(Str, [u8])] = [
+  ("site/Issued/keep.txt", "KKKKKK"),
+  ("site/Level 2/d.pdf", "DDDD"),
+  ("site/Level 3/a.pdf", "A"),
+  ("site/Level 3/b.pdf", "BB"),
+  ("template/Issued/keep.txt", "another site's note"),
+  ("template/Level 2/d.pdf", "another d"),
+  ("template/Level 3/a.pdf", "another a."),
+  ("template/Level 3/b.pdf", "another b.."),
+  ("saved/Issued/keep.txt", "KKKKKK"),
+  ("saved/Level 2/d.pdf", "DDDD"),
+  ("saved/Level 3/a.bak", "A"),
+  ("saved/Level 3/a.pdf", "A revised"),
+  ("saved/Level 3/b.pdf", "BB"),
+  ("renamed/Issued/keep.txt", "KKKKKK"),
+  ("renamed/Level 2/d.pdf", "DDDD"),
+  ("renamed/Level 3/a rev B.pdf", "A"),
+  ("renamed/Level 3/b.pdf", "BB"),
+  ("redrawn/Issued/keep.txt", "KKKKKK"),
+  ("redrawn/Level 2/d.pdf", "DDDD"),
+  ("redrawn/Level 2/Level 3/a.pdf", "A redrawn"),
+  ("redrawn/Level 2/Level 3/b.pdf", "BB redrawn"),
+]
+
+// The scene begins after an inventory of the site.
+fn with_lookalikes(scene: fn()) {
+  scenarios.run(main, autostart: false, files: lookalike_trees, () => {
+    expect run_command("inventory site inv") == CommandResult { stdout: "Recorded 7 entries.\n" }
+    scene()
+  })
+}
+
+test "a command that's given the wrong file, or no code, leaves the inventory as it was"
+    with scenarios {
+  with_lookalikes(() => {
+    before = io.read("inv")
+    (command, exit_code, word) = each(
+      ("inventory saved inv", 1, "exists"),
+      ("report site site/Issued/keep.txt", 1, "damaged"),
+      ("undo site inv", 2, "CODES"),
+    )
+
+    refused = run_command(command)
+    expect refused.exit_code == exit_code and refused.stdout == ""
+    expect refused.stderr.contains(word) and io.read("inv") == before
+  })
+}
+
+test "a template, a backup, a rename and a namesake make up no drag in a restored tree"
+    with scenarios {
+  with_lookalikes(() => {
+    (top, changes) = each(
+      ("template", ""),
+      ("saved", "\nOther changes: 1 entry new, 0 gone.\n"),
+      ("renamed", "\nOther changes: 1 entry new, 1 gone.\n"),
+      ("redrawn", "\nOther changes: 3 entries new, 3 gone.\n"),
+    )
+
+    expect run_command("report {top} inv")
+      == CommandResult { stdout: "No drags since the inventory.\n{changes}" }
+  })
+}
+
 test "the inventoried folder isn't refused, however much it has lost" with scenarios {
   with_one_drawing(() => {
     for floor in 1..=3 { io.remove_tree("site/Level {floor}") }
