@@ -198,9 +198,7 @@ test "a deleted folder comes back with its owner and mode, unless its name is ta
 test "a folder gets its old rights though the first try to set them failed" with scenarios {
   after_a_deletion(() => {
     command = "undo site monday {first_code()}"
-    changes_made = each(0..5)
-    main_host().edit_disk(disk => { disk.failing_changes = [changes_made] })
-    expect run_command(command).exit_code == 1
+    expect run_failing_at(each(0..5), command).exit_code == 1
     expect run_command(command).exit_code == 0
     expect_level_3_remade()
   })
@@ -219,13 +217,13 @@ test "whatever fails, a deleted folder comes back with its old rights" with scen
 test "a folder that someone makes during an undo keeps its own rights" with scenarios {
   after_a_deletion(() => {
     io.make_folders("mine")
-    was_made = undo_meanwhile(each(1..=last_operation), () => {
+    (_, was_made) = run_pausing_at_each_operation("undo site monday {first_code()}", () => {
       io.rename_new("mine", "site/Level 3") catch _ { return false }
       true
     })
 
     expect file_details.metadata("site/Level 3", follow: false)?.user
-      == if was_made { 0 } else { 7 }
+      == if was_made == true { 0 } else { 7 }
     expect io.list_names("site").filter(name => name != "Electrical")
       == ["Level 1", "Level 2", "Level 3"]
   })
@@ -254,19 +252,12 @@ test "a folder that takes the unfinished one's place, at any time, is left as it
     file_details.set_metadata(payroll, mode: mode, user: user)
     (command, before) = ("undo site monday {first_code()}", state_of(payroll))
 
-    operation = each(1..=last_operation)
-    (result, was_swapped) = sim.pause_at_file_operation(
-      operation,
-      10s,
-      () => run_command(command),
-      _ => {
-        if not io.exists("site/.undrag-unfinished") { return false }
-        io.rename(path, "site/.undrag-unfinished")
-        true
-      },
-    )
+    (result, was_swapped) = run_pausing_at_each_operation(command, () => {
+      if not io.exists("site/.undrag-unfinished") { return false }
+      io.rename(path, "site/.undrag-unfinished")
+      true
+    })
 
-    if operation == last_operation { expect was_swapped is none }  // So no operation was left out.
     expect state_of(payroll) == before
     if was_swapped == true {
       expect (result.exit_code, result.stdout) == (1, "") and io.exists("site/Electrical")
@@ -398,15 +389,44 @@ test "a merge that's cut short loses nothing, and the same command finishes it" 
   })
 }
 
+// Runs a command on a disk that fails one change, after making this many.
+fn run_failing_at(changes_made: Int, command: Str) -> CommandResult {
+  main_host().edit_disk(disk => { disk.failing_changes = [changes_made] })
+  result = run_command(command)
+  main_host().edit_disk(disk => { disk.failing_changes = [] })
+  result
+}
+
+// The test is repeated for each change that the command makes.
+fn run_failing_at_each_change(command: Str, last_change: Int) -> CommandResult {
+  changes_made = each(0..=last_change)
+  result = run_failing_at(changes_made, command)
+  if changes_made == last_change { expect result.exit_code == 0 }  // So no change was left out.
+  result
+}
+
+// Runs a command, and lets someone else act just before one of its file operations. The second
+// result is none if the command ended first.
+fn run_pausing_at<T>(
+  operation: Int,
+  command: Str,
+  meanwhile: concurrent fn() -> T,
+) -> (CommandResult, T?) {
+  // A minute's pause would time out the read of /proc/locks, and then no file can be checked.
+  sim.pause_at_file_operation(operation, 10s, () => run_command(command), _ => meanwhile())
+}
+
 const last_operation = 130
 
-// Runs the undo, and lets someone else act just before one of its file operations.
-fn undo_meanwhile(operation: Int, meanwhile: concurrent fn() -> Bool) -> Bool {
-  command = "undo site monday {first_code()}"
-  (_, acted) =
-    sim.pause_at_file_operation(operation, 1m, () => run_command(command), _ => meanwhile())
+// The test is repeated for each of the command's file operations.
+fn run_pausing_at_each_operation<T>(
+  command: Str,
+  meanwhile: concurrent fn() -> T,
+) -> (CommandResult, T?) {
+  operation = each(1..=last_operation)
+  (result, acted) = run_pausing_at(operation, command, meanwhile)
   if operation == last_operation { expect acted is none }  // So no operation was left out.
-  acted == true
+  (result, acted)
 }
 
 test "a file that's saved during an undo is never lost" with scenarios {
@@ -418,13 +438,13 @@ test "a file that's saved during an undo is never lost" with scenarios {
       "site/Level 2/Level 3/late.txt"
     }
 
-    was_saved = undo_meanwhile(each(1..=last_operation), () => {
+    (_, was_saved) = run_pausing_at_each_operation("undo site monday {first_code()}", () => {
       io.save_new(path, "late") catch _ { return false }
       true
     })
 
     expect site_contents().join(" ")
-      == "{if was_saved { "late " } else { "" }}one panel redrawn three two"
+      == "{if was_saved == true { "late " } else { "" }}one panel redrawn three two"
   })
 }
 
@@ -439,12 +459,7 @@ test "a merge of a copied folder that's cut short is finished by the same comman
     recreate_level_3()
 
     command = "undo site monday {first_code()}"
-    changes_made = each(0..=30)
-    main_host().edit_disk(disk => { disk.failing_changes = [changes_made] })
-    first = run_command(command)
-    if changes_made == 30 { expect first.exit_code == 0 }  // So no change was left out.
-
-    main_host().edit_disk(disk => { disk.failing_changes = [] })
+    _ = run_failing_at_each_change(command, last_change: 30)
     expect run_command(command).exit_code == 0
     expect site_files() == merged + ["Level 3/snags.txt=added"]
     expect not io.exists("site/Level 2/Level 3")
@@ -1089,12 +1104,7 @@ test "a duplicate survives a power cut after an undo that failed, and was run ag
   with_aside(() => {
     drag_and_restore_drawing()
     (command, before) = (undo_aside(), inodes())
-    changes_made = each(0..=8)
-    main_host().edit_disk(disk => { disk.failing_changes = [changes_made] })
-    first = run_command(command)
-    if changes_made == 8 { expect first.exit_code == 0 }  // So no change was left out.
-
-    main_host().edit_disk(disk => { disk.failing_changes = [] })
+    _ = run_failing_at_each_change(command, last_change: 8)
     expect run_command(command).exit_code == 0
     loss = each(0..10)
     main_host().edit_disk(disk => disk.restart(loss))
@@ -1116,17 +1126,11 @@ test "an edit at any time before the last check keeps a duplicate in the tree" w
       expect run_command("inventory site monday").exit_code == 0
       drag_and_restore_drawing()
 
-      command = undo_aside()
-      (result, was_in_tree) = sim.pause_at_file_operation(
-        operation,
-        10s,  // A minute would time out the read of /proc/locks, and then no file can be checked.
-        () => run_command(command),
-        _ => {
-          if not io.exists("site/Level 3/Photos/a.pdf") { return false }
-          io.open_to_write(path).write_at(0, "Z")
-          true
-        },
-      )
+      (result, was_in_tree) = run_pausing_at(operation, undo_aside(), () => {
+        if not io.exists("site/Level 3/Photos/a.pdf") { return false }
+        io.open_to_write(path).write_at(0, "Z")
+        true
+      })
 
       if was_in_tree != true { break }
       outcomes.push("exit {result.exit_code}, {files_in("aside").size} aside")
@@ -1146,12 +1150,7 @@ test "a drawing's code is still good if it was set aside in a merge that was cut
     drag_floor()
     restore_floor()
     command = undo_aside()
-    changes_made = each(0..=25)
-    main_host().edit_disk(disk => { disk.failing_changes = [changes_made] })
-    first = run_command(command)
-    if changes_made == 25 { expect first.exit_code == 0 }  // So no change was left out.
-
-    main_host().edit_disk(disk => { disk.failing_changes = [] })
+    _ = run_failing_at_each_change(command, last_change: 25)
     expect run_command(command).exit_code == 0
     expect site_files() == ["Level 3/a.pdf=A", "Level 3/b.pdf=BB", "Level 3/c.pdf=CCC"]
     expect files_in("aside") == site_files() and io.list_names("site/Level 2") == []
@@ -1322,15 +1321,8 @@ test "an undo that begins during a report doesn't cost it its warning" with scen
     drag_floor()
     holding(["Level 2/Level 3/b.pdf"], () => {
       (undoing, whole) = ("undo site monday {first_code()}", run_command("report site monday"))
-      operation = each(1..=last_operation)
-      (reported, undone) = sim.pause_at_file_operation(
-        operation,
-        10s,  // A minute would time out the read of /proc/locks, and then no file can be checked.
-        () => run_command("report site monday"),
-        _ => run_command(undoing),
-      )
-
-      if operation == last_operation { expect undone is none }  // So no operation was left out.
+      (reported, undone) =
+        run_pausing_at_each_operation("report site monday", () => run_command(undoing))
       expect undone is none or undone?.exit_code == 0
       expect reported == whole
         or reported == CommandResult { stdout: "No drags since the inventory.\n" }
@@ -1450,12 +1442,7 @@ test "a copied floor's code finishes its undo, though most of the floor is back"
       expect routes() == [`folder "Level 3" -> "Level 2/Level 3" (4 files)`]
 
       command = "undo site monday {first_code()}"
-      changes_made = each(0..=20)
-      main_host().edit_disk(disk => { disk.failing_changes = [changes_made] })
-      first = run_command(command)
-      if changes_made == 20 { expect first.exit_code == 0 }  // So no change was left out.
-
-      main_host().edit_disk(disk => { disk.failing_changes = [] })
+      _ = run_failing_at_each_change(command, last_change: 20)
       expect run_command(command).exit_code == 0
       expect io.list_names("site/Level 2") == ["d.pdf"]
       expect files_in("site/Level 3") == [
@@ -1507,11 +1494,7 @@ test "an undo warns of just the folders that it has made, wherever it stops" wit
       for path in reverse deleted { top.remove_tree(path) }
       io.make_folders("aside")
       command = undo_aside()
-
-      changes_made = each(0..=40)
-      main_host().edit_disk(disk => { disk.failing_changes = [changes_made] })
-      result = run_command(command)
-      if changes_made == 40 { expect result.exit_code == 0 }  // So no change was left out.
+      result = run_failing_at_each_change(command, last_change: 40)
       expect result.stderr.cut_text("undrag: stopped").0
         == deleted.filter(path => top.exists(path)).map(path => acl_warning(path)).join("")
     },
