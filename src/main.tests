@@ -79,9 +79,23 @@ test "a file that isn't an inventory is refused" with scenarios {
   })
 }
 
+// Returns the code of each drag whose section of the report has these words.
+fn codes(words: Str = " -> ") -> List<Text> {
+  listed = run_command("report site monday").stdout
+  listed.split_text("\n\n")
+    .list()
+    .filter(section => section.contains(words))
+    .map(section => Text(section.cut(' ').0))
+}
+
 fn first_code() -> Text {
   run_command("report site monday").stdout.lines()[2].cut(' ').0
 }
+
+fn undo_command(approved: [Text]) -> Text { "undo site monday {approved.join(" ")}" }
+
+// Returns the command that approves the report's first drag.
+fn undo_first() -> Text { undo_command([first_code()]) }
 
 fn site_files() -> List<Text> { files_in("site") }
 
@@ -99,7 +113,7 @@ fn site_contents() -> List<Text> {
 
 test "an approved drag is undone once, with the work since" with scenarios {
   after_a_drag(() => {
-    command = "undo site monday {first_code()}"
+    command = undo_first()
     io.save("site/Level 2/Level 3/plan.pdf", "revised")
     io.save("site/Level 2/Level 3/snags.txt", "added")
     dragged = site_files()
@@ -184,12 +198,12 @@ test "a deleted folder comes back with its owner and mode, unless its name is ta
     with scenarios {
   after_a_deletion(() => {
     io.save("site/Level 3", "in the way")
-    refused = run_command("undo site monday {first_code()}")
+    refused = run_command(undo_first())
     expect refused.exit_code == 1
       and refused.stderr.contains("\"Level 3/Electrical\" can't go back")
 
     io.remove("site/Level 3")
-    expect run_command("undo site monday {first_code()}").stdout
+    expect run_command(undo_first()).stdout
       == "made the folder \"Level 3\"\nmoved \"Electrical\" -> \"Level 3/Electrical\"\n"
     expect_level_3_remade()
   })
@@ -197,7 +211,7 @@ test "a deleted folder comes back with its owner and mode, unless its name is ta
 
 test "a folder gets its old rights though the first try to set them failed" with scenarios {
   after_a_deletion(() => {
-    command = "undo site monday {first_code()}"
+    command = undo_first()
     expect run_failing_at(each(0..5), command).exit_code == 1
     expect run_command(command).exit_code == 0
     expect_level_3_remade()
@@ -206,7 +220,7 @@ test "a folder gets its old rights though the first try to set them failed" with
 
 test "whatever fails, a deleted folder comes back with its old rights" with scenarios {
   after_a_deletion(() => {
-    command = "undo site monday {first_code()}"
+    command = undo_first()
     if simulate(() => run_command(command)).exit_code == 0 { expect_level_3_remade() }
     expect run_command(command).exit_code == 0
     expect_level_3_remade()
@@ -217,7 +231,7 @@ test "whatever fails, a deleted folder comes back with its old rights" with scen
 test "a folder that someone makes during an undo keeps its own rights" with scenarios {
   after_a_deletion(() => {
     io.make_folders("mine")
-    (_, was_made) = run_pausing_at_each_operation("undo site monday {first_code()}", () => {
+    (_, was_made) = run_pausing_at_each_operation(undo_first(), () => {
       io.rename_new("mine", "site/Level 3") catch _ { return false }
       true
     })
@@ -250,7 +264,7 @@ test "a folder that takes the unfinished one's place, at any time, is left as it
     payroll = io.Folder.open_or_create(path)
     if has_file { payroll.save("wages", "private") }
     file_details.set_metadata(payroll, mode: mode, user: user)
-    (command, before) = ("undo site monday {first_code()}", state_of(payroll))
+    (command, before) = (undo_first(), state_of(payroll))
 
     (result, was_swapped) = run_pausing_at_each_operation(command, () => {
       if not io.exists("site/.undrag-unfinished") { return false }
@@ -277,7 +291,7 @@ test "an unfinished folder is only cleared if an earlier run could have left it"
     file_details.set_metadata(left, mode: 0o700, user: user)
     before = state_of(left)
 
-    result = run_command("undo site monday {first_code()}")
+    result = run_command(undo_first())
     if user == 2000 or has_file {
       expect result.exit_code == 1
       expect state_of(io.Folder.open_to_read("site/.undrag-unfinished")) == before
@@ -286,6 +300,12 @@ test "an unfinished folder is only cleared if an earlier run could have left it"
       expect_level_3_remade()
     }
   })
+}
+
+// Setting aside should make no difference to how a folder is made.
+fn undo_all_with_or_without_aside() -> Text {
+  io.make_folders("aside")
+  undo_command(codes()) + each("", " --set-aside aside")
 }
 
 test "a folder is made again with the inode number of one that a merge has removed" with scenarios {
@@ -300,10 +320,11 @@ test "a folder is made again with the inode number of one that a merge has remov
     io.rename("recreation", "site/Level 3")
 
     // These use up the numbers that are free already.
-    for filler in 0..5 { io.make_folders("aside/{filler}") }
+    for filler in 0..5 { io.make_folders("fillers/{filler}") }
+    command = undo_all_with_or_without_aside()
 
     removed = io.stat("site/Level 2/Level 3")?.inode
-    expect run_command(undo_aside()).exit_code == 0
+    expect run_command(command).exit_code == 0
     expect io.stat("site/Level 3/Electrical/Old")?.inode == removed
   })
 }
@@ -313,18 +334,18 @@ test "a folder is made again on a disk that gives all folders one mode" with sce
     io.rename("site/Level 3/plan.dwg", "site/plan.dwg")
     io.remove_tree("site/Level 3")
     main_host().edit_disk(disk => { disk.fixed_mode = 0o755 })
-    expect run_command("undo site monday {first_code()}").exit_code == 0
+    expect run_command(undo_first()).exit_code == 0
     expect site_files() == ["Level 3/plan.dwg=A"]
   })
 }
 
 test "whatever fails, a folder is either back or where it was dropped" with scenarios {
-  after_a_drag(() => check_all_or_nothing("undo site monday {first_code()}"))
+  after_a_drag(() => check_all_or_nothing(undo_first()))
 }
 
 test "two commands at once act as if one ran after the other" with scenarios {
   after_a_drag(() => {
-    undoing = "undo site monday {first_code()}"
+    undoing = undo_first()
     (first, second) =
       each((undoing, undoing), (undoing, "report site monday"), ("report site monday", undoing))
     check_concurrent(first, second)
@@ -348,7 +369,7 @@ test "a merge prints its steps, and warns if the recreated folder has other righ
   after_a_drag(() => {
     recreate_level_3()
     file_details.chmod("site/Level 2/Level 3", 0o700)
-    result = run_command("undo site monday {first_code()}")
+    result = run_command(undo_first())
     expect result.exit_code == 0 and site_files() == merged
     expect result.stdout == """
       moved "Level 2/Level 3/Electrical/panel.dwg" -> "Level 3/Electrical/panel.dwg"
@@ -366,7 +387,7 @@ test "a merge prints its steps, and warns if the recreated folder has other righ
 test "a merge that's cut short loses nothing, and the same command finishes it" with scenarios {
   after_a_drag(() => {
     recreate_level_3()
-    command = "undo site monday {first_code()}"
+    command = undo_first()
     result = simulate(() => run_command(command))
     if result.exit_code == 0 { expect site_files() == merged }
     expect site_contents() == ["one", "panel", "redrawn", "three", "two"]
@@ -438,7 +459,7 @@ test "a file that's saved during an undo is never lost" with scenarios {
       "site/Level 2/Level 3/late.txt"
     }
 
-    (_, was_saved) = run_pausing_at_each_operation("undo site monday {first_code()}", () => {
+    (_, was_saved) = run_pausing_at_each_operation(undo_first(), () => {
       io.save_new(path, "late") catch _ { return false }
       true
     })
@@ -458,7 +479,7 @@ test "a merge of a copied folder that's cut short is finished by the same comman
     io.remove_tree("site/Level 3")
     recreate_level_3()
 
-    command = "undo site monday {first_code()}"
+    command = undo_first()
     _ = run_failing_at_each_change(command, last_change: 30)
     expect run_command(command).exit_code == 0
     expect site_files() == merged + ["Level 3/snags.txt=added"]
@@ -470,7 +491,7 @@ test "a merge takes along a file that this user may not read" with scenarios {
   after_a_drag(() => {
     recreate_level_3()
     file_details.chmod("site/Level 2/Level 3/Electrical/panel.dwg", 0)
-    expect run_command("undo site monday {first_code()}").exit_code == 0
+    expect run_command(undo_first()).exit_code == 0
     file_details.chmod("site/Level 3/Electrical/panel.dwg", 0o644)
     expect site_files() == merged
   })
@@ -478,7 +499,7 @@ test "a merge takes along a file that this user may not read" with scenarios {
 
 test "an undo can be run again where a folder can't be read, or can't be synced" with scenarios {
   after_a_drag(() => {
-    command = "undo site monday {first_code()}"
+    command = undo_first()
     file_details.chmod("site/Level 1", each(0, 0o300, 0o600, 0o755))
     can_sync = each(true, false)
     main_host().edit_disk(disk => { disk.can_sync_folders = can_sync })
@@ -490,7 +511,7 @@ test "a folder that can't be listed goes back whole, beside its recreation" with
   after_a_drag(() => {
     recreate_level_3()
     file_details.chmod("site/Level 2/Level 3", 0o300)
-    expect run_command("undo site monday {first_code()}") == CommandResult {
+    expect run_command(undo_first()) == CommandResult {
       stdout: "moved \"Level 2/Level 3\" -> \"Level 3 (put back)\"\n",
       stderr: "undrag: left out \"site/Level 2/Level 3\": access is denied\n",
     }
@@ -502,7 +523,7 @@ test "a folder isn't merged into a recreation whose entries can't be listed or e
   after_a_drag(() => {
     recreate_level_3()
     file_details.chmod("site/Level 3", each(0o300, 0o600))
-    result = run_command("undo site monday {first_code()}")
+    result = run_command(undo_first())
     expect result.exit_code == 0
     expect result.stdout == "moved \"Level 2/Level 3\" -> \"Level 3 (put back)\"\n"
   })
@@ -533,8 +554,7 @@ test "a copied folder that had only stepped aside goes back when the undo is run
     write_file("site/Level 2/Level 3/Electrical/panel.dwg", "panel")
     write_file("site/Level 2/Level 3/Photos/slab.jpg", "slab")
     io.remove_tree("site/Level 3")
-    listed = run_command("report site monday").stdout
-    command = "undo site monday {listed.split_text("\n\n").list()[2].cut(' ').0}"
+    command = undo_command([codes()[1]])
     expect run_command("{command} --dry-run").stdout.lines()[0]
       == `would move "Level 2/Level 3/Photos" -> "Level 2/Level 3/Photos (put back)"`
 
@@ -575,7 +595,7 @@ test "a drawing that was dragged and saved anew goes back, and its backup stays"
       Other changes: 1 entry new, 0 gone.
 
       """
-    expect run_command("undo site monday {first_code()}").exit_code == 0
+    expect run_command(undo_first()).exit_code == 0
     expect site_files() == ["Level 3/Photos/{backup}=A", "Level 3/plan.dwg=BB"]
     expect run_command("report site monday").stdout.starts_with("No drags")
   })
@@ -587,7 +607,7 @@ test "a drawing that was saved anew goes back beside one that was redrawn" with 
     io.save("site/Level 3/Photos/plan.dwg", "BB")
     io.save("site/Level 3/plan.dwg", "CCC")
     expect whole_report().contains(`file "Level 3/plan.dwg" -> "Level 3/Photos/plan.dwg"`)
-    expect run_command("undo site monday {first_code()}").exit_code == 0
+    expect run_command(undo_first()).exit_code == 0
     expect site_files()
       == ["Level 3/Photos/plan.bak=A", "Level 3/plan (put back).dwg=BB", "Level 3/plan.dwg=CCC"]
     expect run_command("report site monday").stdout.starts_with("No drags")
@@ -598,7 +618,7 @@ test "a file with a backup's name and no successor was only renamed" with scenar
   with_one_drawing(() => {
     io.rename("site/Level 3/plan.dwg", "site/Level 3/Photos/plan.bak")
     expect whole_report().starts_with("1 drag ") and whole_report().ends_with("- also renamed\n")
-    expect run_command("undo site monday {first_code()}").exit_code == 0
+    expect run_command(undo_first()).exit_code == 0
     expect site_files() == ["Level 3/plan.dwg=A"]
   })
 }
@@ -760,7 +780,7 @@ test "a file that's back, and has changed, comes with a warning that it may be a
     with scenarios {
   with_one_drawing(() => {
     io.rename("site/Level 3/plan.dwg", "site/plan.dwg")
-    command = "undo site monday {first_code()}"
+    command = undo_first()
     expect run_command(command).exit_code == 0
     expect run_command(command)
       == CommandResult { stdout: "\"Level 3/plan.dwg\" is already back in its folder\n" }
@@ -862,7 +882,7 @@ test "a summary describes each clash, in byte order" with scenarios {
     io.save("site/Level 3/{odd}", "redrawn")
     io.save("site/Level 2/Level 3/{odd}", "added")
     io.make_folders("aside")
-    result = run_command("undo site monday {first_code()} --set-aside aside")
+    result = run_command(undo_aside())
     expect result.exit_code == 0
     expect result.stdout.lines().last_items(7).join("\n") == """
       0 duplicates, 6 clashes to settle.
@@ -901,15 +921,8 @@ fn drag_and_restore_drawing() {
   io.save("site/Level 3/a.pdf", "A")
 }
 
-// Returns the command that approves each drag whose section of the report has these words.
-fn undo_aside(words: Str = " -> ") -> Text {
-  listed = run_command("report site monday").stdout
-  codes = listed.split_text("\n\n")
-    .list()
-    .filter(part => part.contains(words))
-    .map(part => part.cut(' ').0)
-  "undo site monday {codes.join(" ")} --set-aside aside"
-}
+// Returns the command that approves each drag with these words, and sets duplicates aside.
+fn undo_aside(words: Str = " -> ") -> Text { "{undo_command(codes(words))} --set-aside aside" }
 
 fn expect_no_drags() {
   expect run_command("report site monday").stdout.starts_with("No drags")
@@ -1241,7 +1254,7 @@ test "new and deeper files are warned of, and an undo still moves them" with sce
     paths = ["Photos/p.jpg", "b.pdf", "snags.txt"].map(path => "Level 2/Level 3/{path}")
     holding(paths, () => {
       expect warning_lines() == paths.map(path => warning_of(path))
-      expect run_command("undo site monday {first_code()}")
+      expect run_command(undo_first())
         == CommandResult { stdout: "moved \"Level 2/Level 3\" -> \"Level 3\"\n" }
       expect_no_drags()
       expect warning_lines() == []
@@ -1311,7 +1324,7 @@ test "a report and an undo at once act as if one ran after the other, with a fil
   with_floors(() => {
     drag_floor()
     holding(["Level 2/Level 3/b.pdf"], () => {
-      check_concurrent("report site monday", "undo site monday {first_code()}")
+      check_concurrent("report site monday", undo_first())
     })
   })
 }
@@ -1320,7 +1333,7 @@ test "an undo that begins during a report doesn't cost it its warning" with scen
   with_floors(() => {
     drag_floor()
     holding(["Level 2/Level 3/b.pdf"], () => {
-      (undoing, whole) = ("undo site monday {first_code()}", run_command("report site monday"))
+      (undoing, whole) = (undo_first(), run_command("report site monday"))
       (reported, undone) =
         run_pausing_at_each_operation("report site monday", () => run_command(undoing))
       expect undone is none or undone?.exit_code == 0
@@ -1398,13 +1411,12 @@ test "a merged floor isn't taken to have gone where one of its drawings was issu
       io.rename("site/Level 3/a.pdf", "site/Issued/Level 3/a.pdf")
       drag_floor()
       io.make_folders("site/Level 3")
-      listed = run_command("report site monday").stdout
-      expect run_command("undo site monday {first_code()}").exit_code == 0
+      undo_issue = undo_command([codes()[1]])
+      expect run_command(undo_first()).exit_code == 0
       expect whole_report().starts_with("1 drag since the inventory.\n\nCODE  likely deliberate\n")
       expect routes() == [`file "Level 3/a.pdf" -> "Issued/Level 3/a.pdf"`]
 
-      code = listed.split_text("\n\n").list()[2].cut(' ').0
-      expect run_command("undo site monday {code}").exit_code == 0
+      expect run_command(undo_issue).exit_code == 0
       expect files_in("site/Level 3") == floor_files
       expect files_in("site/Issued") == ["Level 3/transmittal.txt=sent"]
     },
@@ -1425,7 +1437,7 @@ test "a copied floor's folder isn't taken to have gone to an archived copy" with
       drag_floor_by_copying()
       save_in("site", ["Issued/Photos/p.jpg=PPPPP", "Level 2/Level 3/Photos/p.jpg=PPPPP marked up"])
       expect routes() == [`folder "Level 3" -> "Level 2/Level 3" (4 files)`]
-      expect run_command("undo site monday {first_code()}").exit_code == 0
+      expect run_command(undo_first()).exit_code == 0
       expect_no_drags()
       expect files_in("site/Issued") == ["Photos/p.jpg=PPPPP"]
     },
@@ -1441,7 +1453,7 @@ test "a copied floor's code finishes its undo, though most of the floor is back"
       expect whole_report().starts_with("1 drag since the inventory.\n\nCODE  likely accidental\n")
       expect routes() == [`folder "Level 3" -> "Level 2/Level 3" (4 files)`]
 
-      command = "undo site monday {first_code()}"
+      command = undo_first()
       _ = run_failing_at_each_change(command, last_change: 20)
       expect run_command(command).exit_code == 0
       expect io.list_names("site/Level 2") == ["d.pdf"]
@@ -1467,7 +1479,7 @@ test "a folder that's made again comes with a warning, even in a dry run" with s
     () => {
       io.rename("site/Tender/Bids", "site/Level 2/Bids")
       io.remove("site/Tender")
-      command = "undo site monday {first_code()}"
+      command = undo_first()
       expect run_command("{command} --dry-run") == CommandResult {
         stdout: "would make the folder \"Tender\"\nwould move \"Level 2/Bids\" -> \"Tender/Bids\"\n",
         stderr: acl_warning("Tender"),
@@ -1492,9 +1504,8 @@ test "an undo warns of just the folders that it has made, wherever it stops" wit
       top = io.Folder.open_to_edit("site")
       deleted = ["Level 3", "Level 3/Photos", "Tender"][each(0..=3)..]
       for path in reverse deleted { top.remove_tree(path) }
-      io.make_folders("aside")
-      command = undo_aside()
-      result = run_failing_at_each_change(command, last_change: 40)
+
+      result = run_failing_at_each_change(undo_all_with_or_without_aside(), last_change: 40)
       expect result.stderr.cut_text("undrag: stopped").0
         == deleted.filter(path => top.exists(path)).map(path => acl_warning(path)).join("")
     },
@@ -1558,7 +1569,7 @@ test "a dragged link goes back, but not a newer one that has its place and inode
       astray: Path = "site/Level 3/Photos/latest.pdf"
       io.rename("site/Level 3/latest.pdf", astray)
       expect routes() == [`file "Level 3/latest.pdf" -> "Level 3/Photos/latest.pdf"`]
-      command = "undo site monday {first_code()}"
+      command = undo_first()
 
       is_replaced = each(false, true)
       if is_replaced {
