@@ -896,25 +896,21 @@ test "a summary describes each clash, in byte order" with scenarios {
   })
 }
 
-fn restore_floor() {
+// Brings back Level 3 as from a backup that was taken before it had its photo.
+fn restore_drawings() {
   io.make_folders("site/Level 3/Photos")
   for (name, text) in [("a.pdf", "A"), ("b.pdf", "BB"), ("c.pdf", "CCC")] {
     io.save("site/Level 3/{name}", text)
   }
 }
 
-// The scene begins after an inventory of two floors, beside an empty set-aside folder.
-fn with_aside(scene: fn()) {
-  scenarios.run(main, autostart: false, () => {
-    io.make_folders("aside")
-    io.make_folders("site/Level 2")
-    restore_floor()
-    expect run_command("inventory site monday").exit_code == 0
-    scene()
-  })
-}
-
 fn drag_floor() { io.rename("site/Level 3", "site/Level 2/Level 3") }
+
+// Leaves Level 2 and Photos empty.
+fn keep_only_drawings() {
+  io.remove("site/Level 2/d.pdf")
+  io.remove("site/Level 3/Photos/p.jpg")
+}
 
 fn drag_and_restore_drawing() {
   io.rename("site/Level 3/a.pdf", "site/Level 3/Photos/a.pdf")
@@ -929,12 +925,12 @@ fn expect_no_drags() {
 }
 
 test "a restored floor's duplicate is set aside, and its real clashes are listed" with scenarios {
-  with_aside(() => {
+  with_floors(prepare: keep_only_drawings, () => {
     drag_floor()
     dragged = io.Folder.open_to_edit("site/Level 2/Level 3")
     dragged.save("b.pdf", "BBBB")
     dragged.save("snags.txt", "snags")
-    restore_floor()
+    restore_drawings()
     io.save("site/Level 3/c.pdf", "XXX")
     modified = dragged.open("c.pdf").stat().modified
     file_details.set_times("site/Level 3/c.pdf", modified, modified)
@@ -979,22 +975,22 @@ test "a restored floor's duplicate is set aside, and its real clashes are listed
 }
 
 test "a drawing that was dragged alone, and restored, is set aside" with scenarios {
-  with_aside(() => {
+  with_floors(() => {
     drag_and_restore_drawing()
     expect run_command(undo_aside()) == CommandResult {
       stdout: `set aside "Level 3/Photos/a.pdf" as "Level 3/a.pdf"`
         + "\n1 duplicate, 0 clashes to settle.\n",
     }
 
-    expect io.list_names("site/Level 3/Photos") == []
+    expect io.list_names("site/Level 3/Photos") == ["p.jpg"]
     expect_no_drags()
   })
 }
 
 test "new and empty files can be duplicates, but links can't" with scenarios {
-  with_aside(() => {
+  with_floors(() => {
     drag_floor()
-    restore_floor()
+    restore_drawings()
     floors: [Path] = ["site/Level 3", "site/Level 2/Level 3"]
     for floor in floors {
       io.save("{floor}/notes.txt", "")
@@ -1009,7 +1005,7 @@ test "new and empty files can be duplicates, but links can't" with scenarios {
 }
 
 test "a file in a drag that wasn't approved isn't set aside" with scenarios {
-  with_aside(() => {
+  with_floors(() => {
     io.rename("site/Level 3/a.pdf", "site/Level 3/Photos/a.pdf")
     drag_floor()
     write_file("site/Level 3/Photos/a.pdf", "A")
@@ -1024,7 +1020,7 @@ test "a file in a drag that wasn't approved isn't set aside" with scenarios {
 }
 
 test "a duplicate gets the path that its rival ends up with" with scenarios {
-  with_aside(() => {
+  with_floors(() => {
     drag_and_restore_drawing()
     drag_floor()
 
@@ -1037,7 +1033,7 @@ test "a duplicate gets the path that its rival ends up with" with scenarios {
 
 test "a file that's open for writing, or can't be compared, goes back with a warning"
     with scenarios {
-  with_aside(() => {
+  with_floors(() => {
     drag_and_restore_drawing()
     var writers = List<io.File>()
     hindrance = each(duplicates.Hindrance.all)
@@ -1063,7 +1059,7 @@ test "a file that's open for writing, or can't be compared, goes back with a war
 }
 
 test "an undo stops at a link or a file where the set-aside folder needs a folder" with scenarios {
-  with_aside(() => {
+  with_floors(() => {
     drag_and_restore_drawing()
     drag_floor()
     if each(true, false) {
@@ -1081,9 +1077,9 @@ test "an undo stops at a link or a file where the set-aside folder needs a folde
 
 test "setting aside loses nothing if it's cut short, and the same command finishes it"
     with scenarios {
-  with_aside(() => {
+  with_floors(prepare: keep_only_drawings, () => {
     drag_floor()
-    restore_floor()
+    restore_drawings()
     io.save("site/Level 2/Level 3/c.pdf", "XXX")
     write_file("aside/{each("Level 3", "Level 4")}/a.pdf", "old")
     (command, before) = (undo_aside(), inodes())
@@ -1114,7 +1110,7 @@ fn inodes() -> Map<Int, Text> {
 
 test "a duplicate survives a power cut after an undo that failed, and was run again"
     with scenarios {
-  with_aside(() => {
+  with_floors(() => {
     drag_and_restore_drawing()
     (command, before) = (undo_aside(), inodes())
     _ = run_failing_at_each_change(command, last_change: 8)
@@ -1128,14 +1124,14 @@ test "a duplicate survives a power cut after an undo that failed, and was run ag
 test "an edit at any time before the last check keeps a duplicate in the tree" with scenarios {
   path: Path = if each(true, false) { "site/Level 3/a.pdf" } else { "site/Level 3/Photos/a.pdf" }
   var outcomes = List<Text>()
-  with_aside(() => {
+  with_floors(() => {
     for operation in 1..1000 {
       for made in ["site/Level 3", "aside/Level 3"] {
         io.Folder.open_to_edit(".").remove_tree(made)
       }
 
       io.remove("monday")
-      restore_floor()
+      restore_drawings()
       expect run_command("inventory site monday").exit_code == 0
       drag_and_restore_drawing()
 
@@ -1158,10 +1154,10 @@ test "an edit at any time before the last check keeps a duplicate in the tree" w
 
 test "a drawing's code is still good if it was set aside in a merge that was cut short"
     with scenarios {
-  with_aside(() => {
+  with_floors(prepare: keep_only_drawings, () => {
     io.rename("site/Level 3/a.pdf", "site/Level 3/Photos/a.pdf")
     drag_floor()
-    restore_floor()
+    restore_drawings()
     command = undo_aside()
     _ = run_failing_at_each_change(command, last_change: 25)
     expect run_command(command).exit_code == 0
@@ -1170,19 +1166,34 @@ test "a drawing's code is still good if it was set aside in a merge that was cut
   })
 }
 
-// The scene begins after an inventory of two floors, on a machine where nobody has a lease.
-fn with_floors(scene: fn()) {
-  files: [(Str, [u8])] = [
-    ("/proc/locks", ""),
-    ("site/Level 2/d.pdf", "DDDD"),
-    ("site/Level 3/a.pdf", "A"),
-    ("site/Level 3/b.pdf", "BB"),
-    ("site/Level 3/c.pdf", "CCC"),
-    ("site/Level 3/Photos/p.jpg", "PPPPP"),
-  ]
+// Takes apart a file that's given as "path=contents".
+fn path_and_contents(file: Str) -> (Str, [u8]) {
+  (path, some(text)) = file.cut('=') else panic("it has no contents")
+  (path, text.bytes)
+}
 
-  scenarios.run(main, autostart: false, files: files, () => {
-    expect run_command("inventory site monday") == CommandResult { stdout: "Recorded 8 entries.\n" }
+fn save_in(folder: Path, files: [Text]) {
+  top = io.Folder.open_or_create(folder)
+  for file in files {
+    (path, contents) = path_and_contents(file)
+    if path.has('/') { top.make_folders(sites.folder_of(path)) }
+    top.save(path, contents)
+  }
+}
+
+const floor_files: List<Text> = ["Photos/p.jpg=PPPPP", "a.pdf=A", "b.pdf=BB", "c.pdf=CCC"]
+
+fn change_nothing() {}
+
+// The scene begins after an inventory of two floors, as `prepare` leaves them. There's an empty
+// set-aside folder, and nobody has a lease.
+fn with_floors(prepare: fn() fails io.Error = change_nothing, scene: fn()) {
+  var files: List<Text> = ["/proc/locks=", "site/Level 2/d.pdf=DDDD"]
+  files.extend(floor_files.map(file => "site/Level 3/{file}"))
+  scenarios.run(main, autostart: false, files: files.map(file => path_and_contents(file)), () => {
+    io.make_folders("aside")
+    prepare()
+    expect run_command("inventory site monday").exit_code == 0
     scene()
   })
 }
@@ -1204,19 +1215,9 @@ fn warning_of(path: Str) -> Text { "  ! open for writing: \"{path}\"" }
 
 test "a report with no drags warns of nothing, even in a restored tree" with scenarios {
   with_floors(() => {
-    for path in [
-      "Level 2/d.pdf",
-      "Level 3/a.pdf",
-      "Level 3/b.pdf",
-      "Level 3/c.pdf",
-      "Level 3/Photos/p.jpg",
-    ] {
-      restored = io.Folder.open_or_create("restored")
-      restored.make_folders(sites.folder_of(path))
-      restored.save(path, io.Folder.open_to_read("site").read(path))
-    }
-
-    io.save("restored/Level 3/snags.txt", "snags!")
+    expect run_command("inventory site again") == CommandResult { stdout: "Recorded 8 entries.\n" }
+    save_in("restored", ["Level 2/d.pdf=DDDD", "Level 3/snags.txt=snags!"])
+    save_in("restored/Level 3", floor_files)
     holding(each([], ["Level 3/b.pdf"]), () => {
       expect run_command("report site monday{each("", " --all")}")
         == CommandResult { stdout: "No drags since the inventory.\n" }
@@ -1343,18 +1344,6 @@ test "an undo that begins during a report doesn't cost it its warning" with scen
   })
 }
 
-// Saves files that are given as "path=contents".
-fn save_in(folder: Path, files: [Text]) {
-  top = io.Folder.open_or_create(folder)
-  for file in files {
-    (path, some(text)) = file.cut('=') else panic("it has no contents")
-    if path.has('/') { top.make_folders(sites.folder_of(path)) }
-    top.save(path, text)
-  }
-}
-
-const floor_files: List<Text> = ["Photos/p.jpg=PPPPP", "a.pdf=A", "b.pdf=BB", "c.pdf=CCC"]
-
 test "a restored floor isn't taken to have gone where some of its files were issued"
     with scenarios {
   scenarios.run(main, autostart: false, () => {
@@ -1384,17 +1373,7 @@ test "a restored floor isn't taken to have gone where some of its files were iss
   })
 }
 
-// The scene begins after an inventory of two floors, an empty Issued and whatever `prepare` adds.
-fn with_issued(prepare: fn(), scene: fn()) {
-  scenarios.run(main, autostart: false, () => {
-    io.make_folders("site/Issued")
-    save_in("site/Level 2", ["d.pdf=DDDD"])
-    save_in("site/Level 3", floor_files)
-    prepare()
-    expect run_command("inventory site monday").exit_code == 0
-    scene()
-  })
-}
+fn make_issued() { io.make_folders("site/Issued") }
 
 fn routes() -> List<Text> {
   run_command("report site monday").stdout
@@ -1404,23 +1383,20 @@ fn routes() -> List<Text> {
 }
 
 test "a merged floor isn't taken to have gone where one of its drawings was issued" with scenarios {
-  with_issued(
-    () => {},
-    () => {
-      save_in("site/Issued/Level 3", ["transmittal.txt=sent"])
-      io.rename("site/Level 3/a.pdf", "site/Issued/Level 3/a.pdf")
-      drag_floor()
-      io.make_folders("site/Level 3")
-      undo_issue = undo_command([codes()[1]])
-      expect run_command(undo_first()).exit_code == 0
-      expect whole_report().starts_with("1 drag since the inventory.\n\nCODE  likely deliberate\n")
-      expect routes() == [`file "Level 3/a.pdf" -> "Issued/Level 3/a.pdf"`]
+  with_floors(prepare: make_issued, () => {
+    save_in("site/Issued/Level 3", ["transmittal.txt=sent"])
+    io.rename("site/Level 3/a.pdf", "site/Issued/Level 3/a.pdf")
+    drag_floor()
+    io.make_folders("site/Level 3")
+    undo_issue = undo_command([codes()[1]])
+    expect run_command(undo_first()).exit_code == 0
+    expect whole_report().starts_with("1 drag since the inventory.\n\nCODE  likely deliberate\n")
+    expect routes() == [`file "Level 3/a.pdf" -> "Issued/Level 3/a.pdf"`]
 
-      expect run_command(undo_issue).exit_code == 0
-      expect files_in("site/Level 3") == floor_files
-      expect files_in("site/Issued") == ["Level 3/transmittal.txt=sent"]
-    },
-  )
+    expect run_command(undo_issue).exit_code == 0
+    expect files_in("site/Level 3") == floor_files
+    expect files_in("site/Issued") == ["Level 3/transmittal.txt=sent"]
+  })
 }
 
 fn drag_floor_by_copying() {
@@ -1431,42 +1407,36 @@ fn drag_floor_by_copying() {
 }
 
 test "a copied floor's folder isn't taken to have gone to an archived copy" with scenarios {
-  with_issued(
-    () => {},
-    () => {
-      drag_floor_by_copying()
-      save_in("site", ["Issued/Photos/p.jpg=PPPPP", "Level 2/Level 3/Photos/p.jpg=PPPPP marked up"])
-      expect routes() == [`folder "Level 3" -> "Level 2/Level 3" (4 files)`]
-      expect run_command(undo_first()).exit_code == 0
-      expect_no_drags()
-      expect files_in("site/Issued") == ["Photos/p.jpg=PPPPP"]
-    },
-  )
+  with_floors(prepare: make_issued, () => {
+    drag_floor_by_copying()
+    save_in("site", ["Issued/Photos/p.jpg=PPPPP", "Level 2/Level 3/Photos/p.jpg=PPPPP marked up"])
+    expect routes() == [`folder "Level 3" -> "Level 2/Level 3" (4 files)`]
+    expect run_command(undo_first()).exit_code == 0
+    expect_no_drags()
+    expect files_in("site/Issued") == ["Photos/p.jpg=PPPPP"]
+  })
 }
 
 test "a copied floor's code finishes its undo, though most of the floor is back" with scenarios {
-  with_issued(
-    () => {},
-    () => {
-      drag_floor_by_copying()
-      save_in("site/Level 3", ["a.pdf=A redrawn", "b.pdf=BB"])
-      expect whole_report().starts_with("1 drag since the inventory.\n\nCODE  likely accidental\n")
-      expect routes() == [`folder "Level 3" -> "Level 2/Level 3" (4 files)`]
+  with_floors(prepare: make_issued, () => {
+    drag_floor_by_copying()
+    save_in("site/Level 3", ["a.pdf=A redrawn", "b.pdf=BB"])
+    expect whole_report().starts_with("1 drag since the inventory.\n\nCODE  likely accidental\n")
+    expect routes() == [`folder "Level 3" -> "Level 2/Level 3" (4 files)`]
 
-      command = undo_first()
-      _ = run_failing_at_each_change(command, last_change: 20)
-      expect run_command(command).exit_code == 0
-      expect io.list_names("site/Level 2") == ["d.pdf"]
-      expect files_in("site/Level 3") == [
-        "Photos/p.jpg=PPPPP",
-        "a (put back).pdf=A",
-        "a.pdf=A redrawn",
-        "b (put back).pdf=BB",
-        "b.pdf=BB",
-        "c.pdf=CCC",
-      ]
-    },
-  )
+    command = undo_first()
+    _ = run_failing_at_each_change(command, last_change: 20)
+    expect run_command(command).exit_code == 0
+    expect io.list_names("site/Level 2") == ["d.pdf"]
+    expect files_in("site/Level 3") == [
+      "Photos/p.jpg=PPPPP",
+      "a (put back).pdf=A",
+      "a.pdf=A redrawn",
+      "b (put back).pdf=BB",
+      "b.pdf=BB",
+      "c.pdf=CCC",
+    ]
+  })
 }
 
 fn acl_warning(path: Str) -> Text {
@@ -1474,52 +1444,45 @@ fn acl_warning(path: Str) -> Text {
 }
 
 test "a folder that's made again comes with a warning, even in a dry run" with scenarios {
-  with_issued(
-    () => io.make_folders("site/Tender/Bids"),
-    () => {
-      io.rename("site/Tender/Bids", "site/Level 2/Bids")
-      io.remove("site/Tender")
-      command = undo_first()
-      expect run_command("{command} --dry-run") == CommandResult {
-        stdout: "would make the folder \"Tender\"\nwould move \"Level 2/Bids\" -> \"Tender/Bids\"\n",
-        stderr: acl_warning("Tender"),
-      }
+  with_floors(prepare: () => io.make_folders("site/Tender/Bids"), () => {
+    io.rename("site/Tender/Bids", "site/Level 2/Bids")
+    io.remove("site/Tender")
+    command = undo_first()
+    expect run_command("{command} --dry-run") == CommandResult {
+      stdout: "would make the folder \"Tender\"\nwould move \"Level 2/Bids\" -> \"Tender/Bids\"\n",
+      stderr: acl_warning("Tender"),
+    }
 
-      expect run_command(command) == CommandResult {
-        stdout: "made the folder \"Tender\"\nmoved \"Level 2/Bids\" -> \"Tender/Bids\"\n",
-        stderr: acl_warning("Tender"),
-      }
+    expect run_command(command) == CommandResult {
+      stdout: "made the folder \"Tender\"\nmoved \"Level 2/Bids\" -> \"Tender/Bids\"\n",
+      stderr: acl_warning("Tender"),
+    }
 
-      expect run_command(command).stderr == ""
-    },
-  )
+    expect run_command(command).stderr == ""
+  })
 }
 
 test "an undo warns of just the folders that it has made, wherever it stops" with scenarios {
-  with_issued(
-    () => save_in("site/Tender", ["bid.pdf=bidding"]),
-    () => {
-      io.rename("site/Level 3/Photos/p.jpg", "site/p.jpg")
-      io.rename("site/Tender/bid.pdf", "site/bid.pdf")
-      top = io.Folder.open_to_edit("site")
-      deleted = ["Level 3", "Level 3/Photos", "Tender"][each(0..=3)..]
-      for path in reverse deleted { top.remove_tree(path) }
+  with_floors(prepare: () => save_in("site/Tender", ["bid.pdf=bidding"]), () => {
+    io.rename("site/Level 3/Photos/p.jpg", "site/p.jpg")
+    io.rename("site/Tender/bid.pdf", "site/bid.pdf")
+    top = io.Folder.open_to_edit("site")
+    deleted = ["Level 3", "Level 3/Photos", "Tender"][each(0..=3)..]
+    for path in reverse deleted { top.remove_tree(path) }
 
-      result = run_failing_at_each_change(undo_all_with_or_without_aside(), last_change: 40)
-      expect result.stderr.cut_text("undrag: stopped").0
-        == deleted.filter(path => top.exists(path)).map(path => acl_warning(path)).join("")
-    },
-  )
+    result = run_failing_at_each_change(undo_all_with_or_without_aside(), last_change: 40)
+    expect result.stderr.cut_text("undrag: stopped").0
+      == deleted.filter(path => top.exists(path)).map(path => acl_warning(path)).join("")
+  })
 }
 
 test "a file isn't set aside for a twin that was dragged there from another floor" with scenarios {
-  with_issued(
-    () => save_in("site", ["Level 2/spec.pdf=the spec", "Level 3/spec.pdf=the spec"]),
+  with_floors(
+    prepare: () => save_in("site", ["Level 2/spec.pdf=the spec", "Level 3/spec.pdf=the spec"]),
     () => {
       drag_floor()
       io.make_folders("site/Level 3")
       io.rename("site/Level 2/spec.pdf", "site/Level 3/spec.pdf")
-      io.make_folders("aside")
 
       is_in_turn = each(true, false)
       if is_in_turn {
@@ -1544,44 +1507,38 @@ fn link_floors() {
 }
 
 test "links that are replaced where they stand aren't drags" with scenarios {
-  with_issued(
-    () => link_floors(),
-    () => {
-      _ = tasks.sleep(1s)
-      first = file_details.metadata("site/Level 2/latest.pdf", follow: false)?.inode
-      for floor in 2..=3 {
-        file_details.make_symlink("e.pdf", "site/Level {floor}/new")
-        io.rename("site/Level {floor}/new", "site/Level {floor}/latest.pdf")
-      }
+  with_floors(prepare: link_floors, () => {
+    _ = tasks.sleep(1s)
+    first = file_details.metadata("site/Level 2/latest.pdf", follow: false)?.inode
+    for floor in 2..=3 {
+      file_details.make_symlink("e.pdf", "site/Level {floor}/new")
+      io.rename("site/Level {floor}/new", "site/Level {floor}/latest.pdf")
+    }
 
-      expect file_details.metadata("site/Level 3/latest.pdf", follow: false)?.inode == first
-      expect run_command("report site monday")
-        == CommandResult { stdout: "No drags since the inventory.\n" }
-    },
-  )
+    expect file_details.metadata("site/Level 3/latest.pdf", follow: false)?.inode == first
+    expect run_command("report site monday")
+      == CommandResult { stdout: "No drags since the inventory.\n" }
+  })
 }
 
 test "a dragged link goes back, but not a newer one that has its place and inode number"
     with scenarios {
-  with_issued(
-    () => link_floors(),
-    () => {
-      astray: Path = "site/Level 3/Photos/latest.pdf"
-      io.rename("site/Level 3/latest.pdf", astray)
-      expect routes() == [`file "Level 3/latest.pdf" -> "Level 3/Photos/latest.pdf"`]
-      command = undo_first()
+  with_floors(prepare: link_floors, () => {
+    astray: Path = "site/Level 3/Photos/latest.pdf"
+    io.rename("site/Level 3/latest.pdf", astray)
+    expect routes() == [`file "Level 3/latest.pdf" -> "Level 3/Photos/latest.pdf"`]
+    command = undo_first()
 
-      is_replaced = each(false, true)
-      if is_replaced {
-        _ = tasks.sleep(1s)
-        inode = file_details.metadata(astray, follow: false)?.inode
-        io.remove(astray)
-        file_details.make_symlink("p.jpg", astray)
-        expect file_details.metadata(astray, follow: false)?.inode == inode
-      }
+    is_replaced = each(false, true)
+    if is_replaced {
+      _ = tasks.sleep(1s)
+      inode = file_details.metadata(astray, follow: false)?.inode
+      io.remove(astray)
+      file_details.make_symlink("p.jpg", astray)
+      expect file_details.metadata(astray, follow: false)?.inode == inode
+    }
 
-      expect run_command(command).exit_code == Int(is_replaced)
-      expect io.list_names("site/Level 3").has("latest.pdf") != is_replaced
-    },
-  )
+    expect run_command(command).exit_code == Int(is_replaced)
+    expect io.list_names("site/Level 3").has("latest.pdf") != is_replaced
+  })
 }
