@@ -1,23 +1,26 @@
-// These tests run the real main on a simulated machine, whose disk has no birth times.
+// The tests that run whole commands are in src/scenes, by subject.
 import file_details
 import io
-import sim
+import system
 import tasks
 import server/scenarios {
   CommandResult, check_all_or_nothing, check_concurrent, main_host, read_file, run_command,
   write_file,
 }
+import ./duplicates
 import ./sites { Site, site_of }
+import ./scenes/helpers {
+  after_a_drag, codes, drag_floor, expect_no_drags, files_in, first_code, floor_files, routes,
+  save_in, site_files, undo_command, undo_first, whole_report, with_floors, with_one_drawing,
+  with_site,
+}
+import ./scenes/sweeps {
+  run_failing_at, run_failing_at_each_change, run_pausing_at, run_pausing_at_each_operation,
+}
 
-const drawings: [(Str, [u8])] = [
-  ("site/Level 1/plan.pdf", "one"),
-  ("site/Level 2/plan.pdf", "two"),
-  ("site/Level 3/plan.pdf", "three"),
-  ("site/Level 3/Electrical/panel.dwg", "panel"),
-]
-
-fn with_site(scene: fn()) {
-  scenarios.run(main, autostart: false, files: drawings, scene)
+// Runs a scene on a machine that has undrag installed, and these files.
+pub fn with_program(files: [(Str, [u8])], scene: fn()) {
+  scenarios.run(main, autostart: false, files: files, scene)
 }
 
 test "an inventory counts every entry, and follows no link" with scenarios {
@@ -51,15 +54,6 @@ test "whatever fails, an inventory is saved whole or not at all" with scenarios 
   with_site(() => check_all_or_nothing("inventory site monday"))
 }
 
-// The scene begins after Monday's inventory, with Level 3 dropped in Level 2.
-fn after_a_drag(scene: fn()) {
-  with_site(() => {
-    expect run_command("inventory site monday").exit_code == 0
-    io.rename("site/Level 3", "site/Level 2/Level 3")
-    scene()
-  })
-}
-
 test "a report lists a dragged folder once" with scenarios {
   after_a_drag(() => {
     lines = run_command("report site monday").stdout.lines().map(line => Text(line))
@@ -77,34 +71,6 @@ test "a file that isn't an inventory is refused" with scenarios {
       stderr: "undrag: the inventory is damaged, or isn't an inventory\n",
     }
   })
-}
-
-// Returns the code of each drag whose section of the report has these words.
-fn codes(words: Str = " -> ") -> List<Text> {
-  listed = run_command("report site monday").stdout
-  listed.split_text("\n\n")
-    .list()
-    .filter(section => section.contains(words))
-    .map(section => Text(section.cut(' ').0))
-}
-
-fn first_code() -> Text {
-  run_command("report site monday").stdout.lines()[2].cut(' ').0
-}
-
-fn undo_command(approved: [Text]) -> Text { "undo site monday {approved.join(" ")}" }
-
-// Returns the command that approves the report's first drag.
-fn undo_first() -> Text { undo_command([first_code()]) }
-
-fn site_files() -> List<Text> { files_in("site") }
-
-// Returns each file as "path=contents".
-fn files_in(folder: Path) -> List<Text> {
-  io
-    .walk(folder, _ => true)
-    .filter(entry => entry.stat.kind is :file)
-    .map(entry => "{entry.name}={io.read_text(entry.path)}")
 }
 
 fn site_contents() -> List<Text> {
@@ -410,46 +376,6 @@ test "a merge that's cut short loses nothing, and the same command finishes it" 
   })
 }
 
-// Runs a command on a disk that fails one change, after making this many.
-fn run_failing_at(changes_made: Int, command: Str) -> CommandResult {
-  main_host().edit_disk(disk => { disk.failing_changes = [changes_made] })
-  result = run_command(command)
-  main_host().edit_disk(disk => { disk.failing_changes = [] })
-  result
-}
-
-// The test is repeated for each change that the command makes.
-fn run_failing_at_each_change(command: Str, last_change: Int) -> CommandResult {
-  changes_made = each(0..=last_change)
-  result = run_failing_at(changes_made, command)
-  if changes_made == last_change { expect result.exit_code == 0 }  // So no change was left out.
-  result
-}
-
-// Runs a command, and lets someone else act just before one of its file operations. The second
-// result is none if the command ended first.
-fn run_pausing_at<T>(
-  operation: Int,
-  command: Str,
-  meanwhile: concurrent fn() -> T,
-) -> (CommandResult, T?) {
-  // A minute's pause would time out the read of /proc/locks, and then no file can be checked.
-  sim.pause_at_file_operation(operation, 10s, () => run_command(command), _ => meanwhile())
-}
-
-const last_operation = 130
-
-// The test is repeated for each of the command's file operations.
-fn run_pausing_at_each_operation<T>(
-  command: Str,
-  meanwhile: concurrent fn() -> T,
-) -> (CommandResult, T?) {
-  operation = each(1..=last_operation)
-  (result, acted) = run_pausing_at(operation, command, meanwhile)
-  if operation == last_operation { expect acted is none }  // So no operation was left out.
-  (result, acted)
-}
-
 test "a file that's saved during an undo is never lost" with scenarios {
   after_a_drag(() => {
     recreate_level_3()
@@ -564,21 +490,6 @@ test "a copied folder that had only stepped aside goes back when the undo is run
   })
 }
 
-// The scene begins after an inventory of three floors, which have one drawing between them.
-fn with_one_drawing(scene: fn()) {
-  scenarios.run(main, autostart: false, files: [("site/Level 3/plan.dwg", "A")], () => {
-    for floor in 1..=2 { io.make_folders("site/Level {floor}") }
-    io.make_folders("site/Level 3/Photos")
-    expect run_command("inventory site monday").exit_code == 0
-    scene()
-  })
-}
-
-// Returns the report, with CODE in place of its first code.
-fn whole_report() -> Text {
-  run_command("report site monday").stdout.replace(first_code(), "CODE")
-}
-
 test "a drawing that was dragged and saved anew goes back, and its backup stays" with scenarios {
   with_one_drawing(() => {
     backup = each("plan.bak", "plan.dwg.bak", "plan.dwg~")
@@ -644,7 +555,7 @@ fn refusal_of_another_tree() -> CommandResult {
 }
 
 test "another site and an empty folder are refused, but a restored backup isn't" with scenarios {
-  scenarios.run(main, autostart: false, files: other_trees, () => {
+  with_program(other_trees, () => {
     io.make_folders("empty")
     expect run_command("inventory site inv") == CommandResult { stdout: "Recorded 6 entries.\n" }
     for wrong in ["other", "empty"] {
@@ -686,7 +597,7 @@ const lookalike_trees: [(Str, [u8])] = [
 
 // The scene begins after an inventory of the site.
 fn with_lookalikes(scene: fn()) {
-  scenarios.run(main, autostart: false, files: lookalike_trees, () => {
+  with_program(lookalike_trees, () => {
     expect run_command("inventory site inv") == CommandResult { stdout: "Recorded 7 entries.\n" }
     scene()
   })
@@ -830,7 +741,7 @@ test "a set-aside folder has to be a folder that's apart from the tree, on its d
     ("job/site aside/keep.txt", "k"),
   ]
 
-  scenarios.run(main, autostart: false, files: files, () => {
+  with_program(files, () => {
     expect run_command("inventory job/site inv")
       == CommandResult { stdout: "Recorded 4 entries.\n" }
     file_details.make_symlink("job/site", "same")
@@ -904,8 +815,6 @@ fn restore_drawings() {
   }
 }
 
-fn drag_floor() { io.rename("site/Level 3", "site/Level 2/Level 3") }
-
 // Leaves Level 2 and Photos empty.
 fn keep_only_drawings() {
   io.remove("site/Level 2/d.pdf")
@@ -919,10 +828,6 @@ fn drag_and_restore_drawing() {
 
 // Returns the command that approves each drag with these words, and sets duplicates aside.
 fn undo_aside(words: Str = " -> ") -> Text { "{undo_command(codes(words))} --set-aside aside" }
-
-fn expect_no_drags() {
-  expect run_command("report site monday").stdout.starts_with("No drags")
-}
 
 test "a restored floor's duplicate is set aside, and its real clashes are listed" with scenarios {
   with_floors(prepare: keep_only_drawings, () => {
@@ -1166,38 +1071,6 @@ test "a drawing's code is still good if it was set aside in a merge that was cut
   })
 }
 
-// Takes apart a file that's given as "path=contents".
-fn path_and_contents(file: Str) -> (Str, [u8]) {
-  (path, some(text)) = file.cut('=') else panic("it has no contents")
-  (path, text.bytes)
-}
-
-fn save_in(folder: Path, files: [Text]) {
-  top = io.Folder.open_or_create(folder)
-  for file in files {
-    (path, contents) = path_and_contents(file)
-    if path.has('/') { top.make_folders(sites.folder_of(path)) }
-    top.save(path, contents)
-  }
-}
-
-const floor_files: List<Text> = ["Photos/p.jpg=PPPPP", "a.pdf=A", "b.pdf=BB", "c.pdf=CCC"]
-
-fn change_nothing() {}
-
-// The scene begins after an inventory of two floors, as `prepare` leaves them. There's an empty
-// set-aside folder, and nobody has a lease.
-fn with_floors(prepare: fn() fails io.Error = change_nothing, scene: fn()) {
-  var files: List<Text> = ["/proc/locks=", "site/Level 2/d.pdf=DDDD"]
-  files.extend(floor_files.map(file => "site/Level 3/{file}"))
-  scenarios.run(main, autostart: false, files: files.map(file => path_and_contents(file)), () => {
-    io.make_folders("aside")
-    prepare()
-    expect run_command("inventory site monday").exit_code == 0
-    scene()
-  })
-}
-
 // Keeps these files of the site open for writing during the scene, and makes any that are missing.
 fn holding(paths: [Text], scene: fn()) {
   top = io.Folder.open_to_edit("site")
@@ -1346,7 +1219,7 @@ test "an undo that begins during a report doesn't cost it its warning" with scen
 
 test "a restored floor isn't taken to have gone where some of its files were issued"
     with scenarios {
-  scenarios.run(main, autostart: false, () => {
+  with_program([], () => {
     trees: [Path] = ["site", "issued", "archived", "thinned", "tied"]
     for top in trees {
       save_in(top, ["Issued/keep.txt=KKKKKK", "Level 2/d.pdf=DDDD"])
@@ -1374,13 +1247,6 @@ test "a restored floor isn't taken to have gone where some of its files were iss
 }
 
 fn make_issued() { io.make_folders("site/Issued") }
-
-fn routes() -> List<Text> {
-  run_command("report site monday").stdout
-    .lines()
-    .filter(line => line.contains(" -> "))
-    .map(line => Text(line.trim()))
-}
 
 test "a merged floor isn't taken to have gone where one of its drawings was issued" with scenarios {
   with_floors(prepare: make_issued, () => {
