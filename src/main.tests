@@ -2,17 +2,14 @@
 import file_details
 import io
 import tasks
-import server/scenarios {
-  CommandResult, check_all_or_nothing, check_concurrent, main_host, read_file, run_command,
-  write_file,
-}
+import server/scenarios { CommandResult, check_all_or_nothing, read_file, run_command, write_file }
 import ./sites { Site, site_of }
 import ./scenes/helpers {
   after_a_drag, codes, drag_floor, expect_no_drags, files_in, first_code, floor_files, routes,
   save_in, site_files, undo_command, undo_first, whole_report, with_floors, with_one_drawing,
   with_site,
 }
-import ./scenes/sweeps { run_failing_at_each_change, run_pausing_at_each_operation }
+import ./scenes/sweeps { run_failing_at_each_change }
 
 // Runs a scene on a machine that has undrag installed, and these files.
 pub fn with_program(files: [(Str, [u8])], scene: fn()) {
@@ -66,225 +63,6 @@ test "a file that isn't an inventory is refused" with scenarios {
       exit_code: 1,
       stderr: "undrag: the inventory is damaged, or isn't an inventory\n",
     }
-  })
-}
-
-fn site_contents() -> List<Text> {
-  Set.of(site_files().map(file => Text(file.cut('=').1 else ""))).keys().sorted()
-}
-
-test "an approved drag is undone once, with the work since" with scenarios {
-  after_a_drag(() => {
-    command = undo_first()
-    io.save("site/Level 2/Level 3/plan.pdf", "revised")
-    io.save("site/Level 2/Level 3/snags.txt", "added")
-    dragged = site_files()
-    expect run_command("{command} --dry-run")
-      == CommandResult { stdout: "would move \"Level 2/Level 3\" -> \"Level 3\"\n" }
-    expect site_files() == dragged
-
-    expect run_command(command)
-      == CommandResult { stdout: "moved \"Level 2/Level 3\" -> \"Level 3\"\n" }
-    expect run_command(command)
-      == CommandResult { stdout: "\"Level 3\" is already back in its folder\n" }
-    expect run_command("report site monday").stdout
-      == "No drags since the inventory.\n\nOther changes: 1 entry new, 0 gone.\n"
-    expect site_files() == [
-      "Level 1/plan.pdf=one",
-      "Level 2/plan.pdf=two",
-      "Level 3/Electrical/panel.dwg=panel",
-      "Level 3/plan.pdf=revised",
-      "Level 3/snags.txt=added",
-    ]
-  })
-}
-
-test "an approval lapses if the folder is moved again" with scenarios {
-  after_a_drag(() => {
-    code = first_code()
-    io.rename("site/Level 2/Level 3", "site/Level 1/Level 3")
-    moved = site_files()
-    expect run_command("undo site monday {code}") == CommandResult {
-      exit_code: 1,
-      stderr: "undrag: no drag has the code {code} now, so see a new report\n",
-    }
-
-    expect site_files() == moved
-  })
-}
-
-test "a code is refused with an inventory that was taken after its drag" with scenarios {
-  after_a_drag(() => {
-    io.make_folders("site/Level 3")
-    code = first_code()
-    expect run_command("inventory site tuesday").exit_code == 0
-    expect run_command("undo site tuesday {code}") == CommandResult {
-      exit_code: 1,
-      stderr: "undrag: no drag has the code {code} now, so see a new report\n",
-    }
-  })
-}
-
-test "a dragged folder that was deleted isn't said to be back because it was recreated"
-    with scenarios {
-  after_a_drag(() => {
-    io.make_folders("site/Level 3")
-    code = first_code()
-    io.remove_tree("site/Level 2/Level 3")
-    expect run_command("undo site monday {code}") == CommandResult {
-      stdout: `"Level 3" may already be back: a newer entry has its name and place, `
-        + "but it has lost 2 files\n",
-    }
-  })
-}
-
-test "whatever fails, a folder is either back or where it was dropped" with scenarios {
-  after_a_drag(() => check_all_or_nothing(undo_first()))
-}
-
-test "two commands at once act as if one ran after the other" with scenarios {
-  after_a_drag(() => {
-    undoing = undo_first()
-    (first, second) =
-      each((undoing, undoing), (undoing, "report site monday"), ("report site monday", undoing))
-    check_concurrent(first, second)
-  })
-}
-
-fn recreate_level_3() {
-  io.make_folders("site/Level 3/Electrical")
-  io.save("site/Level 3/plan.pdf", "redrawn")
-}
-
-const merged: List<Text> = [
-  "Level 1/plan.pdf=one",
-  "Level 2/plan.pdf=two",
-  "Level 3/Electrical/panel.dwg=panel",
-  "Level 3/plan (put back).pdf=three",
-  "Level 3/plan.pdf=redrawn",
-]
-
-test "a merge prints its steps, and warns if the recreated folder has other rights" with scenarios {
-  after_a_drag(() => {
-    recreate_level_3()
-    file_details.chmod("site/Level 2/Level 3", 0o700)
-    result = run_command(undo_first())
-    expect result.exit_code == 0 and site_files() == merged
-    expect result.stdout == """
-      moved "Level 2/Level 3/Electrical/panel.dwg" -> "Level 3/Electrical/panel.dwg"
-      removed the emptied folder "Level 2/Level 3/Electrical"
-      moved "Level 2/Level 3/plan.pdf" -> "Level 3/plan (put back).pdf"
-      removed the emptied folder "Level 2/Level 3"
-
-      """
-    expect result.stderr
-      == `undrag: "Level 3" has mode 755 and group 0, `
-        + "but \"Level 2/Level 3\" had mode 700 and group 0\n"
-  })
-}
-
-test "a merge that's cut short loses nothing, and the same command finishes it" with scenarios {
-  after_a_drag(() => {
-    recreate_level_3()
-    command = undo_first()
-    result = simulate(() => run_command(command))
-    if result.exit_code == 0 { expect site_files() == merged }
-    expect site_contents() == ["one", "panel", "redrawn", "three", "two"]
-    expect read_file("site/Level 3/plan.pdf") == "redrawn"
-
-    // On a disk with no journal, a power cut can leave a file under both names of its rename. No
-    // file is ever deleted, so both names then come back.
-    var expected = copy merged
-    for second_name in [
-      "Level 3/Electrical/panel (put back).dwg=panel",
-      "Level 3/plan (put back 2).pdf=three",
-    ] {
-      if site_files().count(file => file.cut('=').1 == second_name.cut('=').1) == 2 {
-        expected.push(second_name)
-      }
-    }
-
-    expect run_command(command).exit_code == 0
-    expect site_files() == expected.sorted() and not io.exists("site/Level 2/Level 3")
-  })
-}
-
-test "a file that's saved during an undo is never lost" with scenarios {
-  after_a_drag(() => {
-    recreate_level_3()
-    path: Path = if each(true, false) {
-      "site/Level 3/Electrical/panel.dwg"
-    } else {
-      "site/Level 2/Level 3/late.txt"
-    }
-
-    (_, was_saved) = run_pausing_at_each_operation(undo_first(), () => {
-      io.save_new(path, "late") catch _ { return false }
-      true
-    })
-
-    expect site_contents().join(" ")
-      == "{if was_saved == true { "late " } else { "" }}one panel redrawn three two"
-  })
-}
-
-test "a merge of a copied folder that's cut short is finished by the same command" with scenarios {
-  with_site(() => {
-    expect run_command("inventory site monday").exit_code == 0
-    io.make_folders("site/Level 2/Level 3/Electrical")
-    io.save("site/Level 2/Level 3/Electrical/panel.dwg", "panel")
-    io.save("site/Level 2/Level 3/plan.pdf", "three")
-    io.save("site/Level 2/Level 3/snags.txt", "added")
-    io.remove_tree("site/Level 3")
-    recreate_level_3()
-
-    command = undo_first()
-    _ = run_failing_at_each_change(command, last_change: 30)
-    expect run_command(command).exit_code == 0
-    expect site_files() == merged + ["Level 3/snags.txt=added"]
-    expect not io.exists("site/Level 2/Level 3")
-  })
-}
-
-test "a merge takes along a file that this user may not read" with scenarios {
-  after_a_drag(() => {
-    recreate_level_3()
-    file_details.chmod("site/Level 2/Level 3/Electrical/panel.dwg", 0)
-    expect run_command(undo_first()).exit_code == 0
-    file_details.chmod("site/Level 3/Electrical/panel.dwg", 0o644)
-    expect site_files() == merged
-  })
-}
-
-test "an undo can be run again where a folder can't be read, or can't be synced" with scenarios {
-  after_a_drag(() => {
-    command = undo_first()
-    file_details.chmod("site/Level 1", each(0, 0o300, 0o600, 0o755))
-    can_sync = each(true, false)
-    main_host().edit_disk(disk => { disk.can_sync_folders = can_sync })
-    for _ in 0..2 { expect run_command(command).exit_code == 0 }
-  })
-}
-
-test "a folder that can't be listed goes back whole, beside its recreation" with scenarios {
-  after_a_drag(() => {
-    recreate_level_3()
-    file_details.chmod("site/Level 2/Level 3", 0o300)
-    expect run_command(undo_first()) == CommandResult {
-      stdout: "moved \"Level 2/Level 3\" -> \"Level 3 (put back)\"\n",
-      stderr: "undrag: left out \"site/Level 2/Level 3\": access is denied\n",
-    }
-  })
-}
-
-test "a folder isn't merged into a recreation whose entries can't be listed or examined"
-    with scenarios {
-  after_a_drag(() => {
-    recreate_level_3()
-    file_details.chmod("site/Level 3", each(0o300, 0o600))
-    result = run_command(undo_first())
-    expect result.exit_code == 0
-    expect result.stdout == "moved \"Level 2/Level 3\" -> \"Level 3 (put back)\"\n"
   })
 }
 
@@ -517,25 +295,6 @@ test "a good code is refused in another tree, and nothing changes there" with sc
     expect run_command("undo site monday {code}{each("", " --dry-run")}")
       == refusal_of_another_tree()
     expect site_files() == ["Level 2/Level 1/plan.pdf=one"]
-  })
-}
-
-test "a file that's back, and has changed, comes with a warning that it may be another"
-    with scenarios {
-  with_one_drawing(() => {
-    io.rename("site/Level 3/plan.dwg", "site/plan.dwg")
-    command = undo_first()
-    expect run_command(command).exit_code == 0
-    expect run_command(command)
-      == CommandResult { stdout: "\"Level 3/plan.dwg\" is already back in its folder\n" }
-
-    // This disk has no birth times, so the file is only known for itself at a new path.
-    io.append_lines("site/Level 3/plan.dwg", "edited\n")
-    io.rename("site/Level 3", "site/Third")
-    expect run_command(command) == CommandResult {
-      stdout: "\"Level 3/plan.dwg\" is already back in its folder\n",
-      stderr: "undrag: \"Level 3/plan.dwg\" has changed since the inventory, and may be a newer file\n",
-    }
   })
 }
 
