@@ -1,42 +1,25 @@
 #!/usr/bin/env python3
 """Runs the built program while drawings are under write leases. It starts in an empty folder."""
 import contextlib
-import fcntl
 import os
 import random
-import re
-import signal
-import subprocess
 
-# The holder never answers. A lease that has been asked for no longer reads as a write lease.
-signal.signal(signal.SIGIO, signal.SIG_IGN)
+from harness import HOME, codes, dragged_floor, has_birth_times, inventoried, lease, undrag, was_asked_for
+
+FLOORS = ["Level 1", "Level 2", "Level 3/Photos"]
 
 
 @contextlib.contextmanager
 def leases_on(paths):
-    held = {path: os.open(path, os.O_RDONLY) for path in paths}
-    for file in held.values():
-        fcntl.fcntl(file, fcntl.F_SETLEASE, fcntl.F_WRLCK)
+    """Their holder never answers, and mustn't be asked."""
+    held = [lease(open(path, "rb")) for path in paths]
     try:
         yield
     finally:
-        leases = {path: fcntl.fcntl(file, fcntl.F_GETLEASE) for path, file in held.items()}
-        asked = [path for path, lease in leases.items() if lease != fcntl.F_WRLCK]
-        for file in held.values():
-            os.close(file)
+        asked = [file.name for file in held if was_asked_for(file)]
+        for file in held:
+            file.close()
         assert not asked, f"the holder was asked for {asked} in {os.getcwd()}"
-
-
-def undrag(command, *arguments):
-    """Its time limit is well under the 45 seconds that Linux gives a holder."""
-    line = [os.environ["PROGRAM"], command, "site", "monday", *arguments]
-    return subprocess.run(line, capture_output=True, text=True, timeout=20)
-
-
-def codes():
-    report = undrag("report")
-    assert report.returncode == 0, report
-    return re.findall(r"^\w{8}-\w{6}", report.stdout, re.MULTILINE)
 
 
 def append(path, text):
@@ -44,25 +27,8 @@ def append(path, text):
         file.write(text)
 
 
-@contextlib.contextmanager
-def inventoried(name, folders, files):
-    os.mkdir(name)
-    os.chdir(name)
-    for folder in folders:
-        os.makedirs(f"site/{folder}")
-    for path in files:
-        append(f"site/{path}", "A")
-    assert undrag("inventory").returncode == 0
-    yield
-    os.chdir("..")
-
-
-FLOORS = ["Level 1", "Level 2", "Level 3/Photos"]
-
-
-def dragged_floor():
-    with inventoried("floor", FLOORS, ["Level 3/plan.dwg"]):
-        os.rename("site/Level 3", "site/Level 2/Level 3")
+def whole_floor():
+    with dragged_floor("floor", {"Level 3/plan.dwg": "A"}):
         with leases_on(["site/Level 2/Level 3/plan.dwg"]):
             assert undrag("undo", *codes()).stdout == 'moved "Level 2/Level 3" -> "Level 3"\n'
         assert os.path.exists("site/Level 3/plan.dwg")
@@ -70,9 +36,8 @@ def dragged_floor():
 
 def merged_floor():
     """A merge moves the drawing itself, and the undo is run again before a last report."""
-    with inventoried("merge", FLOORS, ["Level 3/plan.dwg"]):
-        os.rename("site/Level 3", "site/Level 2/Level 3")
-        os.mkdir("site/Level 3")
+    with dragged_floor("merge", {"Level 3/plan.dwg": "A"}):
+        HOME.mkdir()
         with leases_on(["site/Level 2/Level 3/plan.dwg"]):
             approved = codes()
             assert '-> "Level 3/plan.dwg"' in undrag("undo", *approved).stdout
@@ -82,7 +47,7 @@ def merged_floor():
 
 def hard_links():
     """Each is edited and renamed, so only a birth time can tell which file it is."""
-    with inventoried("links", FLOORS, ["Level 2/plan.dwg", "Level 3/roof.dwg"]):
+    with inventoried("links", {"Level 2/plan.dwg": "A", "Level 3/roof.dwg": "A"}, FLOORS):
         os.link("site/Level 2/plan.dwg", "site/Level 3/issued.dwg")
         os.remove("monday")
         undrag("inventory")
@@ -93,7 +58,7 @@ def hard_links():
             append(path, "edited")
         with leases_on(["site/Level 2/plan.dwg"]):
             report = undrag("report").stdout
-        if subprocess.check_output(["stat", "-c", "%W", "site"]) != b"0\n":
+        if has_birth_times():
             assert '"Level 3/issued.dwg" -> "Level 1/sent.dwg"' in report, report
             assert '"Level 3/roof.dwg" -> "top.dwg"' in report and "?" not in report, report
 
@@ -135,7 +100,7 @@ def generated_history(seed):
     """Whatever has happened, no command asks for a file that stayed in its folder."""
     rng = random.Random(seed)
     drawings = [f"{folder}/{name}" for folder in FLOORS + ["Level 3"] for name in ["plan.dwg", "z"]]
-    with inventoried(f"history {seed}", FLOORS, drawings):
+    with inventoried(f"history {seed}", dict.fromkeys(drawings, "A"), FLOORS):
         # While these are open, no inode number is used again, so it says which entry is which.
         pins = [os.open(path, os.O_PATH) for paths in walk() for path in paths]
         places = {place_of(path) for path in walk()[1]}
@@ -150,19 +115,18 @@ def generated_history(seed):
 
         for options in [["--dry-run"], []] if approved else []:
             with leases_on(those_that_stayed()):
-                result = undrag("undo", *approved, *options)
-            assert result.returncode == 0, result
+                undrag("undo", *approved, *options)
 
         # Now an entry is back already, or its code has lapsed, as one for several files does.
         for code in approved:
             with leases_on(those_that_stayed()):
-                result = undrag("undo", code)
+                result = undrag("undo", code, exit_code=None)
             assert result.returncode == 0 or "no drag has the code" in result.stderr, result
         for pin in pins:
             os.close(pin)
 
 
-dragged_floor()
+whole_floor()
 merged_floor()
 hard_links()
 for number in range(60):

@@ -7,71 +7,48 @@ import os
 import re
 import select
 import signal
-import subprocess
-from pathlib import Path
 
-# Linux sends this when it asks for a lease.
-signal.pthread_sigmask(signal.SIG_BLOCK, [signal.SIGIO])
-
-HOME, ASTRAY = Path("site/Level 3"), Path("site/Level 2/Level 3")
+from harness import ASTRAY, HOME, codes_in, dragged_floor, finish, lease, start, undrag, wait_until_asked
 
 
-def start(command, *arguments):
-    line = [os.environ["PROGRAM"], command, "site", "monday", *arguments]
-    return subprocess.Popen(line, stdout=subprocess.PIPE, stderr=subprocess.PIPE, text=True)
+def floors(more_files=()):
+    paths = ["a.pdf", "b.pdf", "c.pdf", "Photos/p.jpg", *more_files]
+    return {"Level 2/d.pdf": "D", **{f"Level 3/{path}": path for path in paths}}
 
 
-def finish(run):
-    """Its time limit is well under the 45 seconds that Linux gives the holder of a lease."""
-    output, errors = run.communicate(timeout=20)
-    assert (run.returncode, errors) == (0, ""), (os.getcwd(), output, errors)
-    return output
+def quiet(result):
+    """Returns a command's output. An open file never adds to standard error."""
+    assert result.stderr == "", (os.getcwd(), result)
+    return result.stdout
 
 
-def warned_of(report):
-    return re.findall(r'^  ! open for writing: "Level 2/Level 3/(.*)"$', report, re.MULTILINE)
+def report():
+    return quiet(undrag("report"))
 
 
-@contextlib.contextmanager
-def dragged_floor(name, more_files=()):
-    """Gives a function that keeps a file open until the scene ends."""
-    for folder in ["site/Level 2", HOME / "Photos"]:
-        os.makedirs(Path(name, folder))
-    os.chdir(name)
-    Path("site/Level 2/d.pdf").write_text("D")
-    for path in ["a.pdf", "b.pdf", "c.pdf", "Photos/p.jpg", *more_files]:
-        (HOME / path).write_text(path)
-    finish(start("inventory"))
-    HOME.rename(ASTRAY)
-    with contextlib.ExitStack() as stack:
-        yield lambda path, mode="ab": stack.enter_context(open(path, mode, buffering=0))
-    os.chdir("..")
-
-
-def lease(file, kind=fcntl.F_WRLCK):
-    fcntl.fcntl(file, fcntl.F_SETLEASE, kind)
-    return file
+def warned_of(output):
+    return re.findall(r'^  ! open for writing: "Level 2/Level 3/(.*)"$', output, re.MULTILINE)
 
 
 def writers():
-    with dragged_floor("writers") as hold:
-        closed = finish(start("report"))
+    with dragged_floor("writers", floors()) as hold:
+        closed = report()
         hold(ASTRAY / "b.pdf")
         line = '  ! open for writing: "Level 2/Level 3/b.pdf"\n'
-        assert finish(start("report")) == closed + line
+        assert report() == closed + line
 
         hold(ASTRAY / "snags.txt")
         hold(ASTRAY / "Photos/p.jpg", "r+b")
         os.link(ASTRAY / "c.pdf", "issued.pdf")
         hold("issued.pdf")
-        assert warned_of(finish(start("report"))) == ["Photos/p.jpg", "b.pdf", "c.pdf", "snags.txt"]
+        assert warned_of(report()) == ["Photos/p.jpg", "b.pdf", "c.pdf", "snags.txt"]
 
-        assert finish(start("undo", closed.split()[5])) == 'moved "Level 2/Level 3" -> "Level 3"\n'
-        assert "!" not in finish(start("report"))
+        assert quiet(undrag("undo", *codes_in(closed))) == 'moved "Level 2/Level 3" -> "Level 3"\n'
+        assert "!" not in report()
 
 
 def bystanders():
-    with dragged_floor("bystanders") as hold:
+    with dragged_floor("bystanders", floors()) as hold:
         HOME.mkdir()
         (ASTRAY / "link").symlink_to("../d.pdf")
         (ASTRAY / "folder link").symlink_to("../../Level 3")
@@ -80,42 +57,42 @@ def bystanders():
             hold(path)
         hold(ASTRAY / "pipe", "r+b")
         hold(ASTRAY / "a.pdf", "rb")
-        assert "!" not in finish(start("report"))
+        assert "!" not in report()
 
 
 def leases():
     """No holder is asked for its lease, and only the one that's writing is warned of."""
-    with dragged_floor("leases") as hold:
+    with dragged_floor("leases", floors()) as hold:
         held = [lease(hold(ASTRAY / "a.pdf", "rb")), lease(hold(ASTRAY / "b.pdf"))]
         lease(hold(ASTRAY / "Photos/p.jpg", "rb"), fcntl.F_RDLCK)
         fcntl.flock(hold(ASTRAY / "c.pdf"), fcntl.LOCK_EX)
         os.link(ASTRAY / "b.pdf", ASTRAY / "issued.pdf")
-        assert warned_of(finish(start("report"))) == ["b.pdf", "c.pdf", "issued.pdf"]
+        assert warned_of(report()) == ["b.pdf", "c.pdf", "issued.pdf"]
         assert signal.SIGIO not in signal.sigpending()
 
         # Someone else asks for both, and the holder doesn't answer.
         for file in held:
             with contextlib.suppress(BlockingIOError):
                 os.open(file.name, os.O_RDONLY | os.O_NONBLOCK)
-        assert signal.sigtimedwait([signal.SIGIO], 20)
-        assert warned_of(finish(start("report"))) == ["b.pdf", "c.pdf", "issued.pdf"]
+        wait_until_asked()
+        assert warned_of(report()) == ["b.pdf", "c.pdf", "issued.pdf"]
 
 
 def late_lease():
     """A new file's lease holds up the scan, and meanwhile one is taken on a file that stayed."""
-    with dragged_floor("late") as hold:
+    with dragged_floor("late", floors()) as hold:
         new = lease(hold(ASTRAY / "snags.txt"))
         run = start("report")
-        assert signal.sigtimedwait([signal.SIGIO], 20), "the lease was never asked for"
+        wait_until_asked()
         lease(hold(ASTRAY / "b.pdf"))
         lease(new, fcntl.F_UNLCK)
-        assert warned_of(finish(run)) == ["b.pdf", "snags.txt"]
+        assert warned_of(quiet(finish(run))) == ["b.pdf", "snags.txt"]
         assert signal.SIGIO not in signal.sigpending()
 
 
 def unseen_lease():
     """One that's taken after the report has read /proc/locks isn't waited for."""
-    with dragged_floor("unseen", [f"sheet {number}" for number in range(4000)]) as hold:
+    with dragged_floor("unseen", floors(f"sheet {number}" for number in range(4000))) as hold:
         last = hold(ASTRAY / "Photos/p.jpg", "rb")
         libc, in_open = ctypes.CDLL(None), 0x20
         watch = libc.inotify_init()
@@ -125,7 +102,7 @@ def unseen_lease():
         assert select.select([watch], [], [], 20)[0], "the first file was never checked"
         with contextlib.suppress(BlockingIOError):  # The report may have it open just now.
             lease(last)
-        assert "!" not in finish(run)
+        assert "!" not in quiet(finish(run))
         os.close(watch)
 
 
