@@ -4,7 +4,9 @@ import contextlib
 import os
 import random
 
-from harness import HOME, codes, dragged_floor, has_birth_times, inventoried, lease, undrag, was_asked_for
+from harness import (
+    HOME, codes, dragged_floor, has_birth_times, inventoried, lease, undrag, was_asked_for,
+)
 
 FLOORS = ["Level 1", "Level 2", "Level 3/Photos"]
 

@@ -1,16 +1,12 @@
 #!/usr/bin/env python3
 """Races the built program while it makes a deleted folder again. It starts in an empty folder."""
 import os
-import subprocess
 import time
 from pathlib import Path
 
+from harness import codes, finish, has_birth_times, scene, start, undrag
+
 UNFINISHED = "site/.undrag-unfinished"
-
-
-def start(command, *arguments):
-    line = [os.environ["PROGRAM"], command, "site", "monday", *arguments]
-    return subprocess.Popen(line, stdout=subprocess.PIPE, stderr=subprocess.PIPE, text=True)
 
 
 def give(path, user):
@@ -57,28 +53,24 @@ def race(make_intruder):
     path = make_intruder()
     intruder = os.open(path, os.O_RDONLY)
     before = state_of(intruder)
-    start("inventory").communicate()
+    undrag("inventory")
     os.rename("site/Mine/Scans", "site/Scans")
     os.rmdir("site/Mine")
 
-    undo = start("undo", start("report").communicate()[0].splitlines()[2].split()[0])
+    undo = start("undo", codes()[0])
     rename_onto_unfinished(path, undo)
-    output, errors = undo.communicate(timeout=20)
-    assert state_of(intruder) == before, (before, state_of(intruder), output, errors)
+    result = finish(undo, exit_code=None)
+    assert state_of(intruder) == before, (before, state_of(intruder), result)
 
     # The rename may have come too late to replace the undo's own folder.
     if os.path.exists("site/Mine") and not os.path.samefile("site/Mine", intruder):
-        assert undo.returncode == 0 and os.listdir("site/Mine") == ["Scans"], errors
+        assert result.returncode == 0 and os.listdir("site/Mine") == ["Scans"], result
     else:
-        assert (undo.returncode, output) == (1, "") and os.path.isdir("site/Scans"), output
+        assert (result.returncode, result.stdout) == (1, "") and os.path.isdir("site/Scans"), result
     os.close(intruder)
 
 
-has_birth_times = subprocess.check_output(["stat", "-c", "%W", "."]).strip() != b"0"
-for make_intruder in [payroll, lookalike_in_tree] + [lookalike_outside] * has_birth_times:
+for make_intruder in [payroll, lookalike_in_tree] + [lookalike_outside] * has_birth_times():
     for attempt in range(20):
-        folder = f"{make_intruder.__name__} {attempt}"
-        os.mkdir(folder)
-        os.chdir(folder)
-        race(make_intruder)
-        os.chdir("..")
+        with scene(f"{make_intruder.__name__} {attempt}"):
+            race(make_intruder)

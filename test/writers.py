@@ -8,7 +8,9 @@ import re
 import select
 import signal
 
-from harness import ASTRAY, HOME, codes_in, dragged_floor, finish, lease, start, undrag, wait_until_asked
+from harness import (
+    ASTRAY, HOME, codes_in, dragged_floor, finish, lease, start, undrag, wait_until_asked,
+)
 
 
 def floors(more_files=()):
