@@ -1,20 +1,18 @@
-// Takes a plan's steps on the disk. People may still be working in the tree, so each step checks
-// that it has the entries that were planned for, and fails with :changed if it hasn't.
+// Takes a plan's steps on the disk.
 import file_details
 import io
 import system { FileTime }
 import unix { Process }
 import ./contents { Stamp, Stamps }
 import ./draft { Spot, Step }
+import ./live_tree { LiveTree, has_entry, rename }
 import ./scan
 import ./tree { Access, Identity, Tree }
 
 pub type Worksite {
-  top: read io.Folder,
+  live: LiveTree,
   aside: read io.Folder?,
-  identities: List<Identity>,     // indexed as the steps' entries are
   folders: Set<Identity>,         // those that were scanned or made, and that no step has removed
-  renamed: Set<Int> = Set(),      // the inodes that the steps so far have renamed
   made_aside: Set<Text> = Set(),  // the folders that they have needed in `aside`
   // The latest folder to get its name, even if its step then failed.
   pub readonly last_made: Spot? = none,
@@ -26,20 +24,20 @@ pub fn Worksite.new(top: io.Folder, now: Tree, aside: read io.Folder? = none) ->
     if entry.kind is :folder { folders.add(entry.identity) }
   }
 
-  Worksite { top, aside, identities: now.entries.map(entry => entry.identity), folders }
+  Worksite { live: LiveTree(top, now), aside, folders }
 }
 
 pub fn Worksite.apply(edit self, step: Step) {
   match step {
     :move(entry, from, to) => @move(entry, from, to)
-    :make_folder(at, _, access) => @top.with_parent(at.path(), (parent, _) => {
-      @check_folder(parent, at.folder)
+    :make_folder(at, _, access) => @live.top.with_parent(at.path(), (parent, _) => {
+      @live.check_folder(parent, at.folder)
       @make_folder(parent, at, access)
     })
-    :remove_folder(entry, at, _) => @top.with_parent(at.path(), (parent, name) => {
-      @check_entry(parent, name, entry)
+    :remove_folder(entry, at, _) => @live.top.with_parent(at.path(), (parent, name) => {
+      @live.check_entry(parent, name, entry)
       if not parent.remove_folder_if_empty(name) { fail parent.error(name, :not_empty) }
-      _ = @folders.swap_remove(@identities[entry])
+      _ = @folders.swap_remove(@live.identities[entry])
     })
     :set_aside(_, from, rival, to, stamps) => @set_aside(from, rival, to, stamps)
   }
@@ -47,22 +45,25 @@ pub fn Worksite.apply(edit self, step: Step) {
 
 // Both folders stay open from their check to the rename, so neither can be swapped for another.
 fn Worksite.move(edit self, entry: Size, from: Spot, to: Spot) {
-  @top.with_parent(from.path(), (source, _) => @top.with_parent(to.path(), (target, _) => {
-    @check_folder(source, from.folder)
-    @check_folder(target, to.folder)
-    @check_entry(source, from.name, entry)
-    rename(source, from.name, target, to.name)
-  }))
+  @live.top.with_parent(
+    from.path(),
+    (source, _) => @live.top.with_parent(to.path(), (target, _) => {
+      @live.check_folder(source, from.folder)
+      @live.check_folder(target, to.folder)
+      @live.check_entry(source, from.name, entry)
+      rename(source, from.name, target, to.name)
+    }),
+  )
 
-  @renamed.add(@identities[entry].inode)
+  @live.note_renamed(@live.identities[entry].inode)
 }
 
 fn Worksite.set_aside(edit self, from: Spot, rival: Spot, to: Str, compared: Stamps) {
   // A file only leaves the tree once it has been found to have the same bytes as its rival.
   claim before rename(_, _, _, _) {
     last contents.are_same(first, second) returned true
-      and first.name == (old @top).name_of(from.path())
-      and second.name == (old @top).name_of(rival.path())
+      and first.name == (old @live.top).name_of(from.path())
+      and second.name == (old @live.top).name_of(rival.path())
   }
 
   aside = @aside else panic("only an undo with a set-aside folder plans this step")
@@ -70,8 +71,8 @@ fn Worksite.set_aside(edit self, from: Spot, rival: Spot, to: Str, compared: Sta
 
   // They're read again, since a write through a mapping, or within a tick, leaves a stamp as it
   // was.
-  if not contents.are_same(@top.open(from.path()), @top.open(rival.path())) {
-    fail @top.error(from.path(), :changed)
+  if not contents.are_same(@live.top.open(from.path()), @live.top.open(rival.path())) {
+    fail @live.top.error(from.path(), :changed)
   }
 
   (folder, _) = tree.split(to)
@@ -80,55 +81,34 @@ fn Worksite.set_aside(edit self, from: Spot, rival: Spot, to: Str, compared: Sta
     @made_aside.add(folder)
   }
 
-  @top.with_parent(from.path(), (source, _) => aside.with_parent(to, (target, name) => {
-    @check_folder(source, from.folder)
+  @live.top.with_parent(from.path(), (source, _) => aside.with_parent(to, (target, name) => {
+    @live.check_folder(source, from.folder)
     if source.is_open_for_writing(from.name) == true { fail source.error(from.name, :busy) }
-    if @stamp(rival) != stamps.rival { fail @top.error(rival.path(), :changed) }
+    if @stamp(rival) != stamps.rival { fail @live.top.error(rival.path(), :changed) }
     if stamp_in(source, from.name) != stamps.file { fail source.error(from.name, :changed) }
     rename(source, from.name, target, name)
   }))
 
-  @renamed.add(stamps.file.inode)
-}
-
-// A durable rename would open the file to sync its contents, and so break its lease.
-fn rename(source: io.Folder, from: Str, target: io.Folder, to: Str) {
-  source.rename_new(from, to, durable: false, into: target)
-  target.sync()
-  source.sync()
+  @live.note_renamed(stamps.file.inode)
 }
 
 // Fails if the file has changed, except that an earlier step may have renamed it, or a link to it.
 fn Worksite.renew(self, earlier: Stamp, at: Spot) -> Stamp {
   stamp = @stamp(at)
-  changed = if @renamed.has(earlier.inode) { stamp.changed } else { earlier.changed }
-  if stamp != (Stamp { ..earlier, changed }) { fail @top.error(at.path(), :changed) }
+  changed = if @live.renamed.has(earlier.inode) { stamp.changed } else { earlier.changed }
+  if stamp != (Stamp { ..earlier, changed }) { fail @live.top.error(at.path(), :changed) }
   stamp
 }
 
 fn Worksite.stamp(self, at: Spot) -> Stamp {
-  @top.with_parent(at.path(), (parent, name) => {
-    @check_folder(parent, at.folder)
+  @live.top.with_parent(at.path(), (parent, name) => {
+    @live.check_folder(parent, at.folder)
     stamp_in(parent, name)
   })
 }
 
 fn stamp_in(folder: io.Folder, name: Str) -> Stamp {
   Stamp(file_details.metadata_in(folder, name) else fail folder.error(name, :changed))
-}
-
-fn Worksite.check_folder(self, folder: io.Folder, entry: Size) {
-  if file_details.metadata_of(folder).inode != @identities[entry].inode {
-    fail folder.error("", :changed)
-  }
-}
-
-fn Worksite.check_entry(self, folder: io.Folder, name: Str, entry: Size) {
-  if not holds(folder, name, @identities[entry]) { fail folder.error(name, :changed) }
-}
-
-fn holds(folder: io.Folder, name: Str, identity: Identity) -> Bool {
-  file_details.metadata_in(folder, name)?.inode == identity.inode
 }
 
 const unfinished = ".undrag-unfinished"
@@ -141,15 +121,15 @@ fn Worksite.make_folder(edit self, parent: io.Folder, at: Spot, access: Access) 
   made.sync_tree()
 
   // A rename goes by name, so only the check after it can tell which folder it moved.
-  if not holds(parent, unfinished, identity) { fail parent.error(unfinished, :changed) }
+  if not has_entry(parent, unfinished, identity) { fail parent.error(unfinished, :changed) }
   parent.rename_new(unfinished, at.name, durable: false) catch e {
-    if holds(parent, unfinished, identity) { _ = parent.remove_folder_if_empty(unfinished) }
+    if has_entry(parent, unfinished, identity) { _ = parent.remove_folder_if_empty(unfinished) }
     fail e
   }
 
-  if not holds(parent, at.name, identity) { fail parent.error(at.name, :changed) }
+  if not has_entry(parent, at.name, identity) { fail parent.error(at.name, :changed) }
   @last_made = at
-  @identities.push(identity)
+  @live.note_made(identity)
   @folders.add(identity)
   parent.sync()
 }
