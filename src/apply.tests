@@ -2,6 +2,7 @@ import system { FakeDisk }
 import unix { FakeProcess }
 import ./comparison { Comparison }
 import ./plan
+import ./scan
 
 with Fs, Disk, FileInfo, FileControl = FakeDisk.new(), Process = FakeProcess.new()
 

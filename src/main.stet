@@ -10,6 +10,7 @@ import ./drags
 import ./duplicates { Findings }
 import ./inventory
 import ./plan { Plan }
+import ./remake { Unsynced }
 import ./report
 import ./scan { Scan }
 import ./tree { Tree }
@@ -31,7 +32,7 @@ claim never uses files except [
 ]
 
 // Only one function sets an owner, a group or a mode.
-claim never uses file_details.set_metadata except [apply.set_access]
+claim never uses file_details.set_metadata except [remake.Remaker.make_unfinished]
 
 // Finds what was dragged astray in a shared tree since an inventory, and puts it back.
 type Command =
@@ -225,11 +226,15 @@ fn undo(tree: Path, file: Path, codes: [Text], is_dry_run: Bool, aside_path: Pat
 
     if not is_dry_run {
       worksite.apply(step) catch e {
-        if step is :make_folder(spot, _, _) and worksite.last_made == spot {
-          warn(report.of_remade_folder(spot))
+        cause = match e {
+          io.Error(cause) => cause
+          Unsynced(made) => {
+            if step is :make_folder(spot, _, _) { warn(report.of_remade_folder(spot)) }
+            made.cause
+          }
         }
 
-        warn("stopped before finishing: {e}")
+        warn("stopped before finishing: {cause}")
         return 1
       }
     }
