@@ -1,7 +1,10 @@
-// The folder that duplicates are set aside in.
+// The folder that duplicates are set aside in, and the step that moves one there.
 import file_details
 import io
 import unix { FileInfo }
+import ./contents { Stamp, Stamps }
+import ./draft { Spot }
+import ./live_tree { LiveTree }
 import ./names
 import ./tree
 
@@ -88,4 +91,71 @@ fn has_folder(folder: io.Folder, path: Str) -> Bool {
   }
 
   true
+}
+
+// Takes the steps that set duplicates aside. `made` has the subfolders that they have needed.
+pub type Mover { folder: read io.Folder, made: Set<Text> = Set() }
+
+pub fn Mover.new(folder: io.Folder) -> Mover { Mover { folder } }
+
+pub fn Mover.set_aside(
+  edit self,
+  edit live: LiveTree,
+  from: Spot,
+  rival: Spot,
+  to: Str,
+  compared: Stamps,
+) {
+  // A file only leaves the tree once it has been found to have the same bytes as its rival.
+  claim before live_tree.rename(_, _, _, _) {
+    last contents.are_same(first, second) returned true
+      and first.name == (old live).top.name_of(from.path())
+      and second.name == (old live).top.name_of(rival.path())
+  }
+
+  stamps = Stamps {
+    file: renew(live, compared.file, from),
+    rival: renew(live, compared.rival, rival),
+  }
+
+  // They're read again, since a write through a mapping, or within a tick, leaves a stamp as it
+  // was.
+  if not contents.are_same(live.top.open(from.path()), live.top.open(rival.path())) {
+    fail live.top.error(from.path(), :changed)
+  }
+
+  (subfolder, _) = tree.split(to)
+  if not subfolder.is_empty() and not @made.has(subfolder) {
+    @folder.make_folders(subfolder, mode: 0o700)
+    @made.add(subfolder)
+  }
+
+  live.top.with_parent(from.path(), (source, _) => @folder.with_parent(to, (target, name) => {
+    live.check_folder(source, from.folder)
+    if source.is_open_for_writing(from.name) == true { fail source.error(from.name, :busy) }
+    if stamp_at(live, rival) != stamps.rival { fail live.top.error(rival.path(), :changed) }
+    if stamp_in(source, from.name) != stamps.file { fail source.error(from.name, :changed) }
+    live_tree.rename(source, from.name, target, name)
+  }))
+
+  live.note_renamed(stamps.file.inode)
+}
+
+// Fails if the file has changed, except that an earlier step may have renamed it, or a link to it.
+fn renew(live: LiveTree, earlier: Stamp, at: Spot) -> Stamp {
+  stamp = stamp_at(live, at)
+  changed = if live.renamed.has(earlier.inode) { stamp.changed } else { earlier.changed }
+  if stamp != (Stamp { ..earlier, changed }) { fail live.top.error(at.path(), :changed) }
+  stamp
+}
+
+fn stamp_at(live: LiveTree, at: Spot) -> Stamp {
+  live.top.with_parent(at.path(), (parent, name) => {
+    live.check_folder(parent, at.folder)
+    stamp_in(parent, name)
+  })
+}
+
+fn stamp_in(folder: io.Folder, name: Str) -> Stamp {
+  Stamp(file_details.metadata_in(folder, name) else fail folder.error(name, :changed))
 }
