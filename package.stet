@@ -4,4 +4,4 @@ stet 55 sha384:26ddffcae810c9e652173bd82c143449b901fbec22662ef3d37be99e9c436ea6b
 limits src/main.stet
   may edit args
   may read /proc/locks, /proc/*/fdinfo
-  only src/main, src/scan, src/apply, src/live_tree, src/remake, src/aside, src/contents, src/duplicates, src/leases, src/writers may use files
+  only src/main, src/scan, src/apply, src/live_tree, src/remake, src/aside, src/contents, src/duplicates, src/summary, src/leases, src/writers may use files

@@ -1,10 +1,11 @@
-// Finds the clashes that are only duplicates of their rivals.
+// Finds the clashes that are only duplicates of their rivals, and amends a plan to set those aside.
 import file_details
 import io
 import ./comparison { Comparison, Move }
 import ./contents { Stamp, Stamps }
-import ./outcome
-import ./plan { Clash, Duplicate }
+import ./draft { Spot, Step }
+import ./outcome { diverts, sets_aside }
+import ./plan { Clash }
 import ./tree { Tree }
 
 pub table Hindrance | text: Str {
@@ -15,13 +16,9 @@ pub table Hindrance | text: Str {
 
 pub data Uncompared { entry: Size, hindrance: Hindrance }
 
-pub type State = folder | new | unchanged | edited
+pub data Duplicate { clash: Clash, stamps: Stamps }
 
-pub data Findings {
-  duplicates: List<Duplicate> = [],
-  uncompared: List<Uncompared> = [],
-  states: Map<Size, State> = Map(),
-}
+pub data Findings { duplicates: List<Duplicate> = [], uncompared: List<Uncompared> = [] }
 
 // It has to be called before any step is taken, since it goes by today's paths.
 pub fn find(top: io.Folder, compared: Comparison, approved: [Move], clashes: [Clash]) -> Findings {
@@ -74,20 +71,7 @@ pub fn find(top: io.Folder, compared: Comparison, approved: [Move], clashes: [Cl
     if found is some(duplicate) { findings.duplicates.push(duplicate) }
   }
 
-  findings.states = Map.of(clashes, clash => (clash.entry, state_of(top, compared, clash.entry)))
   findings
-}
-
-fn state_of(top: io.Folder, compared: Comparison, entry: Size) -> State {
-  // What isn't in today's tree is a folder that the undo makes.
-  scanned = compared.now.entries.get(entry) else return :folder
-  if scanned.kind is :folder { return :folder }
-  before = compared.was.entries[compared.pairs.original[entry] else return :new]
-
-  // The holder of a lease may have saved an edit since the scan, when it was asked for the file.
-  path = compared.now.path(entry)
-  after = top.stat(path) else fail top.error(path, :changed)
-  if before.size == after.size and before.modified == after.modified { :unchanged } else { :edited }
 }
 
 fn examine(top: io.Folder, now: Tree, clash: Clash) -> Duplicate? {
@@ -118,4 +102,58 @@ fn open(top: io.Folder, now: Tree, entry: Size) -> io.File? {
   file = top.open(now.path(entry)) catch io.Error { reason: :denied, .. } { return none }
   if file.stat().inode != now.entries[entry].identity.inode { fail file.error(:changed) }
   file
+}
+
+// Returns the steps with each duplicate going to its path in the set-aside folder, and not to a
+// spare name. All else goes just where it would have.
+pub fn divert(planned: [Step], duplicates: [Duplicate], paths: [Text]) -> List<Step> {
+  require paths.size == duplicates.size
+
+  claim if duplicates.is_empty() { result == planned }
+
+  // Each step keeps its place, and any that differs or is added sets one of the duplicates aside.
+  claim result.size >= planned.size
+    and every at, step in planned { result[at] == step or diverts(result[at], step) }
+
+  claim every at, step in result {
+    planned.get(at) == step
+      or any duplicate in duplicates { sets_aside(step, duplicate.clash.entry) }
+  }
+
+  // Every duplicate is set aside.
+  claim every duplicate in duplicates {
+    any step in result { sets_aside(step, duplicate.clash.entry) }
+  }
+
+  var last_moves = Map<Size, Size>()
+  for at, step in planned {
+    invariant every entry, last in last_moves {
+      planned.get(last) is some(:move(moved, _, _)) and moved == entry
+    }
+
+    if step is :move(entry, _, _) { last_moves[entry] = at }
+  }
+
+  var steps = copy planned
+  for index, duplicate in duplicates {
+    invariant steps.size >= planned.size
+      and every at, step in planned { steps[at] == step or diverts(steps[at], step) }
+
+    invariant every done in duplicates[..index] {
+      any step in steps { sets_aside(step, done.clash.entry) }
+    }
+
+    (clash, stamps, path) = (duplicate.clash, duplicate.stamps, paths[index])
+    at = last_moves.get(clash.entry) else panic("a move gave it its spare name")
+    :move(_, from, to) = planned[at] else panic("it's a move")
+    if clash.rival is some(rival) and last_moves.get(rival) is some(arrival) and arrival > at {
+      // The undo may be cut short, so it waits under its spare name until its rival has the name.
+      steps.push(:set_aside(clash.entry, clash.at, clash.wanted, path, stamps))
+    } else {
+      steps[at] =
+        :set_aside(clash.entry, from, Spot { ..to, name: clash.wanted.name }, path, stamps)
+    }
+  }
+
+  steps
 }

@@ -9,10 +9,12 @@ import ./comparison { Comparison }
 import ./drags
 import ./duplicates { Findings }
 import ./inventory
-import ./plan { Plan }
+import ./outcome
+import ./plan
 import ./remake { Unsynced }
 import ./report
 import ./scan { Scan }
+import ./summary { Summary }
 import ./tree { Tree }
 import ./writers
 
@@ -139,8 +141,9 @@ fn undo(tree: Path, file: Path, codes: [Text], is_dry_run: Bool, aside_path: Pat
     last plan.undo(_, moves) returned planned and clashes == planned.clashes
   }
 
-  claim before Plan.setting_aside(planned, chosen, _) {
-    last plan.undo returned planned
+  claim before duplicates.divert(steps, chosen, _) {
+    last plan.undo returned plain
+      and steps == plain.steps
       and if aside_path is none {
         chosen.is_empty()
       } else {
@@ -149,13 +152,12 @@ fn undo(tree: Path, file: Path, codes: [Text], is_dry_run: Bool, aside_path: Pat
   }
 
   claim before Worksite.apply(_, taken) {
-    last Plan.setting_aside returned planned and planned.steps.has(taken)
+    last duplicates.divert returned steps and steps.has(taken)
   }
 
   // The steps are taken in order, each once, and none follows one that failed.
   claim before Worksite.apply(_, taken) {
-    last Plan.setting_aside returned planned
-      and planned.steps.get(Worksite.apply.calls.size) == taken
+    last duplicates.divert returned steps and steps.get(Worksite.apply.calls.size) == taken
   }
 
   claim before Worksite.apply(_, _) { Worksite.apply never failed }
@@ -163,22 +165,27 @@ fn undo(tree: Path, file: Path, codes: [Text], is_dry_run: Bool, aside_path: Pat
   // An undo that reports success has taken them all.
   claim if succeeds and result == 0 and not is_dry_run {
     Worksite.apply never failed
-      and last Plan.setting_aside returned planned
-      and Worksite.apply.calls.size == planned.steps.size
+      and last duplicates.divert returned steps
+      and Worksite.apply.calls.size == steps.size
   }
 
   // It has warned of each folder that its plan makes, and so has a dry run.
   claim if succeeds and result == 0 {
-    last Plan.setting_aside returned planned and every step in planned.steps {
+    last duplicates.divert returned steps and every step in steps {
       if step is :make_folder(spot, _, _) { warn(report.of_remade_folder(spot)) called }
     }
   }
 
-  // With --set-aside, it has also printed that plan's summary.
+  // With --set-aside, it has printed a summary of each clash that it hasn't set aside.
   claim if succeeds and result == 0 and aside_path is not none {
-    last Plan.setting_aside returned planned
-      and last report.of_clashes(planned, _) returned summary
-      and Console.print(summary) called
+    last plan.undo returned plain
+      and last duplicates.divert returned steps
+      and last report.of_summary(summed_up) returned text
+      and Console.print(text) called
+      and every clash in plain.clashes {
+        (any step in steps { outcome.sets_aside(step, clash.entry) })
+          or any each in summed_up.unsettled { each.clash == clash }
+      }
   }
 
   was = load_inventory(file)
@@ -198,14 +205,15 @@ fn undo(tree: Path, file: Path, codes: [Text], is_dry_run: Bool, aside_path: Pat
     return 1
   }
 
-  var found = Findings {}, paths = List<Text>()
+  var found = Findings {}, described = List<summary.DescribedClash>(), paths = List<Text>()
   if aside_folder is some(folder) {
     found = duplicates.find(top, compared, approval.moves(), plain.clashes)
+    described = summary.describe(top, compared, plain.clashes)
     for each in found.uncompared { warn(report.of_uncompared(compared.now, each)) }
     paths = aside.free_paths(folder, found.duplicates.map(each => each.clash.wanted.path()))
   }
 
-  undoing = plain.setting_aside(found.duplicates, paths)
+  undoing = duplicates.divert(plain.steps, found.duplicates, paths)
 
   // An earlier run may have been stopped between a rename and its sync.
   if not is_dry_run and not approval.in_place.is_empty() {
@@ -218,9 +226,9 @@ fn undo(tree: Path, file: Path, codes: [Text], is_dry_run: Bool, aside_path: Pat
   }
 
   var worksite = Worksite(top, compared.now, aside_folder)
-  for at, step in undoing.steps {
+  for at, step in undoing {
     invariant is_dry_run or Worksite.apply.calls.size == at
-    invariant every done in undoing.steps[..at] {
+    invariant every done in undoing[..at] {
       if done is :make_folder(spot, _, _) { warn(report.of_remade_folder(spot)) called }
     }
 
@@ -244,7 +252,10 @@ fn undo(tree: Path, file: Path, codes: [Text], is_dry_run: Bool, aside_path: Pat
     if report.of_changed_rights(compared.now, step) is some(warning) { warn(warning) }
   }
 
-  if aside_folder is not none { Console.print(report.of_clashes(undoing, found.states)) }
+  if aside_folder is not none {
+    Console.print(report.of_summary(Summary(described, found.duplicates)))
+  }
+
   0
 }
 

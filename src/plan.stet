@@ -1,10 +1,9 @@
 // Works out the steps that reverse the approved moves. An entry goes back to the folder that it
 // left, wherever that folder is now, so no other move is disturbed.
 import ./comparison { Comparison, Move }
-import ./contents { Stamps }
 import ./draft { Draft, Spot, Step }
 import ./names
-import ./outcome { diverts, is_bystander, sets_aside, spares_bystanders }
+import ./outcome { is_bystander, spares_bystanders }
 import ./tree { Tree, root }
 
 pub table Obstacle | text: Str {
@@ -18,8 +17,6 @@ pub data Blocked { move: Move, obstacle: Obstacle }
 // spots are as the plan leaves them. There's no rival if the plan's very last renames free that
 // name.
 pub data Clash { entry: Size, at: Spot, wanted: Spot, rival: Size? }
-
-pub data Duplicate { clash: Clash, stamps: Stamps }
 
 pub data Plan { steps: List<Step>, clashes: List<Clash> }
 
@@ -109,61 +106,6 @@ fn Planner.clashes(self) -> List<Clash> {
   }
 
   clashes
-}
-
-// Returns this plan with each duplicate going to its path in the set-aside folder, and not to a
-// spare name. All else goes just where it would have.
-pub fn Plan.setting_aside(self, duplicates: [Duplicate], paths: [Text]) -> Plan {
-  require paths.size == duplicates.size
-
-  claim if duplicates.is_empty() { result == self }
-
-  // Each step keeps its place, and any that differs or is added sets one of the duplicates aside.
-  claim result.steps.size >= @steps.size
-    and every at, step in @steps { result.steps[at] == step or diverts(result.steps[at], step) }
-
-  claim every at, step in result.steps {
-    @steps.get(at) == step
-      or any duplicate in duplicates { sets_aside(step, duplicate.clash.entry) }
-  }
-
-  // Every clash is either still listed, or set aside.
-  claim every clash in @clashes {
-    result.clashes.has(clash) or any step in result.steps { sets_aside(step, clash.entry) }
-  }
-
-  var last_moves = Map<Size, Size>()
-  for at, step in @steps {
-    invariant every entry, last in last_moves {
-      @steps.get(last) is some(:move(moved, _, _)) and moved == entry
-    }
-
-    if step is :move(entry, _, _) { last_moves[entry] = at }
-  }
-
-  var steps = copy @steps
-  for index, duplicate in duplicates {
-    invariant steps.size >= @steps.size
-      and every at, step in @steps { steps[at] == step or diverts(steps[at], step) }
-
-    invariant every done in duplicates[..index] {
-      any step in steps { sets_aside(step, done.clash.entry) }
-    }
-
-    (clash, stamps, path) = (duplicate.clash, duplicate.stamps, paths[index])
-    at = last_moves.get(clash.entry) else panic("a move gave it its spare name")
-    :move(_, from, to) = @steps[at] else panic("it's a move")
-    if clash.rival is some(rival) and last_moves.get(rival) is some(arrival) and arrival > at {
-      // The undo may be cut short, so it waits under its spare name until its rival has the name.
-      steps.push(:set_aside(clash.entry, clash.at, clash.wanted, path, stamps))
-    } else {
-      steps[at] =
-        :set_aside(clash.entry, from, Spot { ..to, name: clash.wanted.name }, path, stamps)
-    }
-  }
-
-  settled = Set.of(duplicates.map(duplicate => duplicate.clash.entry))
-  Plan { steps, clashes: @clashes.filter(clash => not settled.has(clash.entry)) }
 }
 
 // Names an innermost entry that's blocked, since one around it may only be waiting for it to leave.

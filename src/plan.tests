@@ -1,9 +1,11 @@
 import random
 import system { FileTime }
-import ./contents { Stamp }
+import ./contents { Stamp, Stamps }
 import ./drags
+import ./duplicates { Duplicate, divert }
 import ./histories { Change, History, crowded, site_after }
 import ./sites { Item, Site, building, folder_of, name_of, path_in, site_of }
+import ./summary { DescribedClash, Summary }
 import ./witness { Trip, Witness }
 
 // Takes the steps as a disk would that refuses to overwrite anything.
@@ -332,10 +334,10 @@ fn check_setting_aside(before: Site, plain: Site, planned: Plan) {
     .filter(clash => [clash.at, clash.wanted].all(spot => not plain.item(spot.path()).is_folder))
     .map(clash => Duplicate { clash, stamps: Stamps { file: stamp, rival: stamp } })
   if duplicates.is_empty() { return }
-  amended = planned.setting_aside(duplicates, duplicates.map(each => each.clash.wanted.path()))
+  amended = divert(planned.steps, duplicates, duplicates.map(each => each.clash.wanted.path()))
 
   var site = copy before
-  for step in amended.steps {
+  for step in amended {
     // The file that ends up with the name has it already, in case the undo is cut short here.
     if step is :set_aside(_, _, rival, to, _) {
       expect site.item(rival.path()) == plain.item(to) and rival.name == name_of(to)
@@ -347,7 +349,12 @@ fn check_setting_aside(before: Site, plain: Site, planned: Plan) {
   var expected = copy plain
   for duplicate in duplicates { expected.remove(duplicate.clash.at.path()) }
   expect site == expected
-  expect amended.clashes == planned.clashes.filter(clash => site.items.has(clash.at.path()))
+
+  described = planned.clashes.map(clash => DescribedClash { clash, state: :unchanged })
+  summed_up = Summary(described, duplicates)
+  expect summed_up.duplicate_count == plain.items.size - site.items.size
+  expect summed_up.unsettled.map(each => each.clash)
+    == planned.clashes.filter(clash => site.items.has(clash.at.path()))
 }
 
 test "a duplicate stays in the tree until its rival has the name" {

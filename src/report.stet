@@ -4,9 +4,10 @@ import system
 import ./comparison { Comparison }
 import ./draft { Spot, Step }
 import ./drags { Drag }
-import ./duplicates { State, Uncompared }
-import ./plan { Blocked, Clash, Plan }
+import ./duplicates { Uncompared }
+import ./plan { Blocked }
 import ./ranking { Ranked }
+import ./summary { DescribedClash, Summary }
 import ./tree { Access, Tree }
 
 const files_shown = 5
@@ -144,32 +145,31 @@ pub fn of_step(step: Step, is_done: Bool) -> Text {
   if is_done { "{done} {object}" } else { "would {planned} {object}" }
 }
 
-pub fn of_clashes(planned: Plan, states: Map<Size, State>) -> Text {
+pub fn of_summary(summed_up: Summary) -> Text {
   // After the counts, the summary has a line for each clash.
   claim result.bytes
-    == counts_line(planned).bytes
-      + in_byte_order(planned.clashes).flat_map(clash => clash_line(clash, states).bytes)
+    == counts_line(summed_up).bytes
+      + in_byte_order(summed_up.unsettled).flat_map(each => clash_line(each).bytes)
 
-  var text = counts_line(planned)
-  for clash in in_byte_order(planned.clashes) { text.add(clash_line(clash, states)) }
+  var text = counts_line(summed_up)
+  for each in in_byte_order(summed_up.unsettled) { text.add(clash_line(each)) }
   text
 }
 
-fn in_byte_order(clashes: [Clash]) -> List<Clash> {
+fn in_byte_order(clashes: [DescribedClash]) -> List<DescribedClash> {
   claim is_permutation(result, clashes)
 
-  clashes.sorted_by(clash => system.raw_name_bytes(clash.at.path()))
+  clashes.sorted_by(each => system.raw_name_bytes(each.clash.at.path()))
 }
 
-fn counts_line(planned: Plan) -> Text {
-  set_aside = planned.steps.count(step => step is :set_aside(_, _, _, _, _))
-  left = planned.clashes.size
-  "{set_aside.with_noun("duplicate", "duplicates")}, {left.with_noun("clash", "clashes")} to settle."
+fn counts_line(summed_up: Summary) -> Text {
+  set_aside = summed_up.duplicate_count.with_noun("duplicate", "duplicates")
+  "{set_aside}, {summed_up.unsettled.size.with_noun("clash", "clashes")} to settle."
 }
 
-fn clash_line(clash: Clash, states: Map<Size, State>) -> Text {
-  state = states.get(clash.entry) else panic("each clash has a state")
-  "\n  {quoted(clash.at.path())} ({state}) beside {quoted(clash.wanted.path())}"
+fn clash_line(described: DescribedClash) -> Text {
+  clash = described.clash
+  "\n  {quoted(clash.at.path())} ({described.state}) beside {quoted(clash.wanted.path())}"
 }
 
 pub fn of_uncompared(now: Tree, file: Uncompared) -> Text {
