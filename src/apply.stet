@@ -49,3 +49,14 @@ fn Worksite.remove_folder(edit self, entry: Size, at: Spot) {
 
   @remaker.note_removed(@live.identities[entry])
 }
+
+// Syncing the whole tree would open its files, and so break their leases.
+pub fn Worksite.sync_folders(self, now: Tree) {
+  var paths = List<Text>()
+  for at, entry in now.entries {
+    if entry.kind is :folder and not entry.is_unread { paths.push(now.path(at)) }
+  }
+
+  if @aside is some(mover) { mover.sync(paths) }
+  @live.top.sync_all(paths)
+}

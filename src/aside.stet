@@ -79,20 +79,6 @@ fn is_taken(folder: io.Folder, path: Str) -> Bool {
   }
 }
 
-// Syncs the folders that it has at these paths, and opens nothing else.
-pub fn sync(folder: io.Folder, paths: [Text]) {
-  folder.sync_all(paths.filter(path => path.is_empty() or has_folder(folder, path)))
-}
-
-fn has_folder(folder: io.Folder, path: Str) -> Bool {
-  _ = folder.subfolder(path) catch e {
-    if e.reason is not (:missing | :link | :not_folder | :denied) { fail e }
-    return false
-  }
-
-  true
-}
-
 // Takes the steps that set duplicates aside. `made` has the subfolders that they have needed.
 pub type Mover { folder: read io.Folder, made: Set<Text> = Set() }
 
@@ -158,4 +144,18 @@ fn stamp_at(live: LiveTree, at: Spot) -> Stamp {
 
 fn stamp_in(folder: io.Folder, name: Str) -> Stamp {
   Stamp(file_details.metadata_in(folder, name) else fail folder.error(name, :changed))
+}
+
+// Syncs the subfolders that there are at these paths, and opens nothing else.
+pub fn Mover.sync(self, paths: [Text]) {
+  @folder.sync_all(paths.filter(path => path.is_empty() or has_folder(@folder, path)))
+}
+
+fn has_folder(folder: io.Folder, path: Str) -> Bool {
+  _ = folder.subfolder(path) catch e {
+    if e.reason is not (:missing | :link | :not_folder | :denied) { fail e }
+    return false
+  }
+
+  true
 }

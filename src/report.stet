@@ -176,10 +176,17 @@ pub fn of_uncompared(now: Tree, file: Uncompared) -> Text {
   "{quoted(now.path(file.entry))} isn't compared or set aside, since {file.hindrance.text}"
 }
 
-// A merge leaves the recreated folder's rights as they are, which may let other people in.
-pub fn of_changed_rights(now: Tree, step: Step) -> Text? {
-  :remove_folder(entry, _, successor) = step else return none
+// Returns a warning if the step may change who can open a folder.
+pub fn of_rights_after(now: Tree, step: Step) -> Text? {
+  match step {
+    :make_folder(at, _, _) => of_remade_folder(at)
+    :remove_folder(entry, _, successor) => of_merged_folder(now, entry, successor)
+    :move(_, _, _) | :set_aside(_, _, _, _, _) => none
+  }
+}
 
+// A merge leaves the recreated folder's rights as they are, which may let other people in.
+fn of_merged_folder(now: Tree, entry: Size, successor: Size) -> Text? {
   // A folder that this undo made isn't in today's tree, and has the inventory's rights.
   before = (try now.entries.get(entry)).access
   after = (try now.entries.get(successor)).access
