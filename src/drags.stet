@@ -3,8 +3,7 @@ import codec
 import sha256
 import ./comparison { Comparison, Move }
 import ./names
-import ./pairs
-import ./tree { Entry, Kind, Tree }
+import ./tree { Entry, Tree }
 
 // One gesture: a folder, or all the files that went from one folder to one other.
 pub type Drag = List<Move> where it.size > 0
@@ -75,6 +74,13 @@ pub fn code(compared: Comparison, moves: [Move]) -> Text {
   "{source_code(sources.join("\0"))}-{place_code(places.join("\0"))}"
 }
 
+// These are the halves of a single entry's code.
+pub fn first_half(was: Tree, original: Size) -> Text { source_code(source(was, original)) }
+
+pub fn second_half(compared: Comparison, entry: Size) -> Text {
+  place_code(whereabouts(compared, entry))
+}
+
 fn source_code(text: Str) -> Text { codec.hex(sha256.sha256(text)[..4]) }
 fn place_code(place: Str) -> Text { codec.hex(sha256.sha256(place)[..3]) }
 
@@ -95,104 +101,6 @@ fn whereabouts(compared: Comparison, entry: Size) -> Text {
     at = entries[at].parent
     if compared.roles[at] is some(role) { return "{place}//{compared.was.path(role)}" }
   }
-}
-
-// A copy may no longer be recognized once it has been recreated, or an undo of it was cut short,
-// and nor may a saved file once its backup has left it. Its code still says which entry it is, so
-// this compares again if a code names such a one, or a file that may have been set aside.
-pub fn recall(take compared: Comparison, codes: [Text], sets_aside: Bool = false) -> Comparison {
-  var places = Map<Text, List<Text>>()
-  for given in codes {
-    (first, some(second)) = given.cut('-') else continue
-    places.get_or_insert(first, []).push(second)
-  }
-
-  var sought = List<(Size, Sighting)>()
-  for original, before in compared.was.entries {
-    if is_beyond_doubt(compared, original) { continue }
-    halves = places.get(source_code(source(compared.was, original))) else continue
-    for place in halves { sought.push((original, Sighting(before, place))) }
-  }
-
-  seen = sightings(compared, Set.of(sought.map(each => each.1.name)))
-  var known = List<Move>()
-  for (original, sighting) in sought {
-    // Two namesakes may share a code's second half by chance, and then neither is chosen.
-    some([entry]) = seen.get(sighting) else continue
-    (before, after) = (compared.was.entries[original], compared.now.entries[entry])
-    is_second_link = compared.survives[original] and after.identity == before.identity
-    if is_second_link or pairs.is_newer_symlink(before, after) { continue }
-    known.push(Move { original, entry })
-  }
-
-  // A file that was approved under a backup's name still goes back once it has been recreated.
-  approved = Set.of(codes)
-  for original, entry in compared.backups {
-    move = Move { original, entry }
-    if compared.is_in_place(original) and approved.has(code(compared, [move])) { known.push(move) }
-  }
-
-  recalled = knowing(compared, known)
-  if not sets_aside { return recalled }
-  rivals = former_rivals(recalled, sought.map(each => each.0))
-  knowing(recalled, known + rivals)
-}
-
-fn knowing(take compared: Comparison, known: [Move]) -> Comparison {
-  if known.all(move => compared.pairs.current[move.original] == move.entry) { return compared }
-  Comparison(compared.was, compared.now, known)
-}
-
-// Until a merge has removed the dragged folder, a file that it has set aside seems to be gone. This
-// takes the new file that has its name in the recreation for it, as a comparison will afterward.
-fn former_rivals(compared: Comparison, originals: [Size]) -> List<Move> {
-  var gone = Map<(Size, Text), Size>()
-  for original in originals {
-    before = compared.was.entries[original]
-    if before.kind is :file and compared.pairs.current[original] is none {
-      gone[(before.parent, before.name)] = original
-    }
-  }
-
-  var rivals = List<Move>()
-  for entry, after in compared.now.entries {
-    if after.kind is not :file or compared.pairs.original[entry] is not none { continue }
-    home = compared.roles[after.parent] else continue
-    if gone.swap_remove((home, after.name)) is some(original) {
-      rivals.push(Move { original, entry })
-    }
-  }
-
-  rivals
-}
-
-// A file that has another name now may be a backup.
-fn is_beyond_doubt(compared: Comparison, original: Size) -> Bool {
-  entry = compared.pairs.current[original] else return false
-  (before, after) = (compared.was.entries[original], compared.now.entries[entry])
-  compared.survives[original]
-    and not compared.may_be_replaced(original)
-    and (before.kind is :folder or before.name == after.name)
-}
-
-// What a code says about one of today's entries. `place` is its second half.
-data Sighting { name: Text, kind: Kind, place: Text }
-
-fn Sighting.new(entry: Entry, place: Str) -> Sighting {
-  Sighting { name: names.unmarked(entry.name), kind: entry.kind, place }
-}
-
-// Returns the entries with these names that may be copies.
-fn sightings(compared: Comparison, wanted: Set<Text>) -> Map<Sighting, List<Size>> {
-  var seen = Map<Sighting, List<Size>>()
-  for at, entry in compared.now.entries {
-    if compared.pairs.original[at] is some(original) and compared.survives[original] { continue }
-    if wanted.has(names.unmarked(entry.name)) {
-      seen.get_or_insert(Sighting(entry, place_code(whereabouts(compared, at))), []).push(at)
-    }
-  }
-
-  seen
 }
 
 pub data UnknownCode { code: Text }
@@ -276,6 +184,6 @@ fn originals_named(was: Tree, codes: [Text]) -> List<(Text, Size?)> {
 
   if codes.is_empty() { return [] }
   var by_code = Map<Text, Size>()
-  for original in 1..was.entries.size { by_code[source_code(source(was, original))] = original }
+  for original in 1..was.entries.size { by_code[first_half(was, original)] = original }
   codes.map(given => (given, by_code.get(given.cut('-').0)))
 }

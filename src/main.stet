@@ -14,6 +14,7 @@ import ./duplicates
 import ./inventory
 import ./outcome
 import ./plan { Plan }
+import ./recall
 import ./remake { Unsynced }
 import ./report
 import ./scan { Scan }

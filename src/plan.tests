@@ -4,6 +4,7 @@ import ./contents { Stamp, Stamps }
 import ./drags
 import ./duplicates { Duplicate, divert }
 import ./histories { Change, History, crowded, site_after }
+import ./recall
 import ./sites { Item, Site, building, folder_of, name_of, path_in, site_of }
 import ./summary { DescribedClash, Summary }
 import ./witness { Trip, Witness }
@@ -532,7 +533,7 @@ test "the rules hold after long histories" (seed: u64) {
 
 // Plans as the undo command does.
 fn Site.steps_for(self, given: Text) -> List<Step> {
-  compared = drags.recall(Comparison(crowded().tree(), @tree()), [given])
+  compared = recall.by_codes(Comparison(crowded().tree(), @tree()), [given])
   undo(compared, drags.approve(compared, [given]).moves()).steps
 }
 

@@ -1,4 +1,5 @@
 import ./histories { History, crowded, site_after }
+import ./recall
 import ./sites { building, folder_of, is_within, site_of }
 import ./witness { Witness }
 
@@ -70,7 +71,7 @@ test "the report has one code for each drag of a history, which approves just th
   report = of_drags(compared, shows_all: true)
   approved = report.split_text("\n\n").list()[1..].map(part => {
     codes: List<Text> = [part.cut(' ').0]
-    recalled = drags.recall(compared, codes)
+    recalled = recall.by_codes(compared, codes)
     drags.approve(recalled, codes).moves().map(move => recalled.now.path(move.entry))
   })
 

@@ -12,8 +12,8 @@ fn undo(tree: Path, file: Path, codes: [Text], is_dry_run: Bool, aside_path: Pat
   claim if is_dry_run { Worksite.apply never called }
 
   // The wrong tree is refused before any code is looked at, and so before anything changes.
-  claim before drags.recall(first, _, _) { not first.seems_another_tree() }
-  claim before drags.approve(recalled, _) { last drags.recall returned recalled }
+  claim before recall.by_codes(first, _, _) { not first.seems_another_tree() }
+  claim before drags.approve(recalled, _) { last recall.by_codes returned recalled }
 
   // Nothing changes until every code has been accepted, and then only by the plan for those codes.
   claim before plan.undo(_, moves) {
@@ -70,7 +70,7 @@ fn undo(tree: Path, file: Path, codes: [Text], is_dry_run: Bool, aside_path: Pat
 
   _lock = top.lock()
   now = scan_and_warn(top, was)
-  compared = drags.recall(compare(was, now.tree), codes, sets_aside: aside_folder is not none)
+  compared = recall.by_codes(compare(was, now.tree), codes, sets_aside: aside_folder is not none)
   approval = drags.approve(compared, codes)
   plain = plan.undo(compared, approval.moves()) catch blocked {
     warn(report.of_blocked(compared.was, blocked))
