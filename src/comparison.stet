@@ -80,7 +80,7 @@ pub fn Comparison.new(take was: Tree, take now: Tree, known: [Move] = []) -> Com
 
 // A tree that was restored from a backup has another top too, but it has the files.
 pub fn Comparison.seems_another_tree(self) -> Bool {
-  if @was.entries[root].identity.may_be(@now.entries[root].identity) { return false }
+  if @was.shares_top(@now) { return false }
   var recognized = 0, missing = 0
   for original, before in @was.entries {
     if before.kind is :folder { continue }

@@ -6,17 +6,17 @@ import ./tree { Tree, root }
 // `pairs` says where each folder has gone, and `survives` which entries have their old inodes.
 pub data OldPlaces { was: read Tree, now: read Tree, pairs: read Pairs, survives: [Bool] }
 
-// Whether the folder in the original's old place rules out this copy.
-pub fn OldPlaces.outweigh(self, original: Size, away: Size) -> Bool {
+// Whether `home`, the folder in the original's old place, rules out this candidate for its copy.
+pub fn OldPlaces.outweigh(self, original: Size, candidate: Size) -> Bool {
   parent = @was.entries[original].parent
   home = @namesake(original, @pairs.current[parent]) else return false
-  if home == away { return false }
+  if home == candidate { return false }
 
-  var copy_lead = 0, has_files = false, has_every_path = true
-  var waiting: List<(Size, Size?, Size?)> = [(original, home, away)]
-  while waiting.pop() is some((inner, in_home, in_copy)) {
+  var candidate_lead = 0, has_files = false, has_every_path = true
+  var waiting: List<(Size, Size?, Size?)> = [(original, home, candidate)]
+  while waiting.pop() is some((inner, in_home, in_candidate)) {
     for child in @was.children[inner] {
-      waiting.push((child, @namesake(child, in_home), @namesake(child, in_copy)))
+      waiting.push((child, @namesake(child, in_home), @namesake(child, in_candidate)))
     }
 
     if @was.entries[inner].kind is :folder { continue }
@@ -25,13 +25,13 @@ pub fn OldPlaces.outweigh(self, original: Size, away: Size) -> Bool {
 
     // The very file counts wherever it is in a folder, and under any name.
     itself: Size? = if @survives[inner] { @pairs.current[inner] } else { none }
-    holder = @holder(itself, home, away)
+    holder = @holder(itself, home, candidate)
     worth = @halves(inner, itself)
-    copy_lead += max(@halves(inner, in_copy), if holder == away { worth } else { 0 })
-    copy_lead -= max(@halves(inner, in_home), if holder == home { worth } else { 0 })
+    candidate_lead += max(@halves(inner, in_candidate), if holder == candidate { worth } else { 0 })
+    candidate_lead -= max(@halves(inner, in_home), if holder == home { worth } else { 0 })
   }
 
-  has_files and (copy_lead <= 0 or (has_every_path and not @is_very_folder(parent)))
+  has_files and (candidate_lead <= 0 or (has_every_path and not @is_very_folder(parent)))
 }
 
 // Returns what has the original's name in this folder, if both or neither of them are folders.
@@ -61,6 +61,5 @@ fn OldPlaces.halves(self, original: Size, file: Size?) -> Int {
 
 // The two tops are always paired, even in a restored tree.
 fn OldPlaces.is_very_folder(self, folder: Size) -> Bool {
-  if folder != root { return @survives[folder] }
-  @was.entries[root].identity.may_be(@now.entries[root].identity)
+  if folder == root { @was.shares_top(@now) } else { @survives[folder] }
 }

@@ -20,14 +20,14 @@ pub fn of_drags(compared: Comparison, shows_all: Bool, being_written: Set<Size> 
     == heading(drags.find(compared).size).bytes
       + ranking.rank(compared, drags.find(compared)).flat_map(
         ranked => section(compared, ranked, shows_all).bytes
-          + warnings(compared.now, ranked.drag, being_written, shows_all).bytes
+          + open_file_lines(compared.now, ranked.drag, being_written, shows_all).bytes
       )
 
   found = drags.find(compared)
   var report = heading(found.size)
   for ranked in ranking.rank(compared, found) {
     report.add(section(compared, ranked, shows_all))
-    report.add(warnings(compared.now, ranked.drag, being_written, shows_all))
+    report.add(open_file_lines(compared.now, ranked.drag, being_written, shows_all))
   }
 
   report
@@ -60,17 +60,23 @@ fn section(compared: Comparison, ranked: Ranked, shows_all: Bool) -> Text {
   text
 }
 
-fn warnings(now: Tree, drag: Drag, being_written: Set<Size>, shows_all: Bool) -> Text {
+fn first_shown<T: Equal>(files: [T], shows_all: Bool) -> [T] {
+  claim result == if shows_all { files } else { files[..min(files.size, 5)] }
+
+  files.first_items(if shows_all { files.size } else { files_shown })
+}
+
+fn open_file_lines(now: Tree, drag: Drag, being_written: Set<Size>, shows_all: Bool) -> Text {
   // There's a line for each file that's shown, and then only the count of the rest.
   claim result.bytes
     == first_shown(open_files(now, drag, being_written), shows_all)
-        .flat_map(at => warning(now, at).bytes)
-      + rest_line(open_files(now, drag, being_written), shows_all).bytes
+        .flat_map(at => open_file_line(now, at).bytes)
+      + more_open_files_line(open_files(now, drag, being_written), shows_all).bytes
 
   files = open_files(now, drag, being_written)
   var text = ""
-  for at in first_shown(files, shows_all) { text.add(warning(now, at)) }
-  text + rest_line(files, shows_all)
+  for at in first_shown(files, shows_all) { text.add(open_file_line(now, at)) }
+  text + more_open_files_line(files, shows_all)
 }
 
 fn open_files(now: Tree, drag: Drag, being_written: Set<Size>) -> List<Size> {
@@ -84,15 +90,11 @@ fn open_files(now: Tree, drag: Drag, being_written: Set<Size>) -> List<Size> {
     .sorted_by(at => system.raw_name_bytes(now.path(at)))
 }
 
-fn first_shown(files: [Size], shows_all: Bool) -> [Size] {
-  claim result == if shows_all { files } else { files[..min(files.size, 5)] }
-
-  files.first_items(if shows_all { files.size } else { files_shown })
+fn open_file_line(now: Tree, file: Size) -> Text {
+  "  ! open for writing: {quoted(now.path(file))}\n"
 }
 
-fn warning(now: Tree, file: Size) -> Text { "  ! open for writing: {quoted(now.path(file))}\n" }
-
-fn rest_line(files: [Size], shows_all: Bool) -> Text {
+fn more_open_files_line(files: [Size], shows_all: Bool) -> Text {
   rest = files.size - first_shown(files, shows_all).size
   if rest == 0 { "" } else { "  ! and {rest} more, which --all lists\n" }
 }
@@ -119,7 +121,7 @@ fn many_files(compared: Comparison, drag: Drag, shows_all: Bool) -> Text {
   to = quoted_parent(compared.now, drag[0].entry)
   var text = "  {drag.size} files from {from} into {to}\n"
 
-  shown = drag.first_items(if shows_all { drag.size } else { files_shown })
+  shown = first_shown(drag, shows_all)
   for move in shown {
     old_name = compared.was.entries[move.original].name
     name = compared.now.entries[move.entry].name

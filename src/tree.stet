@@ -107,6 +107,11 @@ pub fn Tree.below(self, folder: Size) -> List<Size> {
   found
 }
 
+// Whether the two have the very same top folder, as far as the disk can tell.
+pub fn Tree.shares_top(self, other: Tree) -> Bool {
+  @entries[root].identity.may_be(other.entries[root].identity)
+}
+
 // Whether `other` is one of this tree's subfolders. Only a birth time makes that certain.
 pub fn Tree.surrounds(self, other: Tree) -> Bool {
   top = other.entries[root].identity
