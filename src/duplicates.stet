@@ -136,9 +136,12 @@ pub fn divert(planned: [Step], duplicates: [Duplicate], paths: [Text]) -> List<S
 
   var steps = copy planned
   for index, duplicate in duplicates {
+    // A step is only ever replaced by one for the same entry, so no earlier duplicate loses its
+    // own.
     invariant steps.size >= planned.size
       and every at, step in planned { steps[at] == step or diverts(steps[at], step) }
 
+    // Each duplicate so far has a step that sets it aside.
     invariant every done in duplicates[..index] {
       any step in steps { sets_aside(step, done.clash.entry) }
     }

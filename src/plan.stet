@@ -316,6 +316,8 @@ fn Planner.route_home(self, move: Move) -> Route {
       and @draft.nodes[namesake].role == next {
     // The route goes on from the folder that has been reached, with no gap.
     invariant leads_to(@draft.compared.was, missing, move)
+
+    // That folder is the home of the next one on the route.
     invariant @draft.is_home_of(reached, next_inward(move, missing, missing.size))
 
     reached = namesake
