@@ -24,7 +24,7 @@
 These are the ones that neither SPEC.md nor README.md gives.
 
 Inventories
-- Only its owner can read an inventory.
+- An inventory can only be read by its owner.
 - One that's damaged is refused. So is one of a folder above or below the tree, if the disk keeps
   birth times.
 - If the top folder isn't the very one that was inventoried, and fewer than half of the inventory's
